@@ -1,0 +1,45 @@
+// Stages a network's move between IPv6 provider prefixes. NOTES.md lists what must always hold.
+import cores
+import settings
+import system
+import server/auth
+import server/config
+import server/http
+import server/saved_state
+import ./campaigns
+import ./state { database }
+
+const engineer_role = 1
+
+fn add_routes(edit router: http.Router<Text>) {
+  campaigns.add_routes(edit router)
+  router.health("/healthz", () => true)
+}
+
+fn sign_in(engineers: config.Tokens, request: http.SignInRequest) -> auth.SignIn<Text> {
+  auth.by_proof(auth.verify_token(request.bearer(), engineers), engineer_role)
+}
+
+pub fn main() {
+  system.private_file_modes()
+  host = settings.host("HOST") else "127.0.0.1"
+  port = settings.port("PORT") else 8080
+  engineers = config.tokens_from_env("ENGINEER_TOKENS")
+  http_config = http.Config { max_body: 65_536, staff_role: engineer_role }
+
+  // Check the settings first, since opening the data may upgrade it, and that can't be undone.
+  http_config.validate(host)
+  with saved_state.Store = database.open() {
+    cores.each(config.core_count(port), _ => {
+      http.serve(
+        host,
+        port,
+        http_config,
+        request => sign_in(engineers, request),
+        http.coded_errors,
+        add_routes,
+        store: database.upkeep(),
+      )
+    })
+  }
+}

@@ -1,0 +1,25 @@
+// What the scenes share. Each runs the real server, and begins on 2027-03-01 at 09:00 UTC.
+import json
+import server/scenarios { Reply, TestClient, as_user }
+import ./main
+
+pub fn with_server(scene: fn()) {
+  scenarios.run(main.main, settings: ["ENGINEER_TOKENS=ann:[REDACTED]"], scene)
+}
+
+pub fn engineer() -> TestClient {
+  as_user("ann").with_header("authorization", "Bearer [REDACTED]")
+}
+
+pub fn add_campaign(
+  name: Str = "move",
+  from: Str = "2001:db8:a::/48",
+  to: Str = "2001:db8:b:100::/56",
+  start_date: Str = "2027-03-03",
+) -> Reply {
+  body = json.object().put("name", name).put("old_prefix", from).put("new_prefix", to)
+  engineer().post("/campaigns", body.put("start_date", start_date).finish())
+}
+
+// A refusal's status and code, as in "409 name_taken".
+pub fn refusal(reply: Reply) -> Text { "{reply.status()} {reply.text_at("error")}" }
