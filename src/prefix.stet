@@ -1,4 +1,4 @@
-// IPv6 prefixes.
+// IPv6 prefixes, and the subnets under them.
 import addr
 import u128 { U128 }
 
@@ -38,4 +38,48 @@ pub fn Prefix.of(first: U128, length: Length) -> Prefix? {
 pub fn Prefix.overlaps(self, other: Prefix) -> Bool {
   bits_below = 128 - min(@length, other.length)
   @first.shr(bits_below) == other.first.shr(bits_below)
+}
+
+// The bits between a provider's prefix and the 64th. It's written in hex, as it is in an address.
+pub data SubnetId { bits: u64 }
+
+pub SubnetId is Shown {
+  fn text(self) -> Text { @bits.hex(1) }
+}
+
+pub SubnetId is FromText {
+  misfit = `must be 1 to 16 hex digits, such as "2a"`
+
+  fn read(text: Str) -> SubnetId? {
+    if text.is_empty() or text.size > 16 { return none }
+    var bits: u64 = 0
+    for byte in text.bytes { bits = (bits <<% 4) | u64(try byte.to_digit(16)) }
+    SubnetId { bits }
+  }
+}
+
+// How many bits this prefix leaves for a subnet ID.
+pub fn Prefix.id_width(self) -> Int { subnet_length - @length }
+
+pub fn Prefix.has_room_for(self, id: SubnetId) -> Bool { id.bits >> @id_width() == 0 }
+
+// Returns the /64 with this ID, or none if the ID is wider than the prefix leaves room for.
+pub fn Prefix.subnet(self, id: SubnetId) -> Prefix? {
+  claim (result is not none) == (id.bits < u64(1) << (64 - @length))
+  claim if result is some(net) {
+    net.length == 64
+      and net.first.high >> (64 - @length) == @first.high >> (64 - @length)
+      and net.first.high & ((u64(1) << (64 - @length)) - 1) == id.bits
+  }
+
+  if not @has_room_for(id) { return none }
+  id_in_place = U128 { low: id.bits }.shl(128 - subnet_length)
+  Prefix { first: @first.bit_or(id_in_place), length: subnet_length }
+}
+
+// Renumbering never puts two subnets on the same addresses.
+pub proof fn subnets_stay_apart(provider: Prefix, a: SubnetId, b: SubnetId) {
+  claim if provider.subnet(a) is some(one) and provider.subnet(b) is some(other) {
+    one.overlaps(other) == (a == b)
+  }
 }

@@ -24,3 +24,34 @@ test "prefixes overlap when one is under the other" {
   expect not wide.overlaps(parsed("2001:db8:b::/48"))
   expect not narrow.overlaps(parsed("2001:db8:a:fe00::/56"))
 }
+
+fn mapped(provider: Str, id: Str) -> Text? {
+  net = try parsed(provider).subnet(SubnetId.read(id) else panic("that's an ID"))
+  "{net}"
+}
+
+test "a subnet keeps its ID under a prefix of any length" {
+  expect mapped("2001:db8:a::/48", "2a") == "2001:db8:a:2a::/64"
+  expect mapped("2001:db8:b:100::/56", "002A") == "2001:db8:b:12a::/64"
+  expect mapped("2001:db8::/32", "1002a") == "2001:db8:1:2a::/64"
+  expect mapped("2001:db8:0:80::/57", "7f") == "2001:db8:0:ff::/64"
+  expect mapped("2001:db8:0:1::/64", "0") == "2001:db8:0:1::/64"
+  expect mapped("8000::/1", "7fffffffffffffff") == "ffff:ffff:ffff:ffff::/64"
+}
+
+test "an ID that's one bit too wide is refused" {
+  expect mapped("2001:db8:b:100::/56", "100") is none
+  expect mapped("2001:db8:0:80::/57", "80") is none
+  expect mapped("2001:db8:0:1::/64", "1") is none
+  expect mapped("8000::/1", "8000000000000000") is none
+}
+
+expect SubnetId.read(each("", "0x2a", "-1", "+1", "g", " 1", "10000000000000000")) is none
+
+test "an ID reads back as it's printed" (id: SubnetId) { expect SubnetId.read("{id}") == id }
+
+test "a prefix reads back as it's printed" (high: u64, length: Length) {
+  first = U128 { high }.shr(128 - length).shl(128 - length)
+  provider = Prefix.of(first, length) else panic("the bits after it were cleared")
+  expect Prefix.read("{provider}") == provider
+}
