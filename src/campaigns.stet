@@ -4,16 +4,52 @@ import json { Json }
 import time { Date }
 import server/http { Created, Reply, Request, Response, Staff }
 import server/verbs { Verbs }
+import ./lifetimes
 import ./prefix { Prefix }
-import ./state { database, Campaign, Name, State }
+import ./state { database, Campaign, FullLifetimes, Name, State }
 
 const max_campaigns = 100
 
-pub fn add_routes(edit router: http.Router<Text>) { router.write("POST /campaigns", create) }
+pub fn add_routes(edit router: http.Router<Text>) {
+  router.write("POST /campaigns", create)
+  router.read("GET /campaigns", list)
+  router.read("GET /campaigns/:campaign", show)
+}
 
-data CampaignBody is Json { name: Name, old_prefix: Prefix, new_prefix: Prefix, start_date: Date }
+data CampaignView is Json {
+  name: Text,
+  old_prefix: Prefix,
+  new_prefix: Prefix,
+  start_date: Date,
+  lifetimes: FullLifetimes,
+}
 
-fn create(caller: Staff<Text>, request: Request, body: CampaignBody) -> Response {
+data CampaignList is Json { campaigns: List<CampaignView> }
+
+fn view(name: Str, plan: Campaign) -> CampaignView {
+  Campaign { old_prefix, new_prefix, start_date, lifetimes: full } = plan
+  CampaignView { name, old_prefix, new_prefix, start_date, lifetimes: full }
+}
+
+fn list(_: Staff<Text>, request: Request) -> CampaignList {
+  database.read(request, state => {
+    CampaignList { campaigns: state.campaigns.all().map(row => view(row.key(), row.value())) }
+  })
+}
+
+fn show(_: Staff<Text>, request: Request, campaign: Str) -> CampaignView {
+  database.read(request, state => view(campaign, state.campaign(campaign)))
+}
+
+data NewCampaign is Json {
+  name: Name,
+  old_prefix: Prefix,
+  new_prefix: Prefix,
+  start_date: Date,
+  lifetimes: FullLifetimes = lifetimes.usual,
+}
+
+fn create(caller: Staff<Text>, request: Request, body: NewCampaign) -> Response {
   database.write(request, caller, (state, _) => {
     if state.campaigns.has(body.name) {
       fail error.conflict("There's already a campaign with that name.", code: "name_taken")
@@ -27,11 +63,12 @@ fn create(caller: Staff<Text>, request: Request, body: CampaignBody) -> Response
       old_prefix: body.old_prefix,
       new_prefix: body.new_prefix,
       start_date: body.start_date,
+      lifetimes: body.lifetimes,
     }
 
     check_prefixes(state, body.name, plan)
     state.campaigns.insert(body.name, plan)
-    Created(copy body).respond()
+    Created(view(body.name, plan)).respond()
   })
 }
 

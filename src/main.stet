@@ -7,12 +7,14 @@ import server/config
 import server/http
 import server/saved_state
 import ./campaigns
+import ./sites
 import ./state { database }
 
 const engineer_role = 1
 
 fn add_routes(edit router: http.Router<Text>) {
   campaigns.add_routes(edit router)
+  sites.add_routes(edit router)
   router.health("/healthz", () => true)
 }
 

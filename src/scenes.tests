@@ -21,5 +21,10 @@ pub fn add_campaign(
   engineer().post("/campaigns", body.put("start_date", start_date).finish())
 }
 
+pub fn add_site(name: Str, cutover_date: Str = "2027-04-01") -> Reply {
+  body = json.object().put("name", name).put("cutover_date", cutover_date)
+  engineer().post("/campaigns/move/sites", body.finish())
+}
+
 // A refusal's status and code, as in "409 name_taken".
 pub fn refusal(reply: Reply) -> Text { "{reply.status()} {reply.text_at("error")}" }

@@ -1,7 +1,9 @@
 // The stored data, and the rules that every change to it follows.
+import error
 import time { Date }
 import server/saved_state { Tx }
 import server/store
+import ./lifetimes { Lifetimes }
 import ./prefix { Prefix }
 
 // Names go in paths and in routers' configuration, so they have one spelling and need no escaping.
@@ -15,22 +17,56 @@ fn is_name(text: Str) -> Bool {
     and text.bytes.all(byte => byte is 'a'..='z' | '0'..='9' | '.' | '-' | '_')
 }
 
-pub data Campaign { old_prefix: Prefix, new_prefix: Prefix, start_date: Date }
+// What a prefix is advertised with when its cutover is far off, or it has none.
+pub type FullLifetimes = Lifetimes where it.preferred > 0, "the preferred lifetime can't be 0"
 
-pub type State { pub campaigns: store.Table<Text, Campaign> = store.Table() }
+pub data Campaign {
+  old_prefix: Prefix,
+  new_prefix: Prefix,
+  start_date: Date,
+  lifetimes: FullLifetimes,
+}
+
+// Whether the new prefix would start before the old one stopped being preferred.
+pub fn Campaign.allows_cutover(self, cutover: Date) -> Bool {
+  time.days_between(@start_date, cutover) >= lifetimes.min_overlap_days
+}
+
+pub data Site { cutover_date: Date }
+
+pub type State {
+  pub campaigns: store.Table<Text, Campaign> = store.Table(),
+  pub sites: store.Table<(Text, Text), Site> = store.Table(),  // by campaign and name
+}
+
 pub State is store.Tables
 
 pub const database = saved_state.Database<State>.new()
 
+pub fn State.campaign(self, name: Str) -> Campaign {
+  @campaigns.get(name) else fail error.not_found("There's no such campaign.")
+}
+
+pub fn State.site(self, campaign: Str, name: Str) -> Site {
+  @sites.get((campaign, name)) else fail error.not_found("There's no such site.")
+}
+
 pub State is saved_state.Stored {
   fn rules(before: State, after: State, edit tx: Tx) {
     // A new table won't compile until it's listed here.
-    State { campaigns } = after
+    State { campaigns, sites } = after
 
     same_old_prefix = campaigns.all_changes(before.campaigns, (_, was, now) => {
       was is none or now is none or was?.old_prefix == now?.old_prefix
     })
 
     tx.guard_rule("a campaign's old prefix never changes", same_old_prefix)
+
+    after_start = sites.all_changes(before.sites, ((campaign, _), _, now) => {
+      site = now else return true
+      campaigns.get(campaign) is some(plan) and plan.allows_cutover(site.cutover_date)
+    })
+
+    tx.guard_rule("a site's cutover comes well after its campaign's start", after_start)
   }
 }

@@ -1,0 +1,67 @@
+// The routes for a campaign's sites, each of which has its own cutover date.
+import error
+import json { Json }
+import time { Date }
+import server/http { Created, Reply, Request, Response, Staff }
+import server/verbs { Verbs }
+import ./lifetimes { min_overlap_days }
+import ./state { database, Campaign, Name, Site, State }
+
+const max_sites = 10_000
+
+pub fn add_routes(edit router: http.Router<Text>) {
+  router.write("POST /campaigns/:campaign/sites", create)
+  router.read("GET /campaigns/:campaign/sites", list)
+  router.read("GET /campaigns/:campaign/sites/:site", show)
+}
+
+data SiteView is Json { name: Text, cutover_date: Date }
+data SiteList is Json { sites: List<SiteView> }
+
+fn view(name: Str, site: Site) -> SiteView { SiteView { name, cutover_date: site.cutover_date } }
+
+fn list(_: Staff<Text>, request: Request, campaign: Str) -> SiteList {
+  database.read(request, state => {
+    _ = state.campaign(campaign)
+    rows = state.sites.all().under(campaign)
+    SiteList { sites: rows.map(row => view(row.key().1, row.value())) }
+  })
+}
+
+fn show(_: Staff<Text>, request: Request, campaign: Str, site: Str) -> SiteView {
+  database.read(request, state => view(site, state.site(campaign, site)))
+}
+
+data NewSite is Json { name: Name, cutover_date: Date }
+
+fn create(caller: Staff<Text>, request: Request, campaign: Str, new: NewSite) -> Response {
+  database.write(request, caller, (state, tx) => {
+    plan = state.campaign(campaign)
+    if state.sites.has((campaign, new.name)) {
+      fail error.conflict("The campaign already has a site with that name.", code: "name_taken")
+    }
+
+    if state.sites.count_under(campaign) >= max_sites {
+      fail error.conflict("A campaign can have at most {max_sites} sites.", code: "over_quota")
+    }
+
+    check_cutover(plan, new.cutover_date, time.date(tx.now))
+    site = Site { cutover_date: new.cutover_date }
+    state.sites.insert((campaign, new.name), site)
+    Created(view(new.name, site)).respond()
+  })
+}
+
+fn check_cutover(plan: Campaign, cutover: Date, today: Date) {
+  // A mistyped year would otherwise withdraw the old prefix at the next fetch, and for good.
+  if cutover < today {
+    fail error.conflict("That date has passed.", code: "cutover_in_past")
+  }
+
+  if not plan.allows_cutover(cutover) {
+    fail error.conflict(
+      "A cutover has to be at least {min_overlap_days} days after the new prefix starts.",
+      code: "cutover_too_near_start",
+    )
+  }
+}
