@@ -9,12 +9,14 @@ import server/saved_state
 import ./campaigns
 import ./sites
 import ./state { database }
+import ./subnets
 
 const engineer_role = 1
 
 fn add_routes(edit router: http.Router<Text>) {
   campaigns.add_routes(edit router)
   sites.add_routes(edit router)
+  subnets.add_routes(edit router)
   router.health("/healthz", () => true)
 }
 

@@ -43,6 +43,8 @@ pub fn Prefix.overlaps(self, other: Prefix) -> Bool {
 // The bits between a provider's prefix and the 64th. It's written in hex, as it is in an address.
 pub data SubnetId { bits: u64 }
 
+pub SubnetId is Ordered
+
 pub SubnetId is Shown {
   fn text(self) -> Text { @bits.hex(1) }
 }

@@ -26,5 +26,19 @@ pub fn add_site(name: Str, cutover_date: Str = "2027-04-01") -> Reply {
   engineer().post("/campaigns/move/sites", body.finish())
 }
 
+pub fn add_subnet(id: Str, site: Str = "oslo", routers: List<Text> = ["r1"]) -> Reply {
+  body = json.object().put("id", id).put("site", site).put("routers", routers)
+  engineer().post("/campaigns/move/subnets", body.finish())
+}
+
+// Begins with the campaign "move", which starts on 3 March, and its site "oslo", which cuts over on
+// 1 April.
+pub fn with_plan(scene: fn()) {
+  with_server(() => {
+    expect add_campaign().status() == 201 and add_site("oslo").status() == 201
+    scene()
+  })
+}
+
 // A refusal's status and code, as in "409 name_taken".
 pub fn refusal(reply: Reply) -> Text { "{reply.status()} {reply.text_at("error")}" }

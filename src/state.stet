@@ -4,7 +4,7 @@ import time { Date }
 import server/saved_state { Tx }
 import server/store
 import ./lifetimes { Lifetimes }
-import ./prefix { Prefix }
+import ./prefix { Prefix, SubnetId }
 
 // Names go in paths and in routers' configuration, so they have one spelling and need no escaping.
 pub type Name = Text
@@ -32,11 +32,36 @@ pub fn Campaign.allows_cutover(self, cutover: Date) -> Bool {
   time.days_between(@start_date, cutover) >= lifetimes.min_overlap_days
 }
 
+pub fn Campaign.has_room_for(self, id: SubnetId) -> Bool {
+  @old_prefix.has_room_for(id) and @new_prefix.has_room_for(id)
+}
+
+// A stored subnet's old /64 and its new one.
+pub fn Campaign.prefixes_of(self, id: SubnetId) -> (Prefix, Prefix) {
+  (some(old_net), some(new_net)) = (@old_prefix.subnet(id), @new_prefix.subnet(id))
+    else panic("a stored subnet's ID fits both prefixes")
+  (old_net, new_net)
+}
+
 pub data Site { cutover_date: Date }
+
+pub type Routers = List<Name>
+  where it.size <= 8 and Set.of(it).size == it.size, "must be at most 8 names, each listed once"
+
+pub data Subnet { site: Name, routers: Routers }
+
+pub data SubnetIndexes { router: store.Index<Text> }
+
+SubnetIndexes is store.Indexes<(Text, SubnetId), Subnet> {
+  fn add_keys(edit self, _key: (Text, SubnetId), subnet: Subnet) {
+    for name in subnet.routers { @router.add(name) }
+  }
+}
 
 pub type State {
   pub campaigns: store.Table<Text, Campaign> = store.Table(),
   pub sites: store.Table<(Text, Text), Site> = store.Table(),  // by campaign and name
+  pub subnets: store.Table<(Text, SubnetId), Subnet, store.InMemory, SubnetIndexes> = store.Table(),
 }
 
 pub State is store.Tables
@@ -51,10 +76,14 @@ pub fn State.site(self, campaign: Str, name: Str) -> Site {
   @sites.get((campaign, name)) else fail error.not_found("There's no such site.")
 }
 
+pub fn State.subnet(self, campaign: Str, id: SubnetId) -> Subnet {
+  @subnets.get((campaign, id)) else fail error.not_found("There's no such subnet.")
+}
+
 pub State is saved_state.Stored {
   fn rules(before: State, after: State, edit tx: Tx) {
     // A new table won't compile until it's listed here.
-    State { campaigns, sites } = after
+    State { campaigns, sites, subnets } = after
 
     same_old_prefix = campaigns.all_changes(before.campaigns, (_, was, now) => {
       was is none or now is none or was?.old_prefix == now?.old_prefix
@@ -68,5 +97,14 @@ pub State is saved_state.Stored {
     })
 
     tx.guard_rule("a site's cutover comes well after its campaign's start", after_start)
+
+    has_place = subnets.all_changes(before.subnets, ((campaign, id), _, now) => {
+      subnet = now else return true
+      campaigns.get(campaign) is some(plan)
+        and plan.has_room_for(id)
+        and sites.has((campaign, subnet.site))
+    })
+
+    tx.guard_rule("a subnet has a site, and its ID fits both prefixes", has_place)
   }
 }
