@@ -7,6 +7,7 @@ import server/config
 import server/http
 import server/saved_state
 import ./campaigns
+import ./routers
 import ./sites
 import ./state { database }
 import ./subnets
@@ -17,11 +18,20 @@ fn add_routes(edit router: http.Router<Text>) {
   campaigns.add_routes(edit router)
   sites.add_routes(edit router)
   subnets.add_routes(edit router)
+  routers.add_routes(edit router)
   router.health("/healthz", () => true)
 }
 
-fn sign_in(engineers: config.Tokens, request: http.SignInRequest) -> auth.SignIn<Text> {
-  auth.by_proof(auth.verify_token(request.bearer(), engineers), engineer_role)
+fn sign_in(
+  engineers: config.Tokens,
+  scripts: config.Tokens,
+  request: http.SignInRequest,
+) -> auth.SignIn<Text> {
+  if auth.verify_token(request.bearer(), engineers) is some(proof) {
+    return auth.by_proof(proof, engineer_role)
+  }
+
+  auth.by_token(request.bearer(), scripts)
 }
 
 pub fn main() {
@@ -29,6 +39,7 @@ pub fn main() {
   host = settings.host("HOST") else "127.0.0.1"
   port = settings.port("PORT") else 8080
   engineers = config.tokens_from_env("ENGINEER_TOKENS")
+  scripts = config.tokens_from_env("SCRIPT_TOKENS")
   http_config = http.Config { max_body: 65_536, staff_role: engineer_role }
 
   // Check the settings first, since opening the data may upgrade it, and that can't be undone.
@@ -39,7 +50,7 @@ pub fn main() {
         host,
         port,
         http_config,
-        request => sign_in(engineers, request),
+        request => sign_in(engineers, scripts, request),
         http.coded_errors,
         add_routes,
         store: database.upkeep(),

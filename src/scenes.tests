@@ -3,12 +3,23 @@ import json
 import server/scenarios { Reply, TestClient, as_user }
 import ./main
 
+const engineer_token = "[REDACTED]"
+pub const script_token = "cron-0123456789abcdef"
+
 pub fn with_server(scene: fn()) {
-  scenarios.run(main.main, settings: ["ENGINEER_TOKENS=ann:[REDACTED]"], scene)
+  scenarios.run(
+    main.main,
+    settings: ["ENGINEER_TOKENS=ann:{engineer_token}", "SCRIPT_TOKENS=cron:{script_token}"],
+    scene,
+  )
 }
 
 pub fn engineer() -> TestClient {
-  as_user("ann").with_header("authorization", "Bearer [REDACTED]")
+  as_user("ann").with_header("authorization", "Bearer {engineer_token}")
+}
+
+pub fn script() -> TestClient {
+  as_user("cron").with_header("authorization", "Bearer {script_token}")
 }
 
 pub fn add_campaign(
@@ -38,6 +49,21 @@ pub fn with_plan(scene: fn()) {
     expect add_campaign().status() == 201 and add_site("oslo").status() == 201
     scene()
   })
+}
+
+// Fetches, and returns each subnet's old lifetimes as (preferred, valid), which have to be whole
+// days.
+pub fn fetch_days(router: Str = "r1") -> List<(Int, Int)> {
+  reply = script().post("/routers/{router}/fetch", "")
+  var days = List<(Int, Int)>()
+  for i in 0..reply.int_at("subnets.size") {
+    path = "subnets.{i}.advertise.old_prefix.lifetimes"
+    (preferred, valid) = (reply.int_at("{path}.preferred"), reply.int_at("{path}.valid"))
+    expect preferred % 86_400 == 0 and valid % 86_400 == 0
+    days.push((preferred / 86_400, valid / 86_400))
+  }
+
+  days
 }
 
 // A refusal's status and code, as in "409 name_taken".

@@ -27,6 +27,10 @@ pub data Campaign {
   lifetimes: FullLifetimes,
 }
 
+pub fn Campaign.has_started(self, today: Date) -> Bool {
+  time.days_between(@start_date, today) >= 0
+}
+
 // Whether the new prefix would start before the old one stopped being preferred.
 pub fn Campaign.allows_cutover(self, cutover: Date) -> Bool {
   time.days_between(@start_date, cutover) >= lifetimes.min_overlap_days
@@ -43,12 +47,25 @@ pub fn Campaign.prefixes_of(self, id: SubnetId) -> (Prefix, Prefix) {
   (old_net, new_net)
 }
 
-pub data Site { cutover_date: Date }
+// `promised_until` is the latest that a host could hold the old prefix for, by the answers so far.
+pub data Site { cutover_date: Date, promised_until: Moment? = none }
+
+// Whether `promised_until` already covers a host that holds the old prefix until `expiry`.
+pub fn Site.has_promised(self, expiry: Moment?) -> Bool {
+  end = expiry else return true
+  @promised_until is some(promised) and end <= promised
+}
+
+pub fn Site.keeps_its_promise(self) -> Bool {
+  promised = @promised_until else return true
+  promised <= @cutover_date.start_of_day()
+}
 
 pub type Routers = List<Name>
   where it.size <= 8 and Set.of(it).size == it.size, "must be at most 8 names, each listed once"
 
-pub data Subnet { site: Name, routers: Routers }
+// `last_fetched` has the old prefix's lifetimes in the latest answer to any of its routers.
+pub data Subnet { site: Name, routers: Routers, last_fetched: Lifetimes? = none }
 
 pub data SubnetIndexes { router: store.Index<Text> }
 
@@ -106,5 +123,19 @@ pub State is saved_state.Stored {
     })
 
     tx.guard_rule("a subnet has a site, and its ID fits both prefixes", has_place)
+
+    never_up = subnets.all_changes(before.subnets, (_, was, now) => {
+      earlier = was?.last_fetched else return true
+      now?.last_fetched is some(later) and later.is_within(earlier)
+    })
+
+    tx.guard_rule("a subnet's lifetimes never increase", never_up)
+
+    in_time = sites.all_changes(before.sites, (_, was, now) => {
+      site = now else return true
+      site.keeps_its_promise() and site.has_promised(was?.promised_until)
+    })
+
+    tx.guard_rule("nothing that was advertised outlasts its site's cutover", in_time)
   }
 }

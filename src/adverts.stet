@@ -1,0 +1,67 @@
+// What a subnet's routers should advertise on a day.
+import json { Json }
+import time { Date }
+import ./lifetimes { Lifetimes }
+import ./prefix { Prefix, SubnetId }
+import ./state { Campaign, Site, State, Subnet }
+
+pub data Advert is Json { prefix: Prefix, lifetimes: Lifetimes }
+
+// `new_prefix` is none until its start date.
+pub data Adverts { old_prefix: Advert, new_prefix: Advert? }
+pub Adverts is Json { writes_null = true }
+
+// Works out the day's answer without saving it, as for an engineer who is only looking.
+pub fn on_day(today: Date, plan: Campaign, site: Site, id: SubnetId, subnet: Subnet) -> Adverts {
+  claim plan.old_prefix.subnet(id) == result.old_prefix.prefix
+  claim if subnet.last_fetched is some(last) {
+    result.old_prefix.lifetimes.valid <= last.valid
+      and result.old_prefix.lifetimes.preferred <= last.preferred
+  }
+
+  claim if result.old_prefix.lifetimes.valid > 0 {
+    result.old_prefix.lifetimes.valid <= (time.days_between(today, site.cutover_date) - 2) * 86_400
+  }
+
+  claim (result.new_prefix is not none) == (time.days_between(plan.start_date, today) >= 0)
+  claim if result.new_prefix is some(advert) {
+    plan.new_prefix.subnet(id) == advert.prefix and advert.lifetimes == plan.lifetimes
+  }
+
+  // Starting from the last answer keeps lifetimes down if the cutover or the clock has moved since.
+  ceiling = subnet.last_fetched else plan.lifetimes
+  (old_net, new_net) = plan.prefixes_of(id)
+  Adverts {
+    old_prefix: Advert { prefix: old_net, lifetimes: ceiling.decayed(today, site.cutover_date) },
+    new_prefix: if plan.has_started(today) {
+      Advert { prefix: new_net, lifetimes: plan.lifetimes }
+    } else {
+      none
+    },
+  }
+}
+
+// Returns the day's answer for a router, and records it so that later answers and edits honor it.
+pub fn issue(edit state: State, campaign: Str, id: SubnetId, today: Date) -> Adverts {
+  claim if succeeds {
+    state.subnets.row((campaign, id)) is some(saved)
+      and saved.last_fetched == result.old_prefix.lifetimes
+      and state.sites.row((campaign, saved.site)) is some(saved_site)
+      and saved_site.has_promised(result.old_prefix.lifetimes.expiry(today))
+  }
+
+  var subnet = state.subnet(campaign, id), site = state.site(campaign, subnet.site)
+  answer = on_day(today, state.campaign(campaign), site, id, subnet)
+  given = answer.old_prefix.lifetimes
+  if not site.has_promised(given.expiry(today)) {
+    site.promised_until = given.expiry(today)
+    state.sites.put((campaign, subnet.site), site)
+  }
+
+  if subnet.last_fetched != given {
+    subnet.last_fetched = given
+    state.subnets.put((campaign, id), subnet)
+  }
+
+  answer
+}

@@ -1,0 +1,75 @@
+import server/scenarios { anonymous, day, kill, move_clock, power_loss, start }
+import ./scenes { add_site, add_subnet, engineer, fetch_days, refusal, script, with_plan }
+
+with scenarios
+
+test "a router gets the old prefix, and the new one from its start date" {
+  with_plan(() => {
+    expect add_subnet("2a").status() == 201
+    move_clock(day + 14h + 59m)
+    eve = script().post("/routers/r1/fetch", "")
+    expect eve.text_at("date") == "2027-03-02"
+    expect eve.text_at("use_until") == "2027-03-04T00:00:00.000Z"
+    expect eve.json_at("subnets.0.advertise.new_prefix") == "null"
+    expect eve.json_at("subnets.0.advertise.old_prefix")
+      == `{"prefix":"2001:db8:a:2a::/64","lifetimes":{"preferred":604800,"valid":2419200}}`
+
+    move_clock(1m)
+    expect script().post("/routers/r1/fetch", "").json_at("subnets.0.advertise.new_prefix")
+      == `{"prefix":"2001:db8:b:12a::/64","lifetimes":{"preferred":604800,"valid":2592000}}`
+  })
+}
+
+test "a router gets only its own subnets, each by its own site's cutover" {
+  with_plan(() => {
+    expect add_site("bergen", "2027-03-10").status() == 201
+    expect add_subnet("1", "oslo", ["r1", "r2"]).status() == 201
+    expect add_subnet("2", "bergen", ["r2"]).status() == 201
+    expect fetch_days("r1") == [(7, 29)]
+    expect fetch_days("r2") == [(7, 29), (6, 7)]
+    expect refusal(script().post("/routers/r3/fetch", "")) == "404 not_found"
+  })
+}
+
+test "lifetimes don't go up when the power fails and the clock is set back" {
+  with_plan(() => {
+    expect add_subnet("1", "oslo", ["r1", "r2"]).status() == 201
+    move_clock(day * 24)
+    expect fetch_days("r1") == [(4, 5)]
+    power_loss()
+    move_clock(day * -10)
+    start([])
+    expect fetch_days("r1") == [(4, 5)] and fetch_days("r2") == [(4, 5)]
+  })
+}
+
+test "whatever fails, an answer that was sent is remembered" {
+  with_plan(() => {
+    expect add_subnet("1").status() == 201
+    move_clock(day * 24)
+    reply = simulate(() => script().post("/routers/r1/fetch", ""))
+    kill()
+    move_clock(day * -10)
+    start([])
+    if reply.end is :status(200) { expect fetch_days("r1") == [(4, 5)] }
+  })
+}
+
+test "a script that repeats an idempotency key still gets today's answer" {
+  with_plan(() => {
+    expect add_subnet("1").status() == 201
+    client = script().with_header("idempotency-key", "daily")
+    expect client.post("/routers/r1/fetch", "").text_at("date") == "2027-03-01"
+    move_clock(16h)
+    expect client.post("/routers/r1/fetch", "").text_at("date") == "2027-03-02"
+  })
+}
+
+test "a script can fetch but can't see the plan, and a stranger can do neither" {
+  with_plan(() => {
+    expect add_subnet("1").status() == 201
+    expect script().get("/campaigns").status() == 403
+    expect anonymous().post("/routers/r1/fetch", "").status() == 401
+    expect engineer().post("/routers/r1/fetch", "").status() == 200
+  })
+}
