@@ -37,6 +37,11 @@ pub fn add_site(name: Str, cutover_date: Str = "2027-04-01") -> Reply {
   engineer().post("/campaigns/move/sites", body.finish())
 }
 
+pub fn move_cutover(site: Str, cutover_date: Str) -> Reply {
+  body = json.object().put("cutover_date", cutover_date)
+  engineer().patch("/campaigns/move/sites/{site}", body.finish())
+}
+
 pub fn add_subnet(id: Str, site: Str = "oslo", routers: List<Text> = ["r1"]) -> Reply {
   body = json.object().put("id", id).put("site", site).put("routers", routers)
   engineer().post("/campaigns/move/subnets", body.finish())

@@ -13,12 +13,17 @@ pub fn add_routes(edit router: http.Router<Text>) {
   router.write("POST /campaigns/:campaign/sites", create)
   router.read("GET /campaigns/:campaign/sites", list)
   router.read("GET /campaigns/:campaign/sites/:site", show)
+  router.write("PATCH /campaigns/:campaign/sites/:site", reschedule)
 }
 
-data SiteView is Json { name: Text, cutover_date: Date }
+data SiteView { name: Text, cutover_date: Date, promised_until: Moment? }
+SiteView is Json { writes_null = true }
+
 data SiteList is Json { sites: List<SiteView> }
 
-fn view(name: Str, site: Site) -> SiteView { SiteView { name, cutover_date: site.cutover_date } }
+fn view(name: Str, site: Site) -> SiteView {
+  SiteView { name, cutover_date: site.cutover_date, promised_until: site.promised_until }
+}
 
 fn list(_: Staff<Text>, request: Request, campaign: Str) -> SiteList {
   database.read(request, state => {
@@ -50,6 +55,34 @@ fn create(caller: Staff<Text>, request: Request, campaign: Str, new: NewSite) ->
     state.sites.insert((campaign, new.name), site)
     Created(view(new.name, site)).respond()
   })
+}
+
+data NewCutover is Json { cutover_date: Date }
+
+fn reschedule(
+  caller: Staff<Text>,
+  request: Request,
+  campaign: Str,
+  site: Str,
+  new: NewCutover,
+) -> Response {
+  database.write(request, caller, (state, tx) => {
+    moved = Site { ..state.site(campaign, site), cutover_date: new.cutover_date }
+    check_cutover(state.campaign(campaign), moved.cutover_date, time.date(tx.now))
+    check_promise(moved)
+    state.sites.put((campaign, site), moved)
+    http.json_of(200, view(site, moved))
+  })
+}
+
+// A lifetime can't be taken back from a host that has already heard it.
+fn check_promise(site: Site) {
+  if not site.keeps_its_promise() {
+    fail error.conflict(
+      "Lifetimes that routers have already fetched would outlast that cutover. See the site's promised_until.",
+      code: "already_advertised",
+    )
+  }
 }
 
 fn check_cutover(plan: Campaign, cutover: Date, today: Date) {

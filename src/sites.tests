@@ -1,5 +1,9 @@
-import server/scenarios { kill, start }
-import ./scenes { add_campaign, add_site, engineer, refusal, with_server }
+import tasks
+import server/scenarios { day, kill, move_clock, start }
+import ./scenes {
+  add_campaign, add_site, add_subnet, engineer, fetch_days, move_cutover, refusal, with_plan,
+  with_server,
+}
 
 with scenarios
 
@@ -27,5 +31,45 @@ test "a cutover can't be in the past, or leave a day with no preferred prefix" {
     expect refusal(add_site("oslo", "2027-03-02")) == "409 cutover_too_near_start"
     expect refusal(add_site("oslo", "2027-03-05")) == "409 cutover_too_near_start"
     expect add_site("oslo", "2027-03-06").status() == 201
+  })
+}
+
+test "a postponed cutover holds lifetimes where they were, until it's near again" {
+  with_plan(() => {
+    expect add_subnet("1").status() == 201
+    move_clock(day * 24)
+    expect fetch_days() == [(4, 5)]
+    expect move_cutover("oslo", "2027-05-01").status() == 200
+    expect fetch_days() == [(4, 5)]
+    move_clock(day * 30)
+    expect fetch_days() == [(4, 5)]
+    move_clock(day)
+    expect fetch_days() == [(3, 4)]
+  })
+}
+
+test "a cutover comes forward only as far as the fetched lifetimes allow" {
+  with_plan(() => {
+    expect add_subnet("1").status() == 201
+    expect refusal(move_cutover("oslo", "2027-03-05")) == "409 cutover_too_near_start"
+    expect move_cutover("oslo", "2027-03-06").status() == 200  // Nothing has been fetched yet.
+    expect move_cutover("oslo", "2027-12-01").status() == 200
+    expect fetch_days() == [(7, 30)]
+
+    expect refusal(move_cutover("oslo", "2027-04-01")) == "409 already_advertised"
+    expect move_cutover("oslo", "2027-04-02").text_at("promised_until")
+      == "2027-04-02T00:00:00.000Z"
+    expect fetch_days() == [(7, 30)]
+  })
+}
+
+test "when a fetch races an earlier cutover, either the move is refused or the answer obeys it" {
+  with_plan(() => {
+    expect add_subnet("1").status() == 201
+    (moved, days) = simulate(only: [], () => {
+      tasks.all(() => move_cutover("oslo", "2027-03-10").status(), () => fetch_days())
+    })
+
+    expect (moved == 200 and days == [(6, 7)]) or (moved == 409 and days == [(7, 29)])
   })
 }
