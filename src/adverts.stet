@@ -28,8 +28,15 @@ pub fn on_day(today: Date, plan: Campaign, site: Site, id: SubnetId, subnet: Sub
     plan.new_prefix.subnet(id) == advert.prefix and advert.lifetimes == plan.lifetimes
   }
 
+  claim if subnet.status is :retired { result.old_prefix.lifetimes.valid == 0 }
+
   // Starting from the last answer keeps lifetimes down if the cutover or the clock has moved since.
-  ceiling = subnet.last_fetched else plan.lifetimes
+  ceiling = if subnet.status is :retired {
+    lifetimes.withdrawn
+  } else {
+    subnet.last_fetched else plan.lifetimes
+  }
+
   (old_net, new_net) = plan.prefixes_of(id)
   Adverts {
     old_prefix: Advert { prefix: old_net, lifetimes: ceiling.decayed(today, site.cutover_date) },

@@ -47,6 +47,11 @@ pub fn add_subnet(id: Str, site: Str = "oslo", routers: List<Text> = ["r1"]) -> 
   engineer().post("/campaigns/move/subnets", body.finish())
 }
 
+pub fn set_status(id: Str, status: Str) -> Reply {
+  engineer()
+    .put("/campaigns/move/subnets/{id}/status", json.object().put("status", status).finish())
+}
+
 // Begins with the campaign "move", which starts on 3 March, and its site "oslo", which cuts over on
 // 1 April.
 pub fn with_plan(scene: fn()) {

@@ -5,7 +5,7 @@ import time { Date }
 import server/http { Created, Reply, Request, Response, Staff }
 import server/verbs { Verbs }
 import ./lifetimes { min_overlap_days }
-import ./state { database, Campaign, Name, Site, State }
+import ./state { database, Campaign, Name, Site, State, Status }
 
 const max_sites = 10_000
 
@@ -16,25 +16,37 @@ pub fn add_routes(edit router: http.Router<Text>) {
   router.write("PATCH /campaigns/:campaign/sites/:site", reschedule)
 }
 
-data SiteView { name: Text, cutover_date: Date, promised_until: Moment? }
+data Progress is Json { staged: Int, live: Int, retired: Int }
+
+data SiteView { name: Text, cutover_date: Date, promised_until: Moment?, subnets: Progress }
 SiteView is Json { writes_null = true }
 
 data SiteList is Json { sites: List<SiteView> }
 
-fn view(name: Str, site: Site) -> SiteView {
-  SiteView { name, cutover_date: site.cutover_date, promised_until: site.promised_until }
+fn count(state: State, campaign: Str, site: Str, status: Status) -> Int {
+  state.subnets.count_by(it => it.status, (campaign, site, status.name))
+}
+
+fn view(state: State, campaign: Str, name: Str, site: Site) -> SiteView {
+  subnets = Progress {
+    staged: count(state, campaign, name, :staged),
+    live: count(state, campaign, name, :live),
+    retired: count(state, campaign, name, :retired),
+  }
+
+  SiteView { name, cutover_date: site.cutover_date, promised_until: site.promised_until, subnets }
 }
 
 fn list(_: Staff<Text>, request: Request, campaign: Str) -> SiteList {
   database.read(request, state => {
     _ = state.campaign(campaign)
     rows = state.sites.all().under(campaign)
-    SiteList { sites: rows.map(row => view(row.key().1, row.value())) }
+    SiteList { sites: rows.map(row => view(state, campaign, row.key().1, row.value())) }
   })
 }
 
 fn show(_: Staff<Text>, request: Request, campaign: Str, site: Str) -> SiteView {
-  database.read(request, state => view(site, state.site(campaign, site)))
+  database.read(request, state => view(state, campaign, site, state.site(campaign, site)))
 }
 
 data NewSite is Json { name: Name, cutover_date: Date }
@@ -53,7 +65,7 @@ fn create(caller: Staff<Text>, request: Request, campaign: Str, new: NewSite) ->
     check_cutover(plan, new.cutover_date, time.date(tx.now))
     site = Site { cutover_date: new.cutover_date }
     state.sites.insert((campaign, new.name), site)
-    Created(view(new.name, site)).respond()
+    Created(view(state, campaign, new.name, site)).respond()
   })
 }
 
@@ -71,7 +83,7 @@ fn reschedule(
     check_cutover(state.campaign(campaign), moved.cutover_date, time.date(tx.now))
     check_promise(moved)
     state.sites.put((campaign, site), moved)
-    http.json_of(200, view(site, moved))
+    http.json_of(200, view(state, campaign, site, moved))
   })
 }
 

@@ -1,5 +1,6 @@
 // The stored data, and the rules that every change to it follows.
 import error
+import json { Json }
 import time { Date }
 import server/saved_state { Tx }
 import server/store
@@ -64,13 +65,39 @@ pub fn Site.keeps_its_promise(self) -> Bool {
 pub type Routers = List<Name>
   where it.size <= 8 and Set.of(it).size == it.size, "must be at most 8 names, each listed once"
 
-// `last_fetched` has the old prefix's lifetimes in the latest answer to any of its routers.
-pub data Subnet { site: Name, routers: Routers, last_fetched: Lifetimes? = none }
+pub type Status = staged | live | retired
+pub Status is Json
 
-pub data SubnetIndexes { router: store.Index<Text> }
+// A subnet that went live can be taken back, but its retirement is final, since that takes the old
+// prefix's lifetimes to 0.
+pub table Status.may_become(self, next: Status) -> Bool {
+  :staged  | :retired => false
+  :retired | :retired => true
+  :retired | _        => false
+  _        | _        => true
+}
+
+// `last_fetched` has the old prefix's lifetimes in the latest answer to any of its routers.
+pub data Subnet {
+  site: Name,
+  routers: Routers,
+  status: Status = :staged,
+  last_fetched: Lifetimes? = none,
+}
+
+// Whether the subnet is at that site and has that status. None stands for any.
+pub fn Subnet.matches(self, site: Name?, status: Status?) -> Bool {
+  (site is none or site == @site) and (status is none or status == @status)
+}
+
+pub data SubnetIndexes {
+  router: store.Index<Text>,
+  status: store.Index<(Text, Text, Text)>,  // by campaign, site and status
+}
 
 SubnetIndexes is store.Indexes<(Text, SubnetId), Subnet> {
-  fn add_keys(edit self, _key: (Text, SubnetId), subnet: Subnet) {
+  fn add_keys(edit self, key: (Text, SubnetId), subnet: Subnet) {
+    @status.add((key.0, subnet.site, subnet.status.name))
     for name in subnet.routers { @router.add(name) }
   }
 }
@@ -130,6 +157,13 @@ pub State is saved_state.Stored {
     })
 
     tx.guard_rule("a subnet's lifetimes never increase", never_up)
+
+    in_order = subnets.all_changes(before.subnets, (_, was, now) => {
+      (some(earlier), some(later)) = (was, now) else return true
+      earlier.status.may_become(later.status)
+    })
+
+    tx.guard_rule("a subnet is live before it's retired, and then stays retired", in_order)
 
     in_time = sites.all_changes(before.sites, (_, was, now) => {
       site = now else return true

@@ -1,10 +1,12 @@
 // The routes for a campaign's subnets.
 import error
 import json { Json }
+import time { Date }
 import server/http { Created, Reply, Request, Response, Staff }
 import server/verbs { Verbs }
+import ./adverts { Adverts }
 import ./prefix { Prefix, SubnetId }
-import ./state { database, Campaign, Name, Routers, State, Subnet }
+import ./state { database, Campaign, Name, Routers, State, Status, Subnet }
 
 const max_subnets = 65_536            // All of a /48.
 const max_subnets_per_router = 4_096  // One for each VLAN.
@@ -13,44 +15,61 @@ pub fn add_routes(edit router: http.Router<Text>) {
   router.write("POST /campaigns/:campaign/subnets", create)
   router.read("GET /campaigns/:campaign/subnets", list)
   router.read("GET /campaigns/:campaign/subnets/:id", show)
+  router.write("PUT /campaigns/:campaign/subnets/:id/status", change_status)
 }
 
+// `advertise` is what a router would get if it fetched now.
 data SubnetView is Json {
   id: SubnetId,
   site: Text,
   routers: Routers,
+  status: Status,
   old_prefix: Prefix,
   new_prefix: Prefix,
+  advertise: Adverts,
 }
 
-fn view(plan: Campaign, id: SubnetId, subnet: Subnet) -> SubnetView {
+fn view(state: State, campaign: Str, id: SubnetId, today: Date) -> SubnetView {
+  (plan, subnet) = (state.campaign(campaign), state.subnet(campaign, id))
+  Subnet { site, routers, status, .. } = subnet
   (old_prefix, new_prefix) = plan.prefixes_of(id)
-  SubnetView { id, site: subnet.site, routers: subnet.routers, old_prefix, new_prefix }
+  advertise = adverts.on_day(today, plan, state.site(campaign, site), id, subnet)
+  SubnetView { id, site, routers, status, old_prefix, new_prefix, advertise }
 }
 
 type PageSize = Int where 1 <= it <= 1_000
-data Wanted is http.Query { from: Text = "", limit: PageSize = 100 }
+data Wanted is http.Query { site: Name?, status: Status?, from: Text = "", limit: PageSize = 100 }
 
 data SubnetPage { subnets: List<SubnetView>, next: Text? }
 SubnetPage is Json { writes_null = true }
 
 fn list(_: Staff<Text>, request: Request, campaign: Str, wanted: Wanted) -> SubnetPage {
+  today = time.date(Clock.now())
   database.read(request, state => {
-    plan = state.campaign(campaign)
+    _ = state.campaign(campaign)
+    if wanted.site is some(site) { _ = state.site(campaign, site) }
     rows = state.subnets.all().under(campaign)
-    page = rows.page(wanted.from, wanted.limit, ((_, id), subnet) => some(view(plan, id, subnet)))
+    page = rows.page(wanted.from, wanted.limit, ((_, id), subnet) => {
+      if subnet.matches(wanted.site, wanted.status) {
+        view(state, campaign, id, today)
+      } else {
+        none
+      }
+    })
+
     SubnetPage { subnets: page.items, next: page.next }
   })
 }
 
 fn show(_: Staff<Text>, request: Request, campaign: Str, id: SubnetId) -> SubnetView {
-  database.read(request, state => view(state.campaign(campaign), id, state.subnet(campaign, id)))
+  today = time.date(Clock.now())
+  database.read(request, state => view(state, campaign, id, today))
 }
 
 data NewSubnet is Json { id: SubnetId, site: Name, routers: Routers }
 
 fn create(caller: Staff<Text>, request: Request, campaign: Str, new: NewSubnet) -> Response {
-  database.write(request, caller, (state, _) => {
+  database.write(request, caller, (state, tx) => {
     plan = state.campaign(campaign)
     check_room(plan, new.id)
     _ = state.site(campaign, new.site)
@@ -65,7 +84,34 @@ fn create(caller: Staff<Text>, request: Request, campaign: Str, new: NewSubnet) 
     subnet = Subnet { site: new.site, routers: new.routers }
     state.subnets.insert((campaign, new.id), subnet)
     check_router_quotas(state, subnet.routers)
-    Created(view(plan, new.id, subnet)).respond()
+    Created(view(state, campaign, new.id, time.date(tx.now))).respond()
+  })
+}
+
+data NewStatus is Json { status: Status }
+
+fn change_status(
+  caller: Staff<Text>,
+  request: Request,
+  campaign: Str,
+  id: SubnetId,
+  new: NewStatus,
+) -> Response {
+  database.write(request, caller, (state, tx) => {
+    (subnet, today) = (state.subnet(campaign, id), time.date(tx.now))
+    if not subnet.status.may_become(new.status) {
+      fail error.conflict(
+        "A {subnet.status} subnet can't become {new.status}.",
+        code: "bad_status_change",
+      )
+    }
+
+    if new.status is not :staged and not state.campaign(campaign).has_started(today) {
+      fail error.conflict("The new prefix hasn't started yet.", code: "not_started")
+    }
+
+    state.subnets.put((campaign, id), Subnet { ..subnet, status: new.status })
+    http.json_of(200, view(state, campaign, id, today))
   })
 }
 

@@ -1,6 +1,9 @@
 import tasks
-import server/scenarios { kill, start }
-import ./scenes { add_campaign, add_site, add_subnet, engineer, refusal, with_plan, with_server }
+import server/scenarios { day, kill, move_clock, start }
+import ./scenes {
+  add_campaign, add_site, add_subnet, engineer, fetch_days, refusal, set_status, with_plan,
+  with_server,
+}
 
 with scenarios
 
@@ -52,5 +55,56 @@ test "subnets are listed in pages, in the order of their IDs" {
     expect first.text_at("subnets.0.id") == "2" and first.text_at("subnets.1.id") == "a"
     second = engineer().get("/campaigns/move/subnets?from={first.text_at("next")}")
     expect second.text_at("subnets.0.id") == "10" and second.json_at("next") == "null"
+  })
+}
+
+test "a subnet goes live once the new prefix has started, and retiring it is final" {
+  with_plan(() => {
+    expect add_subnet("1").text_at("status") == "staged"
+    expect refusal(set_status("1", "live")) == "409 not_started"
+    move_clock(day * 2)
+    expect refusal(set_status("1", "retired")) == "409 bad_status_change"
+    for status in ["live", "staged", "live"] { expect set_status("1", status).status() == 200 }
+    expect fetch_days() == [(7, 27)]
+
+    for _ in 0..2 {
+      expect set_status("1", "retired").text_at("status") == "retired"
+    }
+
+    for status in ["live", "staged"] {
+      expect refusal(set_status("1", status)) == "409 bad_status_change"
+    }
+
+    expect fetch_days() == [(0, 0)]
+  })
+}
+
+fn listed_ids(query: Str) -> List<Text> {
+  page = engineer().get("/campaigns/move/subnets?{query}")
+  List.filled_by(page.int_at("subnets.size"), i => page.text_at("subnets.{i}.id"))
+}
+
+test "engineers can list and count subnets by site and status" {
+  with_plan(() => {
+    expect add_site("bergen").status() == 201 and add_subnet("9", "bergen").status() == 201
+    for id in ["1", "2", "3"] { expect add_subnet(id).status() == 201 }
+    move_clock(day * 2)
+    expect set_status("2", "live").status() == 200
+
+    expect listed_ids("status=staged") == ["1", "3", "9"]
+    expect listed_ids("status=staged&site=oslo") == ["1", "3"]
+    expect listed_ids("status=retired") == []
+    expect engineer().get("/campaigns/move/subnets?site=rome").status() == 404
+    expect engineer().get("/campaigns/move/sites/oslo").json_at("subnets")
+      == `{"staged":2,"live":1,"retired":0}`
+  })
+}
+
+test "looking at a subnet's lifetimes doesn't count as advertising them" {
+  with_plan(() => {
+    expect add_subnet("1").status() == 201
+    subnet = engineer().get("/campaigns/move/subnets/1")
+    expect subnet.int_at("advertise.old_prefix.lifetimes.valid") == 29 * 86_400
+    expect engineer().get("/campaigns/move/sites/oslo").json_at("promised_until") == "null"
   })
 }
