@@ -5,7 +5,7 @@ import time { Date }
 import server/http { Created, Reply, Request, Response, Staff }
 import server/verbs { Verbs }
 import ./lifetimes { min_overlap_days }
-import ./state { database, Campaign, Name, Site, State, Status }
+import ./state { database, Campaign, Name, Site, State }
 
 const max_sites = 10_000
 
@@ -14,6 +14,7 @@ pub fn add_routes(edit router: http.Router<Text>) {
   router.read("GET /campaigns/:campaign/sites", list)
   router.read("GET /campaigns/:campaign/sites/:site", show)
   router.write("PATCH /campaigns/:campaign/sites/:site", reschedule)
+  router.write("DELETE /campaigns/:campaign/sites/:site", delete)
 }
 
 data Progress is Json { staged: Int, live: Int, retired: Int }
@@ -23,15 +24,11 @@ SiteView is Json { writes_null = true }
 
 data SiteList is Json { sites: List<SiteView> }
 
-fn count(state: State, campaign: Str, site: Str, status: Status) -> Int {
-  state.subnets.count_by(it => it.status, (campaign, site, status.name))
-}
-
 fn view(state: State, campaign: Str, name: Str, site: Site) -> SiteView {
   subnets = Progress {
-    staged: count(state, campaign, name, :staged),
-    live: count(state, campaign, name, :live),
-    retired: count(state, campaign, name, :retired),
+    staged: state.count_subnets(campaign, name, :staged),
+    live: state.count_subnets(campaign, name, :live),
+    retired: state.count_subnets(campaign, name, :retired),
   }
 
   SiteView { name, cutover_date: site.cutover_date, promised_until: site.promised_until, subnets }
@@ -85,6 +82,27 @@ fn reschedule(
     state.sites.put((campaign, site), moved)
     http.json_of(200, view(state, campaign, site, moved))
   })
+}
+
+fn delete(caller: Staff<Text>, request: Request, campaign: Str, site: Str) -> Response {
+  database.write(request, caller, (state, _) => {
+    _ = state.site(campaign, site)
+    if state.has_subnets(campaign, site) {
+      fail error.conflict("The site still has subnets.", code: "has_subnets")
+    }
+
+    state.sites.remove((campaign, site))
+    http.empty(204)
+  })
+}
+
+// Makes a site answer for what another has advertised, as it must to take over a fetched subnet.
+pub fn share_promise(edit state: State, campaign: Str, from: Str, to: Str) {
+  (source, target) = (state.site(campaign, from), state.site(campaign, to))
+  if target.has_promised(source.promised_until) { return }
+  bound = Site { ..target, promised_until: source.promised_until }
+  check_promise(bound)
+  state.sites.put((campaign, to), bound)
 }
 
 // A lifetime can't be taken back from a host that has already heard it.

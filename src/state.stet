@@ -124,6 +124,14 @@ pub fn State.subnet(self, campaign: Str, id: SubnetId) -> Subnet {
   @subnets.get((campaign, id)) else fail error.not_found("There's no such subnet.")
 }
 
+pub fn State.count_subnets(self, campaign: Str, site: Str, status: Status) -> Int {
+  @subnets.count_by(it => it.status, (campaign, site, status.name))
+}
+
+pub fn State.has_subnets(self, campaign: Str, site: Str) -> Bool {
+  Status.all.any(status => @count_subnets(campaign, site, status) > 0)
+}
+
 pub State is saved_state.Stored {
   fn rules(before: State, after: State, edit tx: Tx) {
     // A new table won't compile until it's listed here.
@@ -171,5 +179,21 @@ pub State is saved_state.Stored {
     })
 
     tx.guard_rule("nothing that was advertised outlasts its site's cutover", in_time)
+
+    promise_follows = subnets.all_changes(before.subnets, ((campaign, _), was, now) => {
+      (some(earlier), some(later)) = (was, now) else return true
+      promised = before.sites.get((campaign, earlier.site))?.promised_until
+      earlier.last_fetched is none
+        or earlier.site == later.site
+        or (sites.get((campaign, later.site)) is some(site) and site.has_promised(promised))
+    })
+
+    tx.guard_rule("a subnet that moves takes what was advertised with it", promise_follows)
+
+    none_stranded = sites.all_changes(before.sites, ((campaign, name), _, now) => {
+      now is not none or not after.has_subnets(campaign, name)
+    })
+
+    tx.guard_rule("a site isn't removed while it has subnets", none_stranded)
   }
 }

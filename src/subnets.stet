@@ -6,6 +6,7 @@ import server/http { Created, Reply, Request, Response, Staff }
 import server/verbs { Verbs }
 import ./adverts { Adverts }
 import ./prefix { Prefix, SubnetId }
+import ./sites
 import ./state { database, Campaign, Name, Routers, State, Status, Subnet }
 
 const max_subnets = 65_536            // All of a /48.
@@ -16,6 +17,8 @@ pub fn add_routes(edit router: http.Router<Text>) {
   router.read("GET /campaigns/:campaign/subnets", list)
   router.read("GET /campaigns/:campaign/subnets/:id", show)
   router.write("PUT /campaigns/:campaign/subnets/:id/status", change_status)
+  router.write("PATCH /campaigns/:campaign/subnets/:id", correct)
+  router.write("DELETE /campaigns/:campaign/subnets/:id", delete)
 }
 
 // `advertise` is what a router would get if it fetched now.
@@ -112,6 +115,45 @@ fn change_status(
 
     state.subnets.put((campaign, id), Subnet { ..subnet, status: new.status })
     http.json_of(200, view(state, campaign, id, today))
+  })
+}
+
+data Correction { site: Name?, routers: Routers? }
+Correction is Json { null_is_none = false }
+
+fn correct(
+  caller: Staff<Text>,
+  request: Request,
+  campaign: Str,
+  id: SubnetId,
+  new: Correction,
+) -> Response {
+  database.write(request, caller, (state, tx) => {
+    was = state.subnet(campaign, id)
+    subnet = Subnet { ..was, site: new.site else was.site, routers: new.routers else was.routers }
+    _ = state.site(campaign, subnet.site)
+    if was.last_fetched is not none {
+      sites.share_promise(edit state, campaign, from: was.site, to: subnet.site)
+    }
+
+    state.subnets.put((campaign, id), subnet)
+    check_router_quotas(state, subnet.routers)
+    http.json_of(200, view(state, campaign, id, time.date(tx.now)))
+  })
+}
+
+fn delete(caller: Staff<Text>, request: Request, campaign: Str, id: SubnetId) -> Response {
+  database.write(request, caller, (state, _) => {
+    // If it were entered again, it would start over with longer lifetimes.
+    if state.subnet(campaign, id).last_fetched is not none {
+      fail error.conflict(
+        "A router has fetched this subnet. Retire it instead.",
+        code: "already_advertised",
+      )
+    }
+
+    state.subnets.remove((campaign, id))
+    http.empty(204)
   })
 }
 

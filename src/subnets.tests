@@ -108,3 +108,49 @@ test "looking at a subnet's lifetimes doesn't count as advertising them" {
     expect engineer().get("/campaigns/move/sites/oslo").json_at("promised_until") == "null"
   })
 }
+
+fn patch(id: Str, body: Str) -> scenarios.Reply {
+  engineer().patch("/campaigns/move/subnets/{id}", body)
+}
+
+test "a subnet's new router carries on from the old one's lifetimes" {
+  with_plan(() => {
+    expect add_subnet("1").status() == 201
+    expect fetch_days("r1") == [(7, 29)]
+    expect scenes.move_cutover("oslo", "2027-12-01").status() == 200
+    expect patch("1", `{"routers":["r2"]}`).text_at("site") == "oslo"
+    expect fetch_days("r2") == [(7, 29)]
+    expect scenes.script().post("/routers/r1/fetch", "").status() == 404
+  })
+}
+
+test "a fetched subnet moves only to a site whose cutover its lifetimes don't outlast" {
+  with_plan(() => {
+    expect add_site("early", "2027-03-31").status() == 201
+    expect add_site("late", "2027-12-01").status() == 201
+    expect add_subnet("1").status() == 201 and add_subnet("2", routers: ["r2"]).status() == 201
+    expect fetch_days() == [(7, 29)]
+
+    expect patch("2", `{"site":"early"}`).status() == 200  // It hasn't been fetched.
+    expect refusal(patch("1", `{"site":"rome"}`)) == "404 not_found"
+    expect refusal(patch("1", `{"site":"early"}`)) == "409 already_advertised"
+    expect patch("1", `{"site":"late"}`).status() == 200
+    expect refusal(scenes.move_cutover("late", "2027-03-31")) == "409 already_advertised"
+    expect fetch_days() == [(7, 29)]
+  })
+}
+
+test "a subnet can be deleted until it's fetched, and a site once it's empty" {
+  with_plan(() => {
+    expect add_site("bergen").status() == 201
+    expect add_subnet("1").status() == 201 and add_subnet("2", "bergen", ["r2"]).status() == 201
+    expect fetch_days("r1").size == 1
+
+    expect refusal(engineer().delete("/campaigns/move/subnets/1")) == "409 already_advertised"
+    expect refusal(engineer().delete("/campaigns/move/sites/bergen")) == "409 has_subnets"
+    expect engineer().delete("/campaigns/move/subnets/2").status() == 204
+    expect engineer().delete("/campaigns/move/sites/bergen").status() == 204
+    expect listed_ids("") == ["1"]
+    expect engineer().get("/campaigns/move/sites").int_at("sites.size") == 1
+  })
+}
