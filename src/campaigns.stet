@@ -7,6 +7,8 @@ import server/verbs { Verbs }
 import ./lifetimes
 import ./prefix { Prefix }
 import ./state { database, Campaign, FullLifetimes, Name, State }
+import ./sites
+import ./subnets
 
 const max_campaigns = 100
 
@@ -14,6 +16,8 @@ pub fn add_routes(edit router: http.Router<Text>) {
   router.write("POST /campaigns", create)
   router.read("GET /campaigns", list)
   router.read("GET /campaigns/:campaign", show)
+  router.write("PATCH /campaigns/:campaign", correct)
+  router.write("DELETE /campaigns/:campaign", delete)
 }
 
 data CampaignView is Json {
@@ -69,6 +73,52 @@ fn create(caller: Staff<Text>, request: Request, body: NewCampaign) -> Response 
     check_prefixes(state, body.name, plan)
     state.campaigns.insert(body.name, plan)
     Created(view(body.name, plan)).respond()
+  })
+}
+
+data Correction { new_prefix: Prefix?, start_date: Date? }
+Correction is Json { null_is_none = false }
+
+// A provider may deliver late, or deliver a different prefix than the one that was planned for.
+fn correct(caller: Staff<Text>, request: Request, campaign: Str, new: Correction) -> Response {
+  database.write(request, caller, (state, tx) => {
+    was = state.campaign(campaign)
+    if was.has_started(time.date(tx.now)) {
+      fail error.conflict("The new prefix has already started.", code: "already_started")
+    }
+
+    plan = Campaign {
+      ..was,
+      new_prefix: new.new_prefix else was.new_prefix,
+      start_date: new.start_date else was.start_date,
+    }
+
+    check_prefixes(state, campaign, plan)
+    for row in state.sites.all().under(campaign) {
+      sites.check_overlap(plan, row.value().cutover_date)
+    }
+
+    for row in state.subnets.all().under(campaign) { subnets.check_room(plan, row.key().1) }
+    state.campaigns.put(campaign, plan)
+    http.json_of(200, view(campaign, plan))
+  })
+}
+
+// Deleting a finished campaign frees its new prefix to be the old one of the next.
+fn delete(caller: Staff<Text>, request: Request, campaign: Str) -> Response {
+  database.write(request, caller, (state, tx) => {
+    _ = state.campaign(campaign)
+    if state.is_in_use(campaign, tx.now) {
+      fail error.conflict(
+        "Every fetched subnet has to be retired, and its old prefix's lifetimes have to run out.",
+        code: "in_use",
+      )
+    }
+
+    _ = state.subnets.remove_range(:under(campaign))
+    _ = state.sites.remove_range(:under(campaign))
+    state.campaigns.remove(campaign)
+    http.empty(204)
   })
 }
 

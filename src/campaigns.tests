@@ -1,5 +1,7 @@
-import server/scenarios { anonymous, kill, start }
-import ./scenes { add_campaign, engineer, refusal, with_server }
+import server/scenarios { anonymous, day, kill, move_clock, start }
+import ./scenes {
+  add_campaign, add_subnet, engineer, fetch_days, refusal, set_status, with_plan, with_server,
+}
 
 with scenarios
 
@@ -60,5 +62,48 @@ test "a campaign can have lifetimes of its own, if a router could advertise them
     }
 
     expect add_with_lifetimes(3600, 3600).int_at("lifetimes.valid") == 3600
+  })
+}
+
+fn patch(body: Str) -> scenarios.Reply { engineer().patch("/campaigns/move", body) }
+
+test "the new prefix and its start can change until it starts, if the plan still fits" {
+  with_plan(() => {
+    expect add_subnet("2a").status() == 201
+    expect refusal(patch(`{"new_prefix":"2001:db8:c::/59"}`)) == "422 id_too_wide"
+    expect refusal(patch(`{"new_prefix":"2001:db8:a::/56"}`)) == "409 prefixes_overlap"
+    expect refusal(patch(`{"start_date":"2027-03-30"}`)) == "409 cutover_too_near_start"
+    expect patch(`{"old_prefix":"2001:db8:c::/48"}`).status() == 400
+
+    expect patch(`{"new_prefix":"2001:db8:c:40::/58","start_date":"2027-03-05"}`).status() == 200
+    expect engineer().get("/campaigns/move/subnets/2a").text_at("new_prefix")
+      == "2001:db8:c:6a::/64"
+    move_clock(day * 4)
+    expect refusal(patch(`{"start_date":"2027-03-10"}`)) == "409 already_started"
+  })
+}
+
+test "a campaign that was never fetched can be deleted, with its sites and subnets" {
+  with_plan(() => {
+    expect add_subnet("1").status() == 201
+    expect engineer().delete("/campaigns/move").status() == 204
+    expect add_campaign().status() == 201
+    expect engineer().get("/campaigns/move/sites").int_at("sites.size") == 0
+    expect engineer().get("/campaigns/move/subnets").int_at("subnets.size") == 0
+  })
+}
+
+test "a fetched campaign can be deleted once it's both retired and expired" {
+  is_retired_first = each(true, false)
+  with_plan(() => {
+    expect add_subnet("1").status() == 201 and fetch_days() == [(7, 29)]
+    move_clock(day * 2)
+    expect set_status("1", "live").status() == 200
+    if is_retired_first { _ = set_status("1", "retired") } else { move_clock(day * 29) }
+    expect refusal(engineer().delete("/campaigns/move")) == "409 in_use"
+
+    if is_retired_first { move_clock(day * 29) } else { _ = set_status("1", "retired") }
+    expect engineer().delete("/campaigns/move").status() == 204
+    expect add_campaign("next", "2001:db8:b:100::/56", "2001:db8:c::/48").status() == 201
   })
 }

@@ -121,6 +121,10 @@ fn check_cutover(plan: Campaign, cutover: Date, today: Date) {
     fail error.conflict("That date has passed.", code: "cutover_in_past")
   }
 
+  check_overlap(plan, cutover)
+}
+
+pub fn check_overlap(plan: Campaign, cutover: Date) {
   if not plan.allows_cutover(cutover) {
     fail error.conflict(
       "A cutover has to be at least {min_overlap_days} days after the new prefix starts.",

@@ -132,6 +132,19 @@ pub fn State.has_subnets(self, campaign: Str, site: Str) -> Bool {
   Status.all.any(status => @count_subnets(campaign, site, status) > 0)
 }
 
+// Whether a router or a host may still depend on the campaign's old prefix.
+pub fn State.is_in_use(self, campaign: Str, now: Moment) -> Bool {
+  for row in @sites.all().under(campaign) {
+    if row.value().promised_until is some(promised) and now < promised { return true }
+  }
+
+  for row in @subnets.all().under(campaign) {
+    if row.value().last_fetched is not none and row.value().status is not :retired { return true }
+  }
+
+  false
+}
+
 pub State is saved_state.Stored {
   fn rules(before: State, after: State, edit tx: Tx) {
     // A new table won't compile until it's listed here.
@@ -142,6 +155,20 @@ pub State is saved_state.Stored {
     })
 
     tx.guard_rule("a campaign's old prefix never changes", same_old_prefix)
+
+    still_fits = campaigns.all_changes(before.campaigns, (name, _, now) => {
+      plan = now else return sites.count_under(name) == 0 and subnets.count_under(name) == 0
+      sites.all().under(name).values().all(site => plan.allows_cutover(site.cutover_date))
+        and subnets.keys_in(:under(name)).all(((_, id)) => plan.has_room_for(id))
+    })
+
+    tx.guard_rule("a campaign that changes still suits its sites and subnets", still_fits)
+
+    left_unused = campaigns.all_changes(before.campaigns, (name, _, now) => {
+      now is not none or not before.is_in_use(name, tx.now)
+    })
+
+    tx.guard_rule("a campaign isn't removed while it's in use", left_unused)
 
     after_start = sites.all_changes(before.sites, ((campaign, _), _, now) => {
       site = now else return true
@@ -159,8 +186,9 @@ pub State is saved_state.Stored {
 
     tx.guard_rule("a subnet has a site, and its ID fits both prefixes", has_place)
 
-    never_up = subnets.all_changes(before.subnets, (_, was, now) => {
+    never_up = subnets.all_changes(before.subnets, ((campaign, _), was, now) => {
       earlier = was?.last_fetched else return true
+      if not campaigns.has(campaign) { return true }
       now?.last_fetched is some(later) and later.is_within(earlier)
     })
 

@@ -157,7 +157,7 @@ fn delete(caller: Staff<Text>, request: Request, campaign: Str, id: SubnetId) ->
   })
 }
 
-fn check_room(plan: Campaign, id: SubnetId) {
+pub fn check_room(plan: Campaign, id: SubnetId) {
   claim succeeds == (plan.old_prefix.has_room_for(id) and plan.new_prefix.has_room_for(id))
 
   if not plan.has_room_for(id) {
