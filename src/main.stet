@@ -8,6 +8,7 @@ import server/http
 import server/saved_state
 import ./campaigns
 import ./routers
+import ./sheet
 import ./sites
 import ./state { database }
 import ./subnets
@@ -19,6 +20,7 @@ fn add_routes(edit router: http.Router<Text>) {
   sites.add_routes(edit router)
   subnets.add_routes(edit router)
   routers.add_routes(edit router)
+  sheet.add_routes(edit router)
   router.health("/healthz", () => true)
 }
 

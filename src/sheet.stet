@@ -1,0 +1,76 @@
+// The plan as a CSV sheet, with a row for each subnet and today's lifetimes.
+import csv
+import time { Date }
+import server/http { Request, Response, Staff }
+import server/sheets
+import server/verbs { Verbs }
+import ./adverts
+import ./lifetimes { Lifetimes }
+import ./prefix { SubnetId }
+import ./state { database, Name, State, Status }
+
+pub fn add_routes(edit router: http.Router<Text>) {
+  router.read("GET /campaigns/:campaign/plan.csv", download)
+}
+
+table Column             | format: csv.ColumnFormat {
+  date                   | :general
+  site                   | :words
+  subnet_id              | :general
+  status                 | :general
+  routers                | :words
+  old_prefix             | :general
+  cutover_date           | :general
+  old_preferred_lifetime | :general
+  old_valid_lifetime     | :general
+  new_prefix             | :general
+  start_date             | :general
+  new_preferred_lifetime | :general
+  new_valid_lifetime     | :general
+}
+
+data Wanted is http.Query { site: Name?, status: Status? }
+
+fn download(_: Staff<Text>, request: Request, campaign: Str, wanted: Wanted) -> Response {
+  today = time.date(Clock.now())
+  database.read(request, state => {
+    _ = state.campaign(campaign)
+    if wanted.site is some(site) { _ = state.site(campaign, site) }
+
+    var sheet = csv.Writer.for_people(',', Column.all.map(column => column.format))
+    sheet.write_row(Column.all.map(column => copy column.name))
+    for row in state.subnets.all().under(campaign) {
+      if row.value().matches(wanted.site, wanted.status) {
+        write_subnet(edit sheet, state, campaign, row.key().1, today)
+      }
+    }
+
+    sheets.download("{campaign}-{today}.csv", sheet)
+  })
+}
+
+fn write_subnet(edit sheet: csv.Writer, state: State, campaign: Str, id: SubnetId, today: Date) {
+  (plan, subnet) = (state.campaign(campaign), state.subnet(campaign, id))
+  site = state.site(campaign, subnet.site)
+  (old_prefix, new_prefix) = plan.prefixes_of(id)
+  answer = adverts.on_day(today, plan, site, id, subnet)
+  for column in Column.all {
+    sheet.write_cell(match column {
+      :date => "{today}"
+      :site => subnet.site
+      :subnet_id => "0x{id}"  // Without the 0x, a spreadsheet would read 1e5 as 100000.
+      :status => subnet.status.name
+      :routers => subnet.routers.join(" ")
+      :old_prefix => "{old_prefix}"
+      :cutover_date => "{site.cutover_date}"
+      :old_preferred_lifetime => "{answer.old_prefix.lifetimes.preferred}"
+      :old_valid_lifetime => "{answer.old_prefix.lifetimes.valid}"
+      :new_prefix => "{new_prefix}"
+      :start_date => "{plan.start_date}"
+      :new_preferred_lifetime => answer.new_prefix.map(it => "{it.lifetimes.preferred}") else ""
+      :new_valid_lifetime => answer.new_prefix.map(it => "{it.lifetimes.valid}") else ""
+    })
+  }
+
+  sheet.end_row()
+}
