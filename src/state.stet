@@ -170,12 +170,15 @@ pub State is saved_state.Stored {
 
     tx.guard_rule("a campaign isn't removed while it's in use", left_unused)
 
-    after_start = sites.all_changes(before.sites, ((campaign, _), _, now) => {
+    after_start = sites.all_changes(before.sites, ((campaign, _), was, now) => {
       site = now else return true
+      if was?.cutover_date == site.cutover_date { return true }
       campaigns.get(campaign) is some(plan) and plan.allows_cutover(site.cutover_date)
     })
 
-    tx.guard_rule("a site's cutover comes well after its campaign's start", after_start)
+    kept_after_start =
+      tx.keeps_rule("a site's cutover comes well after its campaign's start", after_start)
+    proved require kept_after_start
 
     has_place = subnets.all_changes(before.subnets, ((campaign, id), _, now) => {
       subnet = now else return true
@@ -184,7 +187,8 @@ pub State is saved_state.Stored {
         and sites.has((campaign, subnet.site))
     })
 
-    tx.guard_rule("a subnet has a site, and its ID fits both prefixes", has_place)
+    kept_has_place = tx.keeps_rule("a subnet has a site, and its ID fits both prefixes", has_place)
+    proved require kept_has_place
 
     never_up = subnets.all_changes(before.subnets, ((campaign, _), was, now) => {
       earlier = was?.last_fetched else return true
@@ -192,7 +196,8 @@ pub State is saved_state.Stored {
       now?.last_fetched is some(later) and later.is_within(earlier)
     })
 
-    tx.guard_rule("a subnet's lifetimes never increase", never_up)
+    kept_never_up = tx.keeps_rule("a subnet's lifetimes never increase", never_up)
+    proved require kept_never_up
 
     in_order = subnets.all_changes(before.subnets, (_, was, now) => {
       (some(earlier), some(later)) = (was, now) else return true
@@ -206,7 +211,8 @@ pub State is saved_state.Stored {
       site.keeps_its_promise() and site.has_promised(was?.promised_until)
     })
 
-    tx.guard_rule("nothing that was advertised outlasts its site's cutover", in_time)
+    kept_in_time = tx.keeps_rule("nothing that was advertised outlasts its site's cutover", in_time)
+    proved require kept_in_time
 
     promise_follows = subnets.all_changes(before.subnets, ((campaign, _), was, now) => {
       (some(earlier), some(later)) = (was, now) else return true
@@ -216,7 +222,9 @@ pub State is saved_state.Stored {
         or (sites.get((campaign, later.site)) is some(site) and site.has_promised(promised))
     })
 
-    tx.guard_rule("a subnet that moves takes what was advertised with it", promise_follows)
+    kept_promise_follows =
+      tx.keeps_rule("a subnet that moves takes what was advertised with it", promise_follows)
+    proved require kept_promise_follows
 
     none_stranded = sites.all_changes(before.sites, ((campaign, name), _, now) => {
       now is not none or not after.has_subnets(campaign, name)
