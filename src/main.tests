@@ -1,0 +1,145 @@
+// Tests of the whole service: rehearsals of a campaign, and searches that find every route.
+import json
+import time
+import server/access_test { Customer }
+import server/fakes
+import server/request_search
+import server/scenarios { checkpoint, day, kill, move_clock, power_loss, start }
+import ./scenes {
+  add_site, add_subnet, engineer, move_cutover, script, set_status, with_plan, with_server,
+}
+
+with scenarios
+
+// What the hosts on one subnet have heard of the old prefix. Times are seconds since 1970.
+type Hosts { preferred: Int = Int.max_value(), valid: Int = Int.max_value(), held_until: Int = 0 }
+
+fn now() -> Int { checkpoint().at / 1000 }
+
+// Plays a router's script over a bare connection, and checks what its hosts then hear.
+fn Hosts.hear_from(edit self, router: Str) {
+  request = "POST /routers/{router}/fetch HTTP/1.1\r\nhost: localhost\r\nconnection: close\r\n"
+    + "authorization: Bearer {scenes.script_token}\r\ncontent-length: 0\r\n\r\n"
+  (reply, _) = fakes.send_request(8090, request, false, 0)
+  answer = json.parse(reply.cut_text("\r\n\r\n").1 else panic("there was no reply"))
+  advertise = answer.at("subnets").item(0).at("advertise")
+  heard = advertise.at("old_prefix").at("lifetimes")
+  (preferred, valid) = (heard.at("preferred").int(), heard.at("valid").int())
+  expect preferred <= valid and preferred <= @preferred and valid <= @valid
+
+  has_started = time.date(Moment.from_seconds(now())).text() >= "2027-03-03"
+  new_prefix = advertise.at("new_prefix").at("prefix").opt_text()
+  expect if has_started {
+    new_prefix == "2001:db8:b:12a::/64"
+  } else {
+    new_prefix is none and preferred > 0
+  }
+
+  // At worst, the router repeats this answer until the last moment of tomorrow.
+  last_heard = (now() / 86_400 + 2) * 86_400
+  if valid > 0 { @held_until = max(@held_until, last_heard + valid) }
+  (@preferred, @valid) = (preferred, valid)
+}
+
+fn Hosts.expect_done_by_cutover(self) {
+  site = engineer().get("/campaigns/move/subnets/2a").text_at("site")
+  date = engineer().get("/campaigns/move/sites/{site}").text_at("cutover_date")
+  cutover = time.Date.parse(date) else panic("that's a date")
+  expect @held_until <= cutover.start_of_day().seconds()
+}
+
+test "a router fetches every day through its cutover, with a restart between fetches" {
+  with_plan(() => {
+    expect add_subnet("2a").status() == 201
+    var hosts = Hosts {}
+    for date in 1..=33 {
+      hosts.hear_from("r1")
+      hosts.expect_done_by_cutover()
+      expect hosts.valid == max(30 - date, 0) * 86_400
+      if date % 2 == 0 { kill() } else { power_loss() }
+      move_clock(day)
+      start([])
+    }
+  })
+}
+
+type Hours = Int where 1 <= it <= 240
+type Days = Int where 0 <= it <= 60
+type Place = oslo | bergen
+
+type Step =
+  | fetch(is_backup: Bool)
+  | pass(Hours)
+  | restart
+  | reschedule(Place, Days)
+  | move_to(Place)
+  | retire
+
+type Steps = List<Step> where it.size <= 20
+
+fn take_step(edit hosts: Hosts, step: Step) {
+  match step {
+    :fetch(is_backup) => hosts.hear_from(if is_backup { "r2" } else { "r1" })
+    :pass(hours) => move_clock(1h * hours)
+    :restart => {
+      power_loss()
+      start([])
+    }
+    :reschedule(site, days) => {
+      date = time.date(Moment.from_seconds(now()) + day * days)
+      expect move_cutover(site.name, "{date}").status() is 200 | 409
+    }
+    :move_to(site) => {
+      body = json.object().put("site", site.name).finish()
+      expect engineer().patch("/campaigns/move/subnets/2a", body).status() is 200 | 409
+    }
+    :retire => for status in ["live", "retired"] {
+      expect set_status("2a", status).status() is 200 | 409
+    }
+  }
+}
+
+test "however the plan is edited, no host holds the old prefix past its cutover" (steps: Steps) {
+  set_time_limit(5m)
+  with_plan(() => {
+    expect add_site("bergen", "2027-03-15").status() == 201
+    expect add_subnet("2a", "oslo", ["r1", "r2"]).status() == 201
+    var hosts = Hosts {}
+    for step in steps + [:fetch(false)] {
+      take_step(edit hosts, step)
+      hosts.expect_done_by_cutover()
+    }
+  })
+}
+
+// The searches call this with two names. The whole team shares both of the campaigns that it makes.
+fn set_up_team(name: Str) -> Customer {
+  (ann, path, net) = (engineer(), "/campaigns/{name}", "2001:db8:{name[0].hex(2)}")
+  _ = scenes.add_campaign(name, "{net}0a::/48", "{net}0b::/56")
+  _ = ann.post("{path}/sites", `{"name":"oslo","cutover_date":"2027-04-01"}`)
+  _ = ann.post("{path}/sites", `{"name":"bergen","cutover_date":"2027-03-15"}`)
+  _ = ann.post("{path}/subnets", `{"id":"1","site":"oslo","routers":["r1"]}`)
+  _ = ann.post("{path}/subnets", `{"id":"2","site":"oslo","routers":["r2"]}`)
+  _ = script().post("/routers/r1/fetch", "")
+  _ = ann.patch("{path}/sites/oslo", `{"cutover_date":"2027-05-01"}`)
+  _ = ann.patch("{path}/subnets/2", `{"site":"bergen"}`)
+  _ = ann.post("{path}/sites", `{"name":"spare","cutover_date":"2027-04-01"}`)
+  _ = ann.delete("{path}/sites/spare")
+  _ = ann.patch(path, `{"start_date":"2027-03-01"}`)
+  _ = ann.put("{path}/subnets/1/status", `{"status":"live"}`)
+  _ = ann.put("{path}/subnets/2/status", `{"status":"live"}`)
+  _ = ann.put("{path}/subnets/2/status", `{"status":"retired"}`)
+  Customer {
+    people: [engineer(), script()],
+    refused: [(script(), "/* except /routers/* /healthz")],
+  }
+}
+
+test "a script can only fetch, and a stranger can do nothing" {
+  set_time_limit(5m)
+  access_test.run(with_server, set_up_team, [:shared("/*")])
+}
+
+test "no sequence of requests breaks a rule or causes a panic" (seed: request_search.Seed) {
+  request_search.run(with_server, seed, set_up_team)
+}
