@@ -16,8 +16,12 @@ pub fn add_routes(edit router: http.Router<Text>) {
   router.write("POST /campaigns", create)
   router.read("GET /campaigns", list)
   router.read("GET /campaigns/:campaign", show)
-  router.write("PATCH /campaigns/:campaign", correct)
-  router.write("DELETE /campaigns/:campaign", delete)
+
+  // These visit every one of the campaign's subnets.
+  router.with(http.Options { cpu: 10s }, group => {
+    group.write("PATCH /campaigns/:campaign", correct)
+    group.write("DELETE /campaigns/:campaign", delete)
+  })
 }
 
 data CampaignView is Json {

@@ -10,7 +10,9 @@ import ./prefix { SubnetId }
 import ./state { database, Name, State, Status }
 
 pub fn add_routes(edit router: http.Router<Text>) {
-  router.read("GET /campaigns/:campaign/plan.csv", download)
+  router.with(http.Options { cpu: 10s }, group => {
+    group.read("GET /campaigns/:campaign/plan.csv", download)
+  })
 }
 
 table Column             | format: csv.ColumnFormat {

@@ -1,0 +1,120 @@
+#!/usr/bin/env python3
+"""Runs the largest campaign that the quotas allow through each route of the built server."""
+import csv
+import datetime
+import http.client
+import io
+import ipaddress
+import json
+import os
+import subprocess
+import threading
+import time
+from concurrent.futures import ThreadPoolExecutor
+
+SITES, SUBNETS, ROUTERS_PER_SUBNET, SUBNETS_PER_ROUTER = 10_000, 65_536, 8, 4_096
+TOKEN = "an-engineer-0123456789"
+OLD, NEW = "2001:db8:a::/48", "2001:db8:c00::/40"
+TODAY = datetime.datetime.now(datetime.timezone.utc).date()
+local = threading.local()
+
+
+def start():
+    tokens = {"ENGINEER_TOKENS": f"ann:{TOKEN}", "SCRIPT_TOKENS": "cron:a-script-0123456789"}
+    with open("server.log", "a") as log:
+        child = subprocess.Popen(
+            [os.environ["PROGRAM"]], env=os.environ | tokens, stdout=subprocess.PIPE, stderr=log
+        )
+    assert child.stdout.readline(), "the server didn't start"
+    return child
+
+
+def call(status, method, path, body=None):
+    if not hasattr(local, "connection"):
+        local.connection = http.client.HTTPConnection("127.0.0.1", os.environ["PORT"], timeout=60)
+    headers = {"authorization": f"Bearer {TOKEN}", "content-type": "application/json"}
+    local.connection.request(method, path, json.dumps(body).encode() if body else None, headers)
+    reply = local.connection.getresponse()
+    text = reply.read().decode("utf-8-sig")
+    assert reply.status == status, (method, path, reply.status, text[:300])
+    return json.loads(text) if "json" in reply.getheader("content-type", "") else text
+
+
+def timed(status, method, path, body=None):
+    vars(local).pop("connection", None)  # It may have been idle for too long.
+    began = time.monotonic()
+    reply = call(status, method, path, body)
+    print(f"{time.monotonic() - began:6.2f} s  {method} {path[:50]}")
+    return reply
+
+
+def day(offset):
+    return str(TODAY + datetime.timedelta(offset))
+
+
+def site(number):
+    return {"name": f"{number:064}", "cutover_date": day(20)}
+
+
+def routers(number):
+    return [f"r{number // SUBNETS_PER_ROUTER:031}-{i:031}" for i in range(ROUTERS_PER_SUBNET)]
+
+
+def subnet(number):
+    return {"id": f"{number:x}", "site": site(number % SITES)["name"], "routers": routers(number)}
+
+
+def expected_prefix(provider, number):
+    first = int(ipaddress.ip_network(provider).network_address) + (number << 64)
+    return str(ipaddress.ip_network((first, 64)))
+
+
+def fill():
+    campaign = {"name": "big", "old_prefix": OLD, "new_prefix": "3fff::/48", "start_date": day(5)}
+    call(201, "POST", "/campaigns", campaign)
+    with ThreadPoolExecutor(32) as pool:
+        list(pool.map(lambda n: call(201, "POST", "/campaigns/big/sites", site(n)), range(SITES)))
+        list(pool.map(lambda n: call(201, "POST", "/campaigns/big/subnets", subnet(n)), range(SUBNETS)))
+
+
+def check_quotas():
+    assert timed(409, "POST", "/campaigns/big/sites", site(SITES))["error"] == "over_quota"
+    one_more = {"routers": routers(SUBNETS_PER_ROUTER)}
+    assert timed(409, "PATCH", "/campaigns/big/subnets/0", one_more)["error"] == "over_quota"
+
+
+def check_reads():
+    assert len(timed(200, "GET", "/campaigns/big/sites")["sites"]) == SITES
+    assert len(timed(200, "GET", "/campaigns/big/subnets?limit=1000")["subnets"]) == 1000
+    assert timed(200, "GET", "/campaigns/big/subnets?status=live")["subnets"] == []
+    rows = list(csv.DictReader(io.StringIO(timed(200, "GET", "/campaigns/big/plan.csv"))))
+    assert len(rows) == SUBNETS
+    for number, row in enumerate(rows):
+        assert row["old_prefix"] == expected_prefix(OLD, number), row
+        assert row["new_prefix"] == expected_prefix(NEW, number), row
+
+
+server = start()
+try:
+    fill()
+    check_quotas()
+    timed(200, "PATCH", "/campaigns/big", {"new_prefix": NEW, "start_date": day(0)})
+    check_reads()
+
+    # A campaign that was fetched can't be deleted, so keep a copy of the data from before that.
+    server.kill()
+    server.wait()
+    subprocess.run(["cp", "-a", "data", "unfetched"], check=True)
+    server = start()
+    answer = timed(200, "POST", f"/routers/{routers(0)[0]}/fetch")
+    assert len(answer["subnets"]) == SUBNETS_PER_ROUTER
+    assert timed(409, "DELETE", "/campaigns/big")["error"] == "in_use"
+    server.terminate()
+    assert server.wait(30) == 0
+
+    os.environ["DATA"] = "unfetched"
+    server = start()
+    timed(204, "DELETE", "/campaigns/big")
+finally:
+    server.kill()
+    server.wait()
