@@ -51,6 +51,17 @@ pub fn on_day(today: Date, plan: Campaign, site: Site, id: SubnetId, subnet: Sub
 // Returns the day's answer for a router, and records it so that later answers and edits honor it.
 pub fn issue(edit state: State, campaign: Str, id: SubnetId, today: Date) -> Adverts {
   claim if succeeds {
+    state.campaigns.row(campaign) is some(plan)
+      and plan.old_prefix.subnet(id) == result.old_prefix.prefix
+      and result.new_prefix?.prefix
+        == if today.day_number() >= plan.start_date.day_number() {
+          plan.new_prefix.subnet(id)
+        } else {
+          none
+        }
+  }
+
+  claim if succeeds {
     state.subnets.row((campaign, id)) is some(saved)
       and saved.last_fetched == result.old_prefix.lifetimes
       and state.sites.row((campaign, saved.site)) is some(saved_site)

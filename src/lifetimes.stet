@@ -45,6 +45,11 @@ pub fn use_until(today: Date) -> Moment {
 // The latest that a host could hold the prefix for, by an answer fetched today. It's none if the
 // answer gives it no time at all.
 pub fn Lifetimes.expiry(self, today: Date) -> Moment? {
+  claim (result is none) == (@valid == 0)
+  claim if result is some(end) {
+    end.micros() == today.start_of_day().micros() + 48h.micros() + @valid * 1_000_000
+  }
+
   if @valid == 0 { none } else { use_until(today) + Duration.from_seconds(@valid) }
 }
 
