@@ -21,3 +21,24 @@
 6. The new prefix is advertised from its start date and not before, and the old one stays
    preferred until then.
 7. Only engineers can see or change the plan. A script can only fetch.
+
+## Other rules
+- No two prefixes may overlap, in one campaign or across campaigns.
+- A cutover can't be set in the past, or less than 3 days after the start date.
+- A subnet can go live only from the start date. It can go back to staged, is retired only from
+  live, and then stays retired.
+- Any fetch counts as advertised, even an engineer's. Lists and sheets don't.
+- A subnet that has been fetched can't be deleted. It can move to another site only if everything
+  fetched for its present site runs out by the other's cutover.
+- A site can be deleted only when it has no subnets.
+- A campaign can be deleted once every fetched subnet is retired and the old prefix's fetched
+  lifetimes have run out. Routers then get nothing for its subnets, not even the new prefix, and a
+  later campaign starts afresh.
+- After its cutover, the old prefix stays in each answer with lifetimes of 0.
+- A router that no subnet lists gets 404. Any script's token can fetch for any router.
+- A fetch ignores idempotency keys, so it's never given an earlier day's answer.
+- The service trusts its clock. If that jumps ahead, lifetimes that were cut stay cut.
+- Names have 1 to 64 lower-case letters, digits, dots, dashes or underscores, and begin with a letter
+  or a digit.
+- There can be 100 campaigns, each with 10,000 sites and 65,536 subnets. A subnet can have 8 routers,
+  and a router 4,096 subnets.
