@@ -11,8 +11,55 @@ pub data Advert is Json { prefix: Prefix, lifetimes: Lifetimes }
 pub data Adverts { old_prefix: Advert, new_prefix: Advert? }
 pub Adverts is Json { writes_null = true }
 
+// Whether this is the one right answer for the day. It's README.md's schedule, written apart from
+// the code so that a slip in one isn't in the other.
+pub spec fn Adverts.is_due(
+  self,
+  today: Date,
+  plan: Campaign,
+  site: Site,
+  id: SubnetId,
+  subnet: Subnet,
+) -> Bool {
+  (given, most) = (@old_prefix.lifetimes, subnet.last_fetched else plan.lifetimes)
+  days = if subnet.status is :retired { 0 } else { time.days_between(today, site.cutover_date) }
+  plan.old_prefix.subnet(id) == @old_prefix.prefix
+    and given.valid == min(most.valid, max(days - 2, 0) * 86_400)
+    and given.preferred == min(most.preferred, max(days - 3, 0) * 86_400)
+    and (@new_prefix is not none) == (time.days_between(plan.start_date, today) >= 0)
+    and if @new_prefix is some(advert) {
+      plan.new_prefix.subnet(id) == advert.prefix and advert.lifetimes == plan.lifetimes
+    } else {
+      true
+    }
+}
+
+// Whether this is the right answer for a stored subnet, by its own campaign and site.
+pub spec fn Adverts.is_due_in(
+  self,
+  state: State,
+  campaign: Str,
+  id: SubnetId,
+  today: Date,
+) -> Bool {
+  state.campaigns.row(campaign) is some(plan)
+    and state.subnets.row((campaign, id)) is some(subnet)
+    and state.sites.row((campaign, subnet.site)) is some(site)
+    and @is_due(today, plan, site, id, subnet)
+}
+
 // Works out the day's answer without saving it, as for an engineer who is only looking.
 pub fn on_day(today: Date, plan: Campaign, site: Site, id: SubnetId, subnet: Subnet) -> Adverts {
+  claim result.is_due(today, plan, site, id, subnet)
+
+  // Hosts always have a preferred prefix, unless the old one was given up before the new one began.
+  claim if time.days_between(plan.start_date, site.cutover_date) >= 3
+      and subnet.status is not :retired
+      and subnet.last_fetched?.preferred != 0 {
+    result.old_prefix.lifetimes.preferred > 0
+      or (result.new_prefix is some(advert) and advert.lifetimes.preferred > 0)
+  }
+
   claim plan.old_prefix.subnet(id) == result.old_prefix.prefix
   claim if subnet.last_fetched is some(last) {
     result.old_prefix.lifetimes.valid <= last.valid
@@ -50,6 +97,7 @@ pub fn on_day(today: Date, plan: Campaign, site: Site, id: SubnetId, subnet: Sub
 
 // Returns the day's answer for a router, and records it so that later answers and edits honor it.
 pub fn issue(edit state: State, campaign: Str, id: SubnetId, today: Date) -> Adverts {
+  claim if succeeds { result.is_due_in(old state, campaign, id, today) }
   claim if succeeds {
     state.campaigns.row(campaign) is some(plan)
       and plan.old_prefix.subnet(id) == result.old_prefix.prefix
