@@ -48,6 +48,22 @@ pub spec fn Adverts.is_due_in(
     and @is_due(today, plan, site, id, subnet)
 }
 
+// Whether the store has this as the subnet's last answer, and its site answers for how long hosts
+// could hold the old prefix by it.
+pub spec fn Adverts.is_saved_in(
+  self,
+  state: State,
+  campaign: Str,
+  id: SubnetId,
+  today: Date,
+) -> Bool {
+  given = @old_prefix.lifetimes
+  state.subnets.row((campaign, id)) is some(subnet)
+    and subnet.last_fetched == given
+    and state.sites.row((campaign, subnet.site)) is some(site)
+    and site.has_promised(given.expiry(today))
+}
+
 // Works out the day's answer without saving it, as for an engineer who is only looking.
 pub fn on_day(today: Date, plan: Campaign, site: Site, id: SubnetId, subnet: Subnet) -> Adverts {
   claim result.is_due(today, plan, site, id, subnet)
@@ -109,12 +125,7 @@ pub fn issue(edit state: State, campaign: Str, id: SubnetId, today: Date) -> Adv
         }
   }
 
-  claim if succeeds {
-    state.subnets.row((campaign, id)) is some(saved)
-      and saved.last_fetched == result.old_prefix.lifetimes
-      and state.sites.row((campaign, saved.site)) is some(saved_site)
-      and saved_site.has_promised(result.old_prefix.lifetimes.expiry(today))
-  }
+  claim if succeeds { result.is_saved_in(state, campaign, id, today) }
 
   var subnet = state.subnet(campaign, id), site = state.site(campaign, subnet.site)
   answer = on_day(today, state.campaign(campaign), site, id, subnet)

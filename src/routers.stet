@@ -7,7 +7,7 @@ import server/verbs { Verbs }
 import ./adverts { Adverts }
 import ./lifetimes
 import ./prefix { SubnetId }
-import ./state { database }
+import ./state { database, State }
 
 // It's a POST because the answer is saved before it's sent.
 pub fn add_routes(edit router: http.Router<Text>) {
@@ -20,17 +20,74 @@ data Answer is Json { date: Date, use_until: Moment, subnets: List<SubnetAnswer>
 // This isn't a `database.write`, which would replay an earlier day's answer, with its longer
 // lifetimes, to a script that sent the same idempotency key again.
 fn fetch(caller: SignedIn<Text>, name: Str) -> Answer {
+  claim if succeeds {
+    any answer_router(name: asked) returned saved { asked == name and identical(saved, result) }
+  }
+
   database.change(caller, (state, tx) => {
     tx.allow_when_full()  // A router that gets no answer goes on advertising a stale one.
-    today = time.date(tx.now)
-    var subnets = List<SubnetAnswer>()
-    for (campaign, id) in state.subnets.all_with_key(it => it.router, name).keys() {
-      advertise = adverts.issue(edit state, campaign, id, today)
-      subnets.push(SubnetAnswer { campaign, id, advertise })
+    answer_router(edit state, name, time.date(tx.now))
+  })
+}
+
+// Returns the day's answer for all of a router's subnets, and records it.
+fn answer_router(edit state: State, name: Str, today: Date) -> Answer {
+  claim if succeeds {
+    result.date == today and result.use_until == lifetimes.use_until(today)
+  }
+
+  // Each subnet's answer is the right one, and is the one that's saved.
+  claim if succeeds {
+    every entry in result.subnets {
+      entry.advertise.is_due_in(old state, entry.campaign, entry.id, today)
+        and entry.advertise.is_saved_in(state, entry.campaign, entry.id, today)
+    }
+  }
+
+  // It has the subnets that list this router, and no others.
+  claim if succeeds {
+    every key: (Text, SubnetId) {
+      result.subnets.any(entry => (entry.campaign, entry.id) == key)
+        == ((old state).subnets.row(key) is some(subnet) and subnet.lists(name))
+    }
+  }
+
+  // It has none of them twice.
+  claim if succeeds {
+    every j in 0..result.subnets.size {
+      every i in 0..j {
+        result.subnets[i].campaign != result.subnets[j].campaign
+          or result.subnets[i].id != result.subnets[j].id
+      }
+    }
+  }
+
+  var subnets = List<SubnetAnswer>()
+  keys = state.subnets.all_with_key(it => it.router, name).keys()
+  for done, (campaign, id) in keys {
+    invariant subnets.size == done
+    invariant every i in 0..done {
+      subnets[i].campaign == keys[i].0 and subnets[i].id == keys[i].1
     }
 
-    // An empty answer would have a script with a mistyped name wipe its router's prefixes.
-    if subnets.is_empty() { fail error.not_found("No subnet lists that router.") }
-    Answer { date: today, use_until: lifetimes.use_until(today), subnets }
-  })
+    invariant state.has_plan_of(old state)
+    invariant every i in done..keys.size {
+      state.subnets.row(keys[i]) == (old state).subnets.row(keys[i])
+    }
+
+    invariant every entry in subnets {
+      entry.advertise.is_due_in(old state, entry.campaign, entry.id, today)
+    }
+
+    invariant every entry in subnets {
+      entry.advertise.is_saved_in(state, entry.campaign, entry.id, today)
+    }
+
+    advertise = adverts.issue(edit state, campaign, id, today)
+    subnets.push(SubnetAnswer { campaign, id, advertise })
+  }
+
+  // An empty answer would have a script with a mistyped name wipe its router's prefixes.
+  if subnets.is_empty() { fail error.not_found("No subnet lists that router.") }
+  Answer { date: today, use_until: lifetimes.use_until(today), subnets }
 }

@@ -96,6 +96,10 @@ pub fn Subnet.matches(self, site: Name?, status: Status?) -> Bool {
   (site is none or site == @site) and (status is none or status == @status)
 }
 
+pub spec fn Subnet.lists(self, router: Str) -> Bool {
+  any name in @routers { name == router }
+}
+
 pub data SubnetIndexes {
   router: store.Index<Text>,
   status: store.Index<(Text, Text, Text)>,  // by campaign, site and status
@@ -103,6 +107,10 @@ pub data SubnetIndexes {
 
 SubnetIndexes is store.Indexes<(Text, SubnetId), Subnet> {
   fn add_keys(edit self, key: (Text, SubnetId), subnet: Subnet) {
+    claim every name: Text {
+      @router.has(name) == ((old @router).has(name) or subnet.lists(name))
+    }
+
     @status.add((key.0, subnet.site, subnet.status.name))
     for name in subnet.routers { @router.add(name) }
   }
@@ -149,6 +157,14 @@ pub fn State.is_in_use(self, campaign: Str, now: Moment) -> Bool {
   }
 
   false
+}
+
+// Whether the campaigns and the cutover dates are the same as in `earlier`.
+pub spec fn State.has_plan_of(self, earlier: State) -> Bool {
+  (every name: Text { @campaigns.row(name) == earlier.campaigns.row(name) })
+    and every key: (Text, Text) {
+      @sites.row(key)?.cutover_date == earlier.sites.row(key)?.cutover_date
+    }
 }
 
 pub State is saved_state.Stored {
