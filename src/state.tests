@@ -28,81 +28,121 @@ fn example() -> State {
   state
 }
 
-fn is_allowed(make_edit: fn(edit State)) -> Bool {
-  before = example()
-  var after = copy before, tx = saved_state.fake_tx("ann", date("2027-03-01").start_of_day())
+// Makes a change at the start of a day, and returns the name of the rule that refuses it, if any.
+// The tests compare names, so that one rule can't hide the loss of another.
+fn refusal_of(before: State, today: Str, make_edit: fn(edit State)) -> Text? {
+  var after = copy before, tx = saved_state.fake_tx("ann", date(today).start_of_day())
   make_edit(edit after)
   saved_state.run_rules(before, after, edit tx)
-  tx.broken_rule is none
+  tx.broken_rule.map(broken => "{broken}")
 }
 
-fn allows_campaign(make_edit: fn(edit Campaign)) -> Bool {
-  is_allowed(state => {
+fn change(make_edit: fn(edit State)) -> Text? { refusal_of(example(), "2027-03-01", make_edit) }
+
+fn change_campaign(make_edit: fn(edit Campaign)) -> Text? {
+  change(state => {
     _ = state.campaigns.update("move", plan => make_edit(edit plan))
   })
 }
 
-fn allows_site(name: Str, make_edit: fn(edit Site)) -> Bool {
-  is_allowed(state => {
+fn change_site(name: Str, make_edit: fn(edit Site)) -> Text? {
+  change(state => {
     _ = state.sites.update(("move", name), site => make_edit(edit site))
   })
 }
 
-fn allows_subnet(make_edit: fn(edit Subnet)) -> Bool {
-  is_allowed(state => {
-    _ = state.subnets.update(key, subnet => make_edit(edit subnet))
-  })
+fn State.edit_subnet(edit self, make_edit: fn(edit Subnet)) {
+  _ = @subnets.update(key, subnet => make_edit(edit subnet))
 }
 
-test "a campaign keeps its old prefix, and goes on suiting its sites and subnets" {
-  expect allows_campaign(plan => { plan.new_prefix = net("2001:db8:c::/58") })
-  expect not allows_campaign(plan => { plan.new_prefix = net("2001:db8:c::/59") })
-  expect not allows_campaign(plan => { plan.old_prefix = net("2001:db8:c::/48") })
-  expect not allows_campaign(plan => { plan.start_date = date("2027-03-30") })
+fn change_subnet(make_edit: fn(edit Subnet)) -> Text? {
+  change(state => state.edit_subnet(make_edit))
 }
 
-test "nothing that's in use is removed" {
-  expect is_allowed(state => state.sites.remove(("move", "bergen")))
-  expect not is_allowed(state => state.sites.remove(("move", "oslo")))
-  expect not is_allowed(state => state.subnets.remove(key))
-  expect not is_allowed(state => {
-    state.subnets.remove(key)
-    _ = state.sites.remove_range(:all)
-    state.campaigns.remove("move")
-  })
+test "a campaign keeps its old prefix" {
+  expect change_campaign(plan => { plan.old_prefix = net("2001:db8:c::/48") })
+    == "a campaign's old prefix never changes"
 }
 
-fn allows_new_subnet(bits: u64, site: Name) -> Bool {
-  is_allowed(state => state.subnets.insert(("move", SubnetId { bits }), Subnet {
-    site,
-    routers: [],
-  }))
+test "a campaign goes on suiting its sites and subnets" {
+  rule = "a campaign that changes still suits its sites and subnets"
+  expect change_campaign(plan => { plan.new_prefix = net("2001:db8:c::/58") }) is none
+  expect change_campaign(plan => { plan.new_prefix = net("2001:db8:c::/59") }) == rule
+  expect change_campaign(plan => { plan.start_date = date("2027-03-29") }) is none
+  expect change_campaign(plan => { plan.start_date = date("2027-03-30") }) == rule
+  expect change(state => state.campaigns.remove("move")) == rule
+}
+
+fn remove_everything(edit state: State) {
+  state.subnets.remove(key)
+  _ = state.sites.remove_range(:all)
+  state.campaigns.remove("move")
+}
+
+fn retired_example() -> State {
+  var state = example()
+  state.edit_subnet(subnet => { subnet.status = :retired })
+  state
+}
+
+test "a campaign is removed only once it's both retired and expired" {
+  rule = "a campaign isn't removed while it's in use"
+  expect change(remove_everything) == rule
+  expect refusal_of(example(), "2027-04-01", remove_everything) == rule
+  expect refusal_of(retired_example(), "2027-03-31", remove_everything) == rule
+  expect refusal_of(retired_example(), "2027-04-01", remove_everything) is none
+}
+
+test "only an empty site is removed" {
+  expect change(state => state.sites.remove(("move", "bergen"))) is none
+  expect change(state => state.sites.remove(("move", "oslo")))
+    == "a site isn't removed while it has subnets"
+}
+
+fn add_subnet(bits: u64, site: Name) -> Text? {
+  change(state => state.subnets.insert(("move", SubnetId { bits }), Subnet { site, routers: [] }))
 }
 
 test "a subnet has a site, and its ID fits" {
-  expect allows_new_subnet(0xff, "oslo")
-  expect not allows_new_subnet(0x100, "oslo") and not allows_new_subnet(0xff, "rome")
+  rule = "a subnet has a site, and its ID fits both prefixes"
+  expect add_subnet(0xff, "oslo") is none
+  expect add_subnet(0x100, "oslo") == rule and add_subnet(0xff, "rome") == rule
 }
 
 test "a subnet's lifetimes never increase" {
-  expect allows_subnet(subnet => { subnet.last_fetched = lifetimes.withdrawn })
-  expect not allows_subnet(subnet => { subnet.last_fetched = Lifetimes { ..fetched, valid: 201 } })
-  expect not allows_subnet(subnet => {
-    subnet.last_fetched = Lifetimes { ..fetched, preferred: 101 }
-  })
+  rule = "a subnet's lifetimes never increase"
+  expect change_subnet(subnet => { subnet.last_fetched = lifetimes.withdrawn }) is none
+  for raised in [Lifetimes { ..fetched, valid: 201 }, Lifetimes { ..fetched, preferred: 101 }] {
+    expect change_subnet(subnet => { subnet.last_fetched = raised }) == rule
+  }
 
-  expect not allows_subnet(subnet => { subnet.last_fetched = none })
+  expect change_subnet(subnet => { subnet.last_fetched = none }) == rule
+  expect change(state => state.subnets.remove(key)) == rule
 }
 
-test "a subnet is live before it's retired" {
-  expect allows_subnet(subnet => { subnet.status = :live })
-  expect not allows_subnet(subnet => { subnet.status = :retired })
+test "a subnet is live before it's retired, and then stays retired" {
+  rule = "a subnet is live before it's retired, and then stays retired"
+  expect change_subnet(subnet => { subnet.status = :live }) is none
+  expect change_subnet(subnet => { subnet.status = :retired }) == rule
+  for status in [Status.staged, :live] {
+    revived = refusal_of(retired_example(), "2027-03-03", state => {
+      state.edit_subnet(subnet => { subnet.status = status })
+    })
+
+    expect revived == rule
+  }
 }
 
-test "a cutover comes after the start, and after all that was advertised" {
-  expect allows_site("bergen", site => { site.cutover_date = date("2027-03-06") })
-  expect not allows_site("bergen", site => { site.cutover_date = date("2027-03-05") })
-  expect not allows_site("oslo", site => { site.cutover_date = date("2027-03-31") })
-  expect not allows_site("oslo", site => { site.promised_until = none })
-  expect not allows_subnet(subnet => { subnet.site = "bergen" })
+test "a cutover comes well after the start" {
+  expect change_site("bergen", site => { site.cutover_date = date("2027-03-06") }) is none
+  expect change_site("bergen", site => { site.cutover_date = date("2027-03-05") })
+    == "a site's cutover comes well after its campaign's start"
+}
+
+test "a cutover comes after all that was advertised" {
+  rule = "nothing that was advertised outlasts its site's cutover"
+  expect change_site("oslo", site => { site.cutover_date = date("2027-03-31") }) == rule
+  expect change_site("oslo", site => { site.promised_until = none }) == rule
+  expect change_subnet(subnet => { subnet.site = "bergen" })
+    == "a subnet that moves takes what was advertised with it"
 }
