@@ -18,8 +18,9 @@
 3. No host is told that the old prefix is valid past its site's cutover, even if the cutover moves.
 4. A preferred lifetime is never longer than the valid one.
 5. A subnet's lifetimes never go up from one answer to the next, whatever is edited or restarted.
+   That covers both prefixes, so a campaign's own lifetimes never go up either.
 6. The new prefix is advertised from its start date and not before, and the old one stays
-   preferred until then.
+   preferred until then. From that date, neither the new prefix nor the date can change.
 7. Only engineers can see or change the plan. A script can only fetch.
 
 ## Other rules

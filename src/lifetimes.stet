@@ -32,6 +32,8 @@ pub const usual = Lifetimes { preferred: 7 * seconds_per_day, valid: 30 * second
 pub const withdrawn = Lifetimes { preferred: 0, valid: 0 }
 
 pub fn Lifetimes.is_within(self, limit: Lifetimes) -> Bool {
+  claim result == not (@preferred > limit.preferred or @valid > limit.valid)
+
   @preferred <= limit.preferred and @valid <= limit.valid
 }
 

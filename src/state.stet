@@ -29,6 +29,8 @@ pub data Campaign {
 }
 
 pub fn Campaign.has_started(self, today: Date) -> Bool {
+  claim result == (today.day_number() >= @start_date.day_number())
+
   time.days_between(@start_date, today) >= 0
 }
 
@@ -171,12 +173,34 @@ pub State is saved_state.Stored {
   fn rules(before: State, after: State, edit tx: Tx) {
     // A new table won't compile until it's listed here.
     State { campaigns, sites, subnets } = after
+    today = time.date(tx.now)
 
     same_old_prefix = campaigns.all_changes(before.campaigns, (_, was, now) => {
       was is none or now is none or was?.old_prefix == now?.old_prefix
     })
 
     tx.guard_rule("a campaign's old prefix never changes", same_old_prefix)
+
+    // The new prefix is advertised with these, so this is what keeps its lifetimes from going up.
+    never_longer = campaigns.all_changes(before.campaigns, (_, was, now) => {
+      (some(earlier), some(later)) = (was, now) else return true
+      later.lifetimes.is_within(earlier.lifetimes)
+    })
+
+    kept_never_longer = tx.keeps_rule("a campaign's lifetimes never increase", never_longer)
+    proved require kept_never_longer
+
+    start_is_final = campaigns.all_changes(before.campaigns, (_, was, now) => {
+      (some(earlier), some(later)) = (was, now) else return true
+      not earlier.has_started(today)
+        or (later.new_prefix == earlier.new_prefix and later.start_date == earlier.start_date)
+    })
+
+    kept_start_is_final = tx.keeps_rule(
+      "a campaign that has started keeps its new prefix and start date",
+      start_is_final,
+    )
+    proved require kept_start_is_final
 
     still_fits = campaigns.all_changes(before.campaigns, (name, _, now) => {
       plan = now else return sites.count_under(name) == 0 and subnets.count_under(name) == 0

@@ -39,10 +39,14 @@ fn refusal_of(before: State, today: Str, make_edit: fn(edit State)) -> Text? {
 
 fn change(make_edit: fn(edit State)) -> Text? { refusal_of(example(), "2027-03-01", make_edit) }
 
-fn change_campaign(make_edit: fn(edit Campaign)) -> Text? {
-  change(state => {
+fn change_campaign_on(today: Str, make_edit: fn(edit Campaign)) -> Text? {
+  refusal_of(example(), today, state => {
     _ = state.campaigns.update("move", plan => make_edit(edit plan))
   })
+}
+
+fn change_campaign(make_edit: fn(edit Campaign)) -> Text? {
+  change_campaign_on("2027-03-01", make_edit)
 }
 
 fn change_site(name: Str, make_edit: fn(edit Site)) -> Text? {
@@ -62,6 +66,26 @@ fn change_subnet(make_edit: fn(edit Subnet)) -> Text? {
 test "a campaign keeps its old prefix" {
   expect change_campaign(plan => { plan.old_prefix = net("2001:db8:c::/48") })
     == "a campaign's old prefix never changes"
+}
+
+test "a campaign's lifetimes never increase" {
+  full = lifetimes.usual
+  expect change_campaign(plan => { plan.lifetimes = fetched }) is none
+  raised = each(
+    Lifetimes { ..full, preferred: full.preferred + 1 },
+    Lifetimes { ..full, valid: full.valid + 1 },
+  )
+  expect change_campaign(plan => { plan.lifetimes = raised })
+    == "a campaign's lifetimes never increase"
+}
+
+test "the new prefix and its start are final from the start date" {
+  rule = "a campaign that has started keeps its new prefix and start date"
+  (other_prefix, other_start) = (net("2001:db8:c::/56"), date(each("2027-03-01", "2027-03-10")))
+  expect change_campaign_on("2027-03-02", plan => { plan.new_prefix = other_prefix }) is none
+  expect change_campaign_on("2027-03-02", plan => { plan.start_date = other_start }) is none
+  expect change_campaign_on("2027-03-03", plan => { plan.new_prefix = other_prefix }) == rule
+  expect change_campaign_on("2027-03-03", plan => { plan.start_date = other_start }) == rule
 }
 
 test "a campaign goes on suiting its sites and subnets" {
