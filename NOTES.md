@@ -22,9 +22,9 @@
 6. The new prefix is advertised from its start date and not before, and the old one stays
    preferred until then. From that date, neither the new prefix nor the date can change.
 7. Only engineers can see or change the plan. A script can only fetch.
+8. No two prefixes overlap, in one campaign or across campaigns, so no /64 is advertised twice.
 
 ## Other rules
-- No two prefixes may overlap, in one campaign or across campaigns.
 - A cutover can't be set in the past, or less than 3 days after the start date.
 - A subnet can go live only from the start date. It can go back to staged, is retired only from
   live, and then stays retired.

@@ -128,18 +128,20 @@ fn delete(caller: Staff<Text>, request: Request, campaign: Str) -> Response {
 
 // If prefixes overlapped, one /64 could be advertised twice, with different lifetimes.
 fn check_prefixes(state: State, name: Str, plan: Campaign) {
+  claim succeeds
+    == (not plan.old_prefix.overlaps(plan.new_prefix) and every other_name: Text {
+      if other_name != name and state.campaigns.row(other_name) is some(other) {
+        not plan.overlaps(other)
+      }
+    })
+
   if plan.old_prefix.overlaps(plan.new_prefix) {
     fail error.conflict("The old and new prefixes overlap.", code: "prefixes_overlap")
   }
 
   for row in state.campaigns.all() {
-    other = row.value()
-    if row.key() != name and (touches(other, plan.old_prefix) or touches(other, plan.new_prefix)) {
+    if row.key() != name and plan.overlaps(row.value()) {
       fail error.conflict("A prefix overlaps one of another campaign.", code: "prefixes_overlap")
     }
   }
-}
-
-fn touches(plan: Campaign, prefix: Prefix) -> Bool {
-  plan.old_prefix.overlaps(prefix) or plan.new_prefix.overlaps(prefix)
 }

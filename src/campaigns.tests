@@ -1,3 +1,4 @@
+import tasks
 import server/scenarios { anonymous, day, kill, move_clock, start }
 import ./scenes {
   add_campaign, add_subnet, engineer, fetch_days, refusal, set_status, with_plan, with_server,
@@ -42,6 +43,19 @@ test "no two prefixes overlap, in one campaign or across them" {
     }
 
     expect add_campaign("next", "2001:db8:c::/48", "2001:db8:d::/48").status() == 201
+  })
+}
+
+test "when two engineers take one prefix at once, only one gets it" {
+  with_plan(() => {
+    (added, corrected) = simulate(only: [], () => {
+      tasks.all(
+        () => add_campaign("next", "2001:db8:c::/48", "2001:db8:d::/48").status(),
+        () => patch(`{"new_prefix":"2001:db8:d:100::/56"}`).status(),
+      )
+    })
+
+    expect (added, corrected) is (201, 409) | (409, 200)
   })
 }
 

@@ -34,8 +34,15 @@ pub fn Prefix.of(first: U128, length: Length) -> Prefix? {
   Prefix { first, length }
 }
 
+// Whether the addresses that begin with these 64 bits are under the prefix.
+spec fn Prefix.covers(self, high: u64) -> Bool {
+  high >> (64 - @length) == @first.high >> (64 - @length)
+}
+
 // Whether some address is under both prefixes.
 pub fn Prefix.overlaps(self, other: Prefix) -> Bool {
+  claim result == (@covers(other.first.high) or other.covers(@first.high))
+
   bits_below = 128 - min(@length, other.length)
   @first.shr(bits_below) == other.first.shr(bits_below)
 }
@@ -63,7 +70,11 @@ pub SubnetId is FromText {
 // How many bits this prefix leaves for a subnet ID.
 pub fn Prefix.id_width(self) -> Int { subnet_length - @length }
 
-pub fn Prefix.has_room_for(self, id: SubnetId) -> Bool { id.bits >> @id_width() == 0 }
+pub fn Prefix.has_room_for(self, id: SubnetId) -> Bool {
+  claim result == (id.bits < u64(1) << (64 - @length))
+
+  id.bits >> @id_width() == 0
+}
 
 // Returns the /64 with this ID, or none if the ID is wider than the prefix leaves room for.
 pub fn Prefix.subnet(self, id: SubnetId) -> Prefix? {
@@ -84,4 +95,20 @@ pub proof fn subnets_stay_apart(provider: Prefix, a: SubnetId, b: SubnetId) {
   claim if provider.subnet(a) is some(one) and provider.subnet(b) is some(other) {
     one.overlaps(other) == (a == b)
   }
+}
+
+// Prefixes that don't overlap have no address in common.
+pub proof fn no_common_address(first: Prefix, second: Prefix, high: u64) {
+  require not first.overlaps(second)
+
+  claim not (first.covers(high) and second.covers(high)) by { cases first.length }
+}
+
+// So a /64 can't come from both.
+pub proof fn providers_stay_apart(first: Prefix, second: Prefix, a: SubnetId, b: SubnetId) {
+  require not first.overlaps(second)
+
+  claim if first.subnet(a) is some(one) and second.subnet(b) is some(other) { one != other }
+
+  if first.subnet(a) is some(one) { no_common_address(first, second, one.first.high) }
 }

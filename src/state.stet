@@ -43,6 +43,18 @@ pub fn Campaign.has_room_for(self, id: SubnetId) -> Bool {
   @old_prefix.has_room_for(id) and @new_prefix.has_room_for(id)
 }
 
+// Whether either of this campaign's prefixes overlaps either of the other's.
+pub fn Campaign.overlaps(self, other: Campaign) -> Bool {
+  claim result == any mine in [@old_prefix, @new_prefix] {
+    any theirs in [other.old_prefix, other.new_prefix] { mine.overlaps(theirs) }
+  }
+
+  @old_prefix.overlaps(other.old_prefix)
+    or @old_prefix.overlaps(other.new_prefix)
+    or @new_prefix.overlaps(other.old_prefix)
+    or @new_prefix.overlaps(other.new_prefix)
+}
+
 // A stored subnet's old /64 and its new one.
 pub fn Campaign.prefixes_of(self, id: SubnetId) -> (Prefix, Prefix) {
   (some(old_net), some(new_net)) = (@old_prefix.subnet(id), @new_prefix.subnet(id))
@@ -201,6 +213,17 @@ pub State is saved_state.Stored {
       start_is_final,
     )
     proved require kept_start_is_final
+
+    apart = campaigns.all_changes(before.campaigns, (name, _, now) => {
+      plan = now else return true
+      not plan.old_prefix.overlaps(plan.new_prefix)
+        and campaigns.all()
+          .to_list()
+          .all(((other_name, other)) => other_name == name or not plan.overlaps(other))
+    })
+
+    kept_apart = tx.keeps_rule("no two prefixes overlap", apart)
+    proved require kept_apart
 
     still_fits = campaigns.all_changes(before.campaigns, (name, _, now) => {
       plan = now else return sites.count_under(name) == 0 and subnets.count_under(name) == 0

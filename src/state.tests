@@ -88,6 +88,31 @@ test "the new prefix and its start are final from the start date" {
   expect change_campaign_on("2027-03-03", plan => { plan.start_date = other_start }) == rule
 }
 
+fn add_campaign(edit state: State, name: Str, from: Str, to: Str) {
+  plan = example().campaigns.get("move") else panic("the example has it")
+  state.campaigns.insert(name, Campaign { ..plan, old_prefix: net(from), new_prefix: net(to) })
+}
+
+test "no two prefixes overlap, in one campaign or across them" {
+  rule = "no two prefixes overlap"
+  (free, also_free) = ("2001:db8:c::/48", "2001:db8:b:100::/56")
+  expect change(state => add_campaign(edit state, "next", free, also_free)) is none
+  expect change_campaign(plan => { plan.new_prefix = net("2001:db8:a:100::/56") }) == rule
+
+  // These are under the example's old prefix, and over its new one.
+  for taken in ["2001:db8:a:100::/56", "2001:db8:b::/48"] {
+    expect change(state => add_campaign(edit state, "next", taken, free)) == rule
+    expect change(state => add_campaign(edit state, "next", free, taken)) == rule
+  }
+
+  both_at_once = change(state => {
+    add_campaign(edit state, "next", free, also_free)
+    add_campaign(edit state, "last", free, "2001:db8:d::/48")
+  })
+
+  expect both_at_once == rule
+}
+
 test "a campaign goes on suiting its sites and subnets" {
   rule = "a campaign that changes still suits its sites and subnets"
   expect change_campaign(plan => { plan.new_prefix = net("2001:db8:c::/58") }) is none
