@@ -62,6 +62,14 @@ fn answer_router(edit state: State, name: Str, today: Date) -> Answer {
     }
   }
 
+  // It saves nothing of a subnet that isn't in the answer.
+  claim if succeeds {
+    every key: (Text, SubnetId) {
+      state.subnets.row(key) == (old state).subnets.row(key)
+        or result.subnets.any(entry => (entry.campaign, entry.id) == key)
+    }
+  }
+
   var subnets = List<SubnetAnswer>()
   keys = state.subnets.all_with_key(it => it.router, name).keys()
   for done, (campaign, id) in keys {
@@ -71,8 +79,8 @@ fn answer_router(edit state: State, name: Str, today: Date) -> Answer {
     }
 
     invariant state.has_plan_of(old state)
-    invariant every i in done..keys.size {
-      state.subnets.row(keys[i]) == (old state).subnets.row(keys[i])
+    invariant every key: (Text, SubnetId) {
+      state.subnets.row(key) == (old state).subnets.row(key) or keys[..done].has(key)
     }
 
     invariant every entry in subnets {

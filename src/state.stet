@@ -283,6 +283,18 @@ pub State is saved_state.Stored {
     kept_in_time = tx.keeps_rule("nothing that was advertised outlasts its site's cutover", in_time)
     proved require kept_in_time
 
+    // The rule above only helps if `promised_until` keeps up with the subnets' lifetimes.
+    is_promised = subnets.all_changes(before.subnets, ((campaign, _), was, now) => {
+      subnet = now else return true
+      given = subnet.last_fetched else return true
+      was?.last_fetched == given
+        or (sites.get((campaign, subnet.site)) is some(site)
+          and site.has_promised(given.expiry(today)))
+    })
+
+    kept_is_promised = tx.keeps_rule("a site answers for what its subnets advertise", is_promised)
+    proved require kept_is_promised
+
     promise_follows = subnets.all_changes(before.subnets, ((campaign, _), was, now) => {
       (some(earlier), some(later)) = (was, now) else return true
       promised = before.sites.get((campaign, earlier.site))?.promised_until

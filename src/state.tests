@@ -195,3 +195,28 @@ test "a cutover comes after all that was advertised" {
   expect change_subnet(subnet => { subnet.site = "bergen" })
     == "a subnet that moves takes what was advertised with it"
 }
+
+// Saves a fetch of a new subnet at "bergen", with a promise for this long after 3 March begins,
+// which is when a router has to stop repeating the answer.
+fn fetch_at_bergen(promised: Duration?) -> Text? {
+  change(state => {
+    subnet = Subnet { site: "bergen", routers: ["r1"], last_fetched: fetched }
+    state.subnets.insert(("move", SubnetId { bits: 1 }), subnet)
+    _ = state.sites.update(("move", "bergen"), site => {
+      site.promised_until = promised.map(length => date("2027-03-03").start_of_day() + length)
+    })
+  })
+}
+
+test "a site answers for what its subnets advertise" {
+  rule = "a site answers for what its subnets advertise"
+  expect fetch_at_bergen(200s) is none
+  expect fetch_at_bergen(199s) == rule and fetch_at_bergen(none) == rule
+
+  // A shorter lifetime that's fetched later can still outlast the promise.
+  late = refusal_of(example(), "2027-03-30", state => {
+    state.edit_subnet(subnet => { subnet.last_fetched = Lifetimes { preferred: 0, valid: 1 } })
+  })
+
+  expect late == rule
+}
