@@ -160,8 +160,31 @@ pub fn State.has_subnets(self, campaign: Str, site: Str) -> Bool {
   Status.all.any(status => @count_subnets(campaign, site, status) > 0)
 }
 
+// Whether the plan overlaps a campaign other than the one with this name.
+fn State.overlaps_another(self, name: Str, plan: Campaign) -> Bool {
+  claim result == any other_name: Text {
+    other_name != name and @campaigns.row(other_name) is some(other) and plan.overlaps(other)
+  }
+
+  for row in @campaigns.all() {
+    if row.key() != name and plan.overlaps(row.value()) { return true }
+  }
+
+  false
+}
+
 // Whether a router or a host may still depend on the campaign's old prefix.
 pub fn State.is_in_use(self, campaign: Str, now: Moment) -> Bool {
+  claim every name: Text {
+    if @sites.row((campaign, name))?.promised_until is some(promised) and now < promised { result }
+  }
+
+  claim every id: SubnetId {
+    if @subnets.row((campaign, id)) is some(subnet) and subnet.last_fetched is not none {
+      result or subnet.status is :retired
+    }
+  }
+
   for row in @sites.all().under(campaign) {
     if row.value().promised_until is some(promised) and now < promised { return true }
   }
@@ -191,7 +214,8 @@ pub State is saved_state.Stored {
       was is none or now is none or was?.old_prefix == now?.old_prefix
     })
 
-    tx.guard_rule("a campaign's old prefix never changes", same_old_prefix)
+    kept_same_old_prefix = tx.keeps_rule("a campaign's old prefix never changes", same_old_prefix)
+    proved require kept_same_old_prefix
 
     // The new prefix is advertised with these, so this is what keeps its lifetimes from going up.
     never_longer = campaigns.all_changes(before.campaigns, (_, was, now) => {
@@ -216,10 +240,7 @@ pub State is saved_state.Stored {
 
     apart = campaigns.all_changes(before.campaigns, (name, _, now) => {
       plan = now else return true
-      not plan.old_prefix.overlaps(plan.new_prefix)
-        and campaigns.all()
-          .to_list()
-          .all(((other_name, other)) => other_name == name or not plan.overlaps(other))
+      not plan.old_prefix.overlaps(plan.new_prefix) and not after.overlaps_another(name, plan)
     })
 
     kept_apart = tx.keeps_rule("no two prefixes overlap", apart)
@@ -237,7 +258,8 @@ pub State is saved_state.Stored {
       now is not none or not before.is_in_use(name, tx.now)
     })
 
-    tx.guard_rule("a campaign isn't removed while it's in use", left_unused)
+    kept_left_unused = tx.keeps_rule("a campaign isn't removed while it's in use", left_unused)
+    proved require kept_left_unused
 
     after_start = sites.all_changes(before.sites, ((campaign, _), was, now) => {
       site = now else return true
@@ -273,7 +295,9 @@ pub State is saved_state.Stored {
       earlier.status.may_become(later.status)
     })
 
-    tx.guard_rule("a subnet is live before it's retired, and then stays retired", in_order)
+    kept_in_order =
+      tx.keeps_rule("a subnet is live before it's retired, and then stays retired", in_order)
+    proved require kept_in_order
 
     in_time = sites.all_changes(before.sites, (_, was, now) => {
       site = now else return true
