@@ -5,7 +5,7 @@ import time { Date }
 import server/http { Created, Reply, Request, Response, Staff }
 import server/verbs { Verbs }
 import ./lifetimes
-import ./prefix { Prefix }
+import ./prefix { Prefix, SubnetId }
 import ./state { database, Campaign, FullLifetimes, Name, State }
 import ./sites
 import ./subnets
@@ -98,11 +98,7 @@ fn correct(caller: Staff<Text>, request: Request, campaign: Str, new: Correction
     }
 
     check_prefixes(state, campaign, plan)
-    for row in state.sites.all().under(campaign) {
-      sites.check_overlap(plan, row.value().cutover_date)
-    }
-
-    for row in state.subnets.all().under(campaign) { subnets.check_room(plan, row.key().1) }
+    check_still_fits(state, campaign, plan)
     state.campaigns.put(campaign, plan)
     http.json_of(200, view(campaign, plan))
   })
@@ -124,6 +120,24 @@ fn delete(caller: Staff<Text>, request: Request, campaign: Str) -> Response {
     state.campaigns.remove(campaign)
     http.empty(204)
   })
+}
+
+fn check_still_fits(state: State, campaign: Str, plan: Campaign) {
+  claim every name: Text {
+    if succeeds and state.sites.row((campaign, name)) is some(site) {
+      plan.allows_cutover(site.cutover_date)
+    }
+  }
+
+  claim every id: SubnetId {
+    if succeeds and state.subnets.row((campaign, id)) is not none { plan.has_room_for(id) }
+  }
+
+  for site in state.sites.all().under(campaign).values() {
+    sites.check_overlap(plan, site.cutover_date)
+  }
+
+  for (_, id) in state.subnets.keys_in(:under(campaign)) { subnets.check_room(plan, id) }
 }
 
 // If prefixes overlapped, one /64 could be advertised twice, with different lifetimes.

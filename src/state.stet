@@ -125,6 +125,11 @@ SubnetIndexes is store.Indexes<(Text, SubnetId), Subnet> {
       @router.has(name) == ((old @router).has(name) or subnet.lists(name))
     }
 
+    claim every wanted: (Text, Text, Text) {
+      @status.has(wanted)
+        == ((old @status).has(wanted) or wanted == (key.0, subnet.site, subnet.status.name))
+    }
+
     @status.add((key.0, subnet.site, subnet.status.name))
     for name in subnet.routers { @router.add(name) }
   }
@@ -157,6 +162,10 @@ pub fn State.count_subnets(self, campaign: Str, site: Str, status: Status) -> In
 }
 
 pub fn State.has_subnets(self, campaign: Str, site: Str) -> Bool {
+  claim every id: SubnetId {
+    if @subnets.row((campaign, id)) is some(subnet) and subnet.site == site { result }
+  }
+
   Status.all.any(status => @count_subnets(campaign, site, status) > 0)
 }
 
@@ -203,6 +212,25 @@ pub spec fn State.has_plan_of(self, earlier: State) -> Bool {
       @sites.row(key)?.cutover_date == earlier.sites.row(key)?.cutover_date
     }
 }
+
+// What's true of all the saved rows, and not only of those that a change edits.
+pub spec fn State.is_valid(self) -> Bool {
+  (every key: (Text, Text) {
+    if @sites.row(key) is some(site) {
+      @campaigns.row(key.0) is some(plan)
+        and time.days_between(plan.start_date, site.cutover_date) >= 3
+    }
+  })
+    and every key: (Text, SubnetId) {
+      if @subnets.row(key) is some(subnet) {
+        @campaigns.row(key.0) is some(plan)
+          and plan.has_room_for(key.1)
+          and @sites.row((key.0, subnet.site)) is not none
+      }
+    }
+}
+
+pub proof fn new_state_is_valid() { claim State {}.is_valid() }
 
 pub State is saved_state.Stored {
   fn rules(before: State, after: State, edit tx: Tx) {
@@ -336,5 +364,9 @@ pub State is saved_state.Stored {
     })
 
     tx.guard_rule("a site isn't removed while it has subnets", none_stranded)
+
+    if not tx.skips_proof {
+      proved require if before.is_valid() { after.is_valid() }
+    }
   }
 }
