@@ -70,6 +70,9 @@ fn answer_router(edit state: State, name: Str, today: Date) -> Answer {
     }
   }
 
+  // It changes neither the plan nor a status.
+  claim state.has_plan_of(old state)
+
   var subnets = List<SubnetAnswer>()
   keys = state.subnets.all_with_key(it => it.router, name).keys()
   for done, (campaign, id) in keys {

@@ -34,6 +34,16 @@ test "a cutover can't be in the past, or leave a day with no preferred prefix" {
   })
 }
 
+test "with the earliest cutover, the old prefix is preferred until the day that the new one starts" {
+  with_plan(() => {
+    expect move_cutover("oslo", "2027-03-06").status() == 200 and add_subnet("1").status() == 201
+    move_clock(day)
+    expect fetch_days() == [(1, 2)]
+    move_clock(day)
+    expect fetch_days() == [(0, 1)]
+  })
+}
+
 test "a postponed cutover holds lifetimes where they were, until it's near again" {
   with_plan(() => {
     expect add_subnet("1").status() == 201

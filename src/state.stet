@@ -110,6 +110,9 @@ pub fn Subnet.matches(self, site: Name?, status: Status?) -> Bool {
   (site is none or site == @site) and (status is none or status == @status)
 }
 
+// Whether hosts are told, from now on, not to prefer the old prefix.
+fn Subnet.is_deprecated(self) -> Bool { @status is :retired or @last_fetched?.preferred == 0 }
+
 pub spec fn Subnet.lists(self, router: Str) -> Bool {
   any name in @routers { name == router }
 }
@@ -205,11 +208,14 @@ pub fn State.is_in_use(self, campaign: Str, now: Moment) -> Bool {
   false
 }
 
-// Whether the campaigns and the cutover dates are the same as in `earlier`.
+// Whether the campaigns, the cutover dates and the statuses are the same as in `earlier`.
 pub spec fn State.has_plan_of(self, earlier: State) -> Bool {
   (every name: Text { @campaigns.row(name) == earlier.campaigns.row(name) })
-    and every key: (Text, Text) {
+    and (every key: (Text, Text) {
       @sites.row(key)?.cutover_date == earlier.sites.row(key)?.cutover_date
+    })
+    and every key: (Text, SubnetId) {
+      @subnets.row(key)?.status == earlier.subnets.row(key)?.status
     }
 }
 
@@ -327,6 +333,15 @@ pub State is saved_state.Stored {
       tx.keeps_rule("a subnet is live before it's retired, and then stays retired", in_order)
     proved require kept_in_order
 
+    stays_preferred = subnets.all_changes(before.subnets, ((campaign, _), was, now) => {
+      subnet = now else return true
+      not subnet.is_deprecated()
+        or (was is some(earlier) and earlier.is_deprecated())
+        or (campaigns.get(campaign) is some(plan) and plan.has_started(today))
+    })
+
+    tx.guard_rule("the old prefix stays preferred until the new one starts", stays_preferred)
+
     in_time = sites.all_changes(before.sites, (_, was, now) => {
       site = now else return true
       site.keeps_its_promise() and site.has_promised(was?.promised_until)
@@ -365,8 +380,10 @@ pub State is saved_state.Stored {
 
     tx.guard_rule("a site isn't removed while it has subnets", none_stranded)
 
+    // Only the tests that break a rule on purpose skip these.
     if not tx.skips_proof {
       proved require if before.is_valid() { after.is_valid() }
+      proved require if before.is_valid() { stays_preferred }
     }
   }
 }

@@ -59,9 +59,11 @@ fn State.edit_subnet(edit self, make_edit: fn(edit Subnet)) {
   _ = @subnets.update(key, subnet => make_edit(edit subnet))
 }
 
-fn change_subnet(make_edit: fn(edit Subnet)) -> Text? {
-  change(state => state.edit_subnet(make_edit))
+fn change_subnet_on(today: Str, make_edit: fn(edit Subnet)) -> Text? {
+  refusal_of(example(), today, state => state.edit_subnet(make_edit))
 }
+
+fn change_subnet(make_edit: fn(edit Subnet)) -> Text? { change_subnet_on("2027-03-01", make_edit) }
 
 test "a campaign keeps its old prefix" {
   expect change_campaign(plan => { plan.old_prefix = net("2001:db8:c::/48") })
@@ -160,7 +162,10 @@ test "a subnet has a site, and its ID fits" {
 
 test "a subnet's lifetimes never increase" {
   rule = "a subnet's lifetimes never increase"
-  expect change_subnet(subnet => { subnet.last_fetched = lifetimes.withdrawn }) is none
+  expect change_subnet(subnet => { subnet.last_fetched = Lifetimes { preferred: 1, valid: 1 } })
+    is none
+  expect change_subnet_on("2027-03-03", subnet => { subnet.last_fetched = lifetimes.withdrawn })
+    is none
   for raised in [Lifetimes { ..fetched, valid: 201 }, Lifetimes { ..fetched, preferred: 101 }] {
     expect change_subnet(subnet => { subnet.last_fetched = raised }) == rule
   }
@@ -180,6 +185,21 @@ test "a subnet is live before it's retired, and then stays retired" {
 
     expect revived == rule
   }
+}
+
+test "the old prefix stays preferred until the new one starts" {
+  (today, expected) = each(
+    ("2027-03-02", some("the old prefix stays preferred until the new one starts")),
+    ("2027-03-03", none),
+  )
+  expect change_subnet_on(today, subnet => {
+    subnet.last_fetched = Lifetimes { ..fetched, preferred: 0 }
+  }) == expected
+
+  var live = example()
+  live.edit_subnet(subnet => { subnet.status = :live })
+  expect refusal_of(live, today, state => state.edit_subnet(subnet => { subnet.status = :retired }))
+    == expected
 }
 
 test "a cutover comes well after the start" {
