@@ -36,6 +36,15 @@ fn answer_router(edit state: State, name: Str, today: Date) -> Answer {
     result.date == today and result.use_until == lifetimes.use_until(today)
   }
 
+  // A router that has a subnet is never refused.
+  claim every key: (Text, SubnetId) {
+    if (old state).is_valid()
+        and (old state).subnets.row(key) is some(subnet)
+        and subnet.lists(name) {
+      succeeds
+    }
+  }
+
   // Each subnet's answer is the right one, and is the one that's saved.
   claim if succeeds {
     every entry in result.subnets {
