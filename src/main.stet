@@ -16,6 +16,13 @@ import ./subnets
 const engineer_role = 1
 
 fn add_routes(edit router: http.Router<Text>) {
+  // Only engineers can see or change the plan.
+  claim before http.Router.adds(_, route, _) {
+    route.entry is :staff
+      or (route.text == "POST /routers/:name/fetch" and route.entry is :credential)
+      or (route.text == "GET /healthz" and not route.writes)
+  }
+
   campaigns.add_routes(edit router)
   sites.add_routes(edit router)
   subnets.add_routes(edit router)
