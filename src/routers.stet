@@ -25,6 +25,13 @@ fn fetch(caller: SignedIn<Text>, name: Str) -> Answer {
   }
 
   database.change(caller, (state, tx) => {
+    // The answer is for the day of this change, and is in the state that this change saves.
+    claim if succeeds {
+      result.date == time.date(tx.now) and every entry in result.subnets {
+        entry.advertise.is_saved_in(state, entry.campaign, entry.id, result.date)
+      }
+    }
+
     tx.allow_when_full()  // A router that gets no answer goes on advertising a stale one.
     answer_router(edit state, name, time.date(tx.now))
   })
