@@ -101,7 +101,7 @@ pub proof fn subnets_stay_apart(provider: Prefix, a: SubnetId, b: SubnetId) {
 pub proof fn no_common_address(first: Prefix, second: Prefix, high: u64) {
   require not first.overlaps(second)
 
-  claim not (first.covers(high) and second.covers(high)) by { cases first.length }
+  claim not (first.covers(high) and second.covers(high))
 }
 
 // So a /64 can't come from both.
