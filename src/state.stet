@@ -97,6 +97,12 @@ pub table Status.may_become(self, next: Status) -> Bool {
   _        | _        => true
 }
 
+// The route and the store's rule both use that table, so only this would notice a slip in it.
+claim every other: Status {
+  Status.retired.may_become(other) == (other is :retired)
+    and other.may_become(:retired) == (other is not :staged)
+}
+
 // `last_fetched` has the old prefix's lifetimes in the latest answer to any of its routers.
 pub data Subnet {
   site: Name,
