@@ -8,7 +8,9 @@
   lifetime reaches 0 two days before the cutover date. A router that misses a whole day can still
   overrun the cutover.
 - **What about lifetimes advertised before a router's first fetch?** The service can't know them.
-  Enter a cutover that is far enough off for those to run out.
+  Enter a cutover that is far enough off for those to run out. That also goes for a prefix that was
+  the new one of a deleted campaign, since deleting it forgets what was advertised. Should the
+  service remember that, and refuse the next campaign an earlier cutover?
 - **What do the statuses mean?** Engineers set them. Staged is planned, live is working on the new
   prefix, and retired is done with the old one, which is then advertised with lifetimes of 0.
 
@@ -38,7 +40,8 @@
 - After its cutover, the old prefix stays in each answer with lifetimes of 0.
 - A router that no subnet lists gets 404. Any script's token can fetch for any router.
 - A fetch ignores idempotency keys, so it's never given an earlier day's answer.
-- The service trusts its clock. If that jumps ahead, lifetimes that were cut stay cut.
+- The service trusts its clock. If that jumps ahead, lifetimes that were cut stay cut. If it's
+  set back to before a start date, that campaign counts as not yet started.
 - Names have 1 to 64 lower-case letters, digits, dots, dashes or underscores, and begin with a letter
   or a digit.
 - There can be 100 campaigns, each with 10,000 sites and 65,536 subnets. A subnet can have 8 routers,

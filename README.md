@@ -66,20 +66,49 @@ which is when the lifetimes that were already fetched run out. NOTES.md has the 
 
 ## What's proved, and what isn't
 
-Proved, taking the store's word for what it saves:
+The proofs take the store's word for what it saves and finds, and take the clock as right.
+
+Proved of each fetch:
+- The answer has every subnet that lists the router, each once, and no other. The plan never makes
+  it refuse a router that has a subnet.
 - A subnet's /64 is the provider's prefix followed by its unchanged ID, and different IDs never
-  share addresses. An ID is refused as too wide exactly when it doesn't fit both prefixes.
-- The answer for a subnet has its old /64, and has its new one from the start date and not before.
+  share addresses. The answer has the old /64, and the new one from the start date and not before.
+- The old prefix's lifetimes are exactly those of the schedule above, and are cut further only to
+  the subnet's last answer, or to 0 if it's retired. The new prefix has the campaign's full ones.
+  Preferred is never longer than valid.
 - The old prefix's valid lifetime ends by the cutover, even for a host that hears it at the end of
-  the next day. No route can move a cutover or a subnet so that a fetched lifetime outlasts it.
-- The lifetimes worked out for a day never have preferred longer than valid.
-- While its campaign exists, no route can raise a subnet's old lifetimes above those last fetched.
+  the next day.
+- The old lifetimes in the answer are the ones that are saved, and the site's `promised_until`
+  covers them.
 
-Checked at run time: a campaign's own lifetimes have preferred no longer than valid, a changed
-campaign still fits its sites and subnets, statuses change in order, and no site or campaign that's
-in use is deleted.
+Proved of every route, including any that's added later:
+- Every subnet has a site, and an ID that fits both prefixes. The check that today's routes make
+  refuses an ID as too wide exactly when it doesn't fit.
+- A subnet's saved lifetimes can't change without its site's `promised_until` covering them. No
+  cutover or subnet can move so that a fetched lifetime outlasts the cutover.
+- While a campaign exists, neither its own lifetimes nor a subnet's last fetched ones go up.
+- A campaign's old prefix never changes. Once it has started, nor does its new prefix or start date.
+- Every cutover is at least 3 days after its start date. Before that start, no subnet is retired or
+  has its old prefix's preferred lifetime taken to 0.
+- No campaign is saved with prefixes that overlap each other or another campaign's, and prefixes
+  that don't overlap never give the same /64.
+- A subnet is retired only from live, and stays retired. A campaign isn't deleted while a fetched
+  subnet isn't retired, or a site's `promised_until` is still to come.
+- A route needs an engineer, unless it's the fetch, which needs a token, or the health check.
 
-Only tested: reading and printing prefixes, JSON and the sheet, taking the day from the clock,
-finding a router's subnets, that the old prefix stays preferred until the new one starts, who may
-call what, and surviving crashes and races. test/largest.py runs a campaign of 65,536 subnets
-through the built server. Its sheet takes about 0.3 s, and deleting it holds up other writes for 2 s.
+Where the proofs stop:
+- A fetch's proof ends at the answer that its handler returns, before that's written as JSON. It
+  doesn't rule out a panic, a limit or a failing disk.
+- The rules on routes are about what's saved, and not what's sent. They'd also hold of a server that
+  refused every edit.
+- What's said of every subnet and cutover is proved of an empty store, and kept by each change.
+  Nothing checks it of data that came from elsewhere.
+
+Checked at run time: a new campaign's lifetimes have preferred above 0 and no longer than valid.
+The rules on what's saved are also checked at every change.
+
+Only tested: reading and printing prefixes, JSON, the sheet and engineers' other views, which token
+is an engineer's, the quotas, and surviving crashes and races. src/model.tests compares generated
+edits, fetches and restarts with a plain model, to test that a fair edit is accepted and is saved as
+it was asked for. test/largest.py runs a campaign of 65,536 subnets through the built server.
+Its sheet takes under a second, and deleting it holds up other writes for 2 to 3 s.
