@@ -1,7 +1,8 @@
 import tasks
 import server/scenarios { anonymous, day, kill, move_clock, start }
 import ./scenes {
-  add_campaign, add_subnet, engineer, fetch_days, refusal, set_status, with_plan, with_server,
+  add_campaign, add_site, add_subnet, engineer, fetch_days, move_cutover, refusal, set_status,
+  with_plan, with_server,
 }
 
 with scenarios
@@ -119,5 +120,25 @@ test "a fetched campaign can be deleted once it's both retired and expired" {
     if is_retired_first { move_clock(day * 29) } else { _ = set_status("1", "retired") }
     expect engineer().delete("/campaigns/move").status() == 204
     expect add_campaign("next", "2001:db8:b:100::/56", "2001:db8:c::/48").status() == 201
+  })
+}
+
+test "the next campaign's cutover waits for what a deleted one advertised of its new prefix" {
+  with_plan(() => {
+    expect add_subnet("1").status() == 201
+    move_clock(day * 31)
+
+    // This has the new prefix for 30 days, and may be repeated until 3 April begins.
+    expect fetch_days() == [(0, 0)]
+    for status in ["live", "retired"] { expect set_status("1", status).status() == 200 }
+    expect engineer().delete("/campaigns/move").status() == 204
+
+    expect add_campaign("move", "2001:db8:b:100::/56", "2001:db8:c::/48", "2027-04-01").status()
+      == 201
+    early = add_site("oslo", "2027-05-02")
+    expect early.status() == 409 and early.text_at("error") == "already_advertised"
+    expect early.text_at("message").contains("2027-05-03")
+    expect add_site("oslo", "2027-05-03").status() == 201
+    expect refusal(move_cutover("oslo", "2027-05-02")) == "409 already_advertised"
   })
 }
