@@ -8,16 +8,15 @@
   lifetime reaches 0 two days before the cutover date. A router that misses a whole day can still
   overrun the cutover.
 - **What about lifetimes advertised before a router's first fetch?** The service can't know them.
-  Enter a cutover that is far enough off for those to run out. That also goes for a prefix that was
-  the new one of a deleted campaign, since deleting it forgets what was advertised. Should the
-  service remember that, and refuse the next campaign an earlier cutover?
+  Enter a cutover that is far enough off for those to run out.
 - **What do the statuses mean?** Engineers set them. Staged is planned, live is working on the new
   prefix, and retired is done with the old one, which is then advertised with lifetimes of 0.
 
 ## Rules that must always hold
 1. A subnet keeps its ID. Only the bits above the ID change.
 2. A subnet ID that doesn't fit under both prefixes is refused.
-3. No host is told that the old prefix is valid past its site's cutover, even if the cutover moves.
+3. No host is told that the old prefix is valid past its site's cutover, even if the cutover moves,
+   or it was told while the prefix was an earlier campaign's new one.
 4. A preferred lifetime is never longer than the valid one.
 5. A subnet's lifetimes never go up from one answer to the next, whatever is edited or restarted.
    That covers both prefixes, so a campaign's own lifetimes never go up either.
@@ -36,7 +35,9 @@
 - A site can be deleted only when it has no subnets.
 - A campaign can be deleted once every fetched subnet is retired and the old prefix's fetched
   lifetimes have run out. Routers then get nothing for its subnets, not even the new prefix, and a
-  later campaign starts afresh.
+  later campaign's lifetimes start afresh.
+- If a deleted campaign was ever fetched, its whole new prefix counts as advertised on the day of
+  the deletion. That holds back every site of a later campaign whose old prefix overlaps it.
 - After its cutover, the old prefix stays in each answer with lifetimes of 0.
 - A router that no subnet lists gets 404. Any script's token can fetch for any router.
 - A fetch ignores idempotency keys, so it's never given an earlier day's answer.

@@ -62,7 +62,11 @@ preferred lifetime reaches 0 a day sooner.
 
 Each answer is saved before it's sent. If a cutover is postponed, lifetimes stay where they were
 until it's near again. A cutover can't be brought forward to before the site's `promised_until`,
-which is when the lifetimes that were already fetched run out. NOTES.md has the other rules.
+which is when the lifetimes that were already fetched run out.
+
+To renumber again, delete the finished campaign and enter its new prefix as the next one's old
+prefix. Hosts still hold it, so no cutover is accepted until its valid lifetime has run out, which
+by default is 32 days after the deletion. NOTES.md has the other rules.
 
 ## What's proved, and what isn't
 
@@ -94,6 +98,8 @@ Proved of every route, including any that's added later:
   that don't overlap never give the same /64.
 - A subnet is retired only from live, and stays retired. A campaign isn't deleted while a fetched
   subnet isn't retired, or a site's `promised_until` is still to come.
+- Deleting a fetched campaign puts its new prefix on record for good, with the time that an answer
+  from that day would run out. No cutover for any part of that prefix can then be set earlier.
 - A route needs an engineer, unless it's the fetch, which needs a token, or the health check.
 
 Where the proofs stop:
@@ -110,5 +116,6 @@ The rules on what's saved are also checked at every change.
 Only tested: reading and printing prefixes, JSON, the sheet and engineers' other views, which token
 is an engineer's, the quotas, and surviving crashes and races. src/model.tests compares generated
 edits, fetches and restarts with a plain model, to test that a fair edit is accepted and is saved as
-it was asked for. test/largest.py runs a campaign of 65,536 subnets through the built server.
-Its sheet takes under a second, and deleting it holds up other writes for 2 to 3 s.
+it was asked for. src/successive.tests does the same for cutovers in a series of campaigns.
+test/largest.py runs a campaign of 65,536 subnets through the built server. Its sheet takes under
+a second, and deleting it holds up other writes for 2 to 3 s.

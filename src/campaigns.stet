@@ -107,12 +107,17 @@ fn correct(caller: Staff<Text>, request: Request, campaign: Str, new: Correction
 // Deleting a finished campaign frees its new prefix to be the old one of the next.
 fn delete(caller: Staff<Text>, request: Request, campaign: Str) -> Response {
   database.write(request, caller, (state, tx) => {
-    _ = state.campaign(campaign)
+    plan = state.campaign(campaign)
     if state.is_in_use(campaign, tx.now) {
       fail error.conflict(
         "Every fetched subnet has to be retired, and its old prefix's lifetimes have to run out.",
         code: "in_use",
       )
+    }
+
+    // Hosts go on holding the new prefix, so the next campaign's cutovers have to wait for them.
+    if state.was_fetched(campaign) {
+      state.leftovers.insert(tx.new_id(), plan.leftover(time.date(tx.now)))
     }
 
     _ = state.subnets.remove_range(:under(campaign))

@@ -59,7 +59,7 @@ fn create(caller: Staff<Text>, request: Request, campaign: Str, new: NewSite) ->
       fail error.conflict("A campaign can have at most {max_sites} sites.", code: "over_quota")
     }
 
-    check_cutover(plan, new.cutover_date, time.date(tx.now))
+    check_cutover(state, plan, new.cutover_date, time.date(tx.now))
     site = Site { cutover_date: new.cutover_date }
     state.sites.insert((campaign, new.name), site)
     Created(view(state, campaign, new.name, site)).respond()
@@ -77,7 +77,7 @@ fn reschedule(
 ) -> Response {
   database.write(request, caller, (state, tx) => {
     moved = Site { ..state.site(campaign, site), cutover_date: new.cutover_date }
-    check_cutover(state.campaign(campaign), moved.cutover_date, time.date(tx.now))
+    check_cutover(state, state.campaign(campaign), moved.cutover_date, time.date(tx.now))
     check_promise(moved)
     state.sites.put((campaign, site), moved)
     http.json_of(200, view(state, campaign, site, moved))
@@ -115,13 +115,19 @@ fn check_promise(site: Site) {
   }
 }
 
-fn check_cutover(plan: Campaign, cutover: Date, today: Date) {
+fn check_cutover(state: State, plan: Campaign, cutover: Date, today: Date) {
   // A mistyped year would otherwise withdraw the old prefix at the next fetch, and for good.
   if cutover < today {
     fail error.conflict("That date has passed.", code: "cutover_in_past")
   }
 
   check_overlap(plan, cutover)
+  if state.held_until(plan.old_prefix) is some(held) and cutover.start_of_day() < held {
+    fail error.conflict(
+      "A deleted campaign advertised the old prefix, and hosts may hold it until {held}.",
+      code: "already_advertised",
+    )
+  }
 }
 
 pub fn check_overlap(plan: Campaign, cutover: Date) {

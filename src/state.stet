@@ -62,6 +62,19 @@ pub fn Campaign.prefixes_of(self, id: SubnetId) -> (Prefix, Prefix) {
   (old_net, new_net)
 }
 
+// A deleted campaign's new prefix, and the latest that a host could hold it for.
+pub data Leftover { prefix: Prefix, held_until: Moment }
+
+// What the campaign leaves behind if it's deleted today. Its routers may have just fetched.
+pub fn Campaign.leftover(self, today: Date) -> Leftover {
+  claim result.prefix == @new_prefix
+  claim result.held_until.micros()
+    == today.start_of_day().micros() + 48h.micros() + @lifetimes.valid * 1_000_000
+
+  held_until = @lifetimes.expiry(today) else panic("a campaign's lifetimes are above 0")
+  Leftover { prefix: @new_prefix, held_until }
+}
+
 // `promised_until` is the latest that a host could hold the old prefix for, by the answers so far.
 pub data Site { cutover_date: Date, promised_until: Moment? = none }
 
@@ -148,6 +161,7 @@ pub type State {
   pub campaigns: store.Table<Text, Campaign> = store.Table(),
   pub sites: store.Table<(Text, Text), Site> = store.Table(),  // by campaign and name
   pub subnets: store.Table<(Text, SubnetId), Subnet, store.InMemory, SubnetIndexes> = store.Table(),
+  pub leftovers: store.Table<Text, Leftover> = store.Table(),
 }
 
 pub State is store.Tables
@@ -214,6 +228,46 @@ pub fn State.is_in_use(self, campaign: Str, now: Moment) -> Bool {
   false
 }
 
+// Whether any of the campaign's subnets has been in an answer.
+pub fn State.was_fetched(self, campaign: Str) -> Bool {
+  claim result == any id: SubnetId {
+    @subnets.row((campaign, id)) is some(subnet) and subnet.last_fetched is not none
+  }
+
+  for row in @subnets.all().under(campaign) {
+    if row.value().last_fetched is not none { return true }
+  }
+
+  false
+}
+
+// The latest that a host could hold any part of the prefix for, by deleted campaigns' answers.
+pub fn State.held_until(self, net: Prefix) -> Moment? {
+  claim every id: Text {
+    if @leftovers.row(id) is some(left) and left.prefix.overlaps(net) {
+      result is some(latest) and left.held_until <= latest
+    }
+  }
+
+  claim if result is some(latest) {
+    any id: Text {
+      @leftovers.row(id) is some(left) and left.prefix.overlaps(net) and left.held_until == latest
+    }
+  }
+
+  var latest: Moment? = none
+  all = @leftovers.all().values()
+  for done, left in all {
+    invariant every i in 0..done {
+      if all[i].prefix.overlaps(net) { latest is some(end) and all[i].held_until <= end }
+    }
+
+    if left.prefix.overlaps(net) { latest = max(latest else left.held_until, left.held_until) }
+  }
+
+  latest
+}
+
 // Whether the campaigns, the cutover dates and the statuses are the same as in `earlier`.
 pub spec fn State.has_plan_of(self, earlier: State) -> Bool {
   (every name: Text { @campaigns.row(name) == earlier.campaigns.row(name) })
@@ -247,7 +301,7 @@ pub proof fn new_state_is_valid() { claim State {}.is_valid() }
 pub State is saved_state.Stored {
   fn rules(before: State, after: State, edit tx: Tx) {
     // A new table won't compile until it's listed here.
-    State { campaigns, sites, subnets } = after
+    State { campaigns, sites, subnets, leftovers } = after
     today = time.date(tx.now)
 
     same_old_prefix = campaigns.all_changes(before.campaigns, (_, was, now) => {
@@ -300,6 +354,37 @@ pub State is saved_state.Stored {
 
     kept_left_unused = tx.keeps_rule("a campaign isn't removed while it's in use", left_unused)
     proved require kept_left_unused
+
+    leaves_record = campaigns.all_changes(before.campaigns, (name, was, now) => {
+      (some(plan), none) = (was, now) else return true
+      not before.was_fetched(name) or leftovers.all().values().has(plan.leftover(today))
+    })
+
+    kept_leaves_record = tx.keeps_rule(
+      "a fetched campaign that's removed leaves its new prefix on record",
+      leaves_record,
+    )
+    proved require kept_leaves_record
+
+    kept_leftovers = tx.keeps_rule(
+      "what a removed campaign advertised stays on record",
+      leftovers.all_old_rows(before.leftovers, _ => false),
+    )
+    proved require kept_leftovers
+
+    after_leftovers = sites.all_changes(before.sites, ((campaign, _), was, now) => {
+      site = now else return true
+      if was?.cutover_date == site.cutover_date { return true }
+      plan = campaigns.get(campaign) else return false
+      held = after.held_until(plan.old_prefix) else return true
+      held <= site.cutover_date.start_of_day()
+    })
+
+    kept_after_leftovers = tx.keeps_rule(
+      "nothing that a removed campaign advertised outlasts a cutover",
+      after_leftovers,
+    )
+    proved require kept_after_leftovers
 
     after_start = sites.all_changes(before.sites, ((campaign, _), was, now) => {
       site = now else return true

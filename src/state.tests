@@ -124,10 +124,22 @@ test "a campaign goes on suiting its sites and subnets" {
   expect change(state => state.campaigns.remove("move")) == rule
 }
 
-fn remove_everything(edit state: State) {
+fn remove_without_trace(edit state: State) {
   state.subnets.remove(key)
   _ = state.sites.remove_range(:all)
   state.campaigns.remove("move")
+}
+
+// What the example leaves if it's removed on this day.
+fn leftover_on(today: Str) -> Leftover {
+  Leftover { prefix: net("2001:db8:b::/56"), held_until: date(today).start_of_day() + 24h * 32 }
+}
+
+fn remove_on(before: State, today: Str, left: Leftover? = none) -> Text? {
+  refusal_of(before, today, state => {
+    remove_without_trace(edit state)
+    state.leftovers.insert("1", left else leftover_on(today))
+  })
 }
 
 fn retired_example() -> State {
@@ -138,10 +150,56 @@ fn retired_example() -> State {
 
 test "a campaign is removed only once it's both retired and expired" {
   rule = "a campaign isn't removed while it's in use"
-  expect change(remove_everything) == rule
-  expect refusal_of(example(), "2027-04-01", remove_everything) == rule
-  expect refusal_of(retired_example(), "2027-03-31", remove_everything) == rule
-  expect refusal_of(retired_example(), "2027-04-01", remove_everything) is none
+  expect remove_on(example(), "2027-03-01") == rule
+  expect remove_on(example(), "2027-04-01") == rule
+  expect remove_on(retired_example(), "2027-03-31") == rule
+  expect remove_on(retired_example(), "2027-04-01") is none
+}
+
+test "a fetched campaign that's removed leaves its new prefix on record" {
+  (rule, today) =
+    ("a fetched campaign that's removed leaves its new prefix on record", "2027-04-01")
+  expect refusal_of(retired_example(), today, remove_without_trace) == rule
+
+  right = leftover_on(today)
+  expect remove_on(retired_example(), today, Leftover {
+    ..right,
+    held_until: right.held_until - 1s,
+  }) == rule
+
+  expect remove_on(retired_example(), today, Leftover { ..right, prefix: net("2001:db8:a::/48") })
+    == rule
+}
+
+// Makes a change when hosts may hold `held` until just after 20 March begins.
+fn change_with_leftover(held: Str, make_edit: fn(edit State)) -> Text? {
+  var before = example()
+  held_until = date("2027-03-20").start_of_day() + 1s
+  before.leftovers.insert("1", Leftover { prefix: net(held), held_until })
+  before.leftovers.insert("2", Leftover { prefix: net(held), held_until: held_until - 24h * 5 })
+  refusal_of(before, "2027-03-01", make_edit)
+}
+
+test "what a removed campaign advertised stays on record" {
+  expect change_with_leftover("2001:db8:a::/48", state => state.leftovers.remove("1"))
+    == "what a removed campaign advertised stays on record"
+}
+
+fn cut_over_after_leftover(held: Str, site: Str, cutover: Str) -> Text? {
+  change_with_leftover(held, state => {
+    state.sites.put(("move", site), Site { cutover_date: date(cutover) })
+  })
+}
+
+test "a cutover waits for what a removed campaign advertised of any part of the old prefix" {
+  site = each("bergen", "rome")  // One is moved, and the other is new.
+  for held in ["2001:db8:a::/48", "2001:db8:a:ff00::/56", "2001:db8::/32"] {
+    expect cut_over_after_leftover(held, site, "2027-03-21") is none
+    expect cut_over_after_leftover(held, site, "2027-03-20")
+      == "nothing that a removed campaign advertised outlasts a cutover"
+  }
+
+  expect cut_over_after_leftover("2001:db8:b::/56", site, "2027-03-20") is none
 }
 
 test "only an empty site is removed" {
