@@ -73,8 +73,8 @@ by default is 32 days after the deletion. NOTES.md has the other rules.
 The proofs take the store's word for what it saves and finds, and take the clock as right.
 
 Proved of each fetch:
-- The answer has every subnet that lists the router, each once, and no other. The plan never makes
-  it refuse a router that has a subnet.
+- The answer has every subnet that lists the router, each once, and no other. Working it out never
+  fails for a router that has a subnet. That the route refuses for no other reason is only tested.
 - A subnet's /64 is the provider's prefix followed by its unchanged ID, and different IDs never
   share addresses. The answer has the old /64, and the new one from the start date and not before.
 - The old prefix's lifetimes are exactly those of the schedule above, and are cut further only to
@@ -96,8 +96,10 @@ Proved of every route, including any that's added later:
   has its old prefix's preferred lifetime taken to 0.
 - No campaign is saved with prefixes that overlap each other or another campaign's, and prefixes
   that don't overlap never give the same /64.
-- A subnet is retired only from live, and stays retired. A campaign isn't deleted while a fetched
-  subnet isn't retired, or a site's `promised_until` is still to come.
+- A subnet's status changes to retired only from live, and then never changes again. That a new
+  subnet begins as staged is only tested.
+- A campaign isn't deleted while a fetched subnet isn't retired, or a site's `promised_until` is
+  still to come.
 - Deleting a fetched campaign puts its new prefix on record for good, with the time that an answer
   from that day would run out. No cutover for any part of that prefix can then be set earlier.
 - A route needs an engineer, unless it's the fetch, which needs a token, or the health check.
