@@ -1,6 +1,24 @@
 # Notes
 
 ## Open questions
+- **Should a wrong clock be able to leave a subnet with no prefix?** The clock is trusted. If it's
+  set back to before a start date, the new prefix is left out and can be edited again, and a retired
+  subnet's answer has only the old prefix, at 0. One fetch with the clock past a cutover withdraws
+  the old prefix for good. A fetch could be refused when the clock is behind the last one, but then
+  one wrong date in the future would stop every router until someone cleared it.
+- **What should a router get once its last subnet is gone?** It gets 404, as a mistyped name does,
+  whether it was taken off the subnet or the campaign was deleted. A script that keeps its
+  configuration on an error then goes on advertising past the cutover, and one that obeys
+  `use_until` drops the new prefix too. Routers that were once known could get an empty list.
+- **How is a move called off?** After one fetch, a campaign can be deleted only by starting it and
+  retiring its fetched subnets, which withdraws the prefix that's still wanted. Until it starts, the
+  way out is to postpone the cutovers and then the start. A mistyped old prefix can't be corrected.
+- **Is a subnet in a later campaign the same subnet?** Taken as no, so a /64's lifetimes can go up
+  when its campaign is deleted and another is entered, even from 0. Otherwise a network could never
+  move back to a prefix that it had left.
+- **Should a campaign's lifetimes be capped?** They can be 136 years. Hosts are taken to hold a
+  prefix for all of its valid lifetime, so a very long one holds back the next campaign's cutovers
+  for as long, and nothing overrides that.
 - **When on its date is a cutover?** Taken as 00:00 UTC, the earliest reading. Start dates and "a
   day" are in UTC too.
 - **How long does a router repeat one answer?** Until its script next runs, which is taken to be
@@ -41,8 +59,6 @@
 - After its cutover, the old prefix stays in each answer with lifetimes of 0.
 - A router that no subnet lists gets 404. Any script's token can fetch for any router.
 - A fetch ignores idempotency keys, so it's never given an earlier day's answer.
-- The service trusts its clock. If that jumps ahead, lifetimes that were cut stay cut. If it's
-  set back to before a start date, that campaign counts as not yet started.
 - Names have 1 to 64 lower-case letters, digits, dots, dashes or underscores, and begin with a letter
   or a digit.
 - There can be 100 campaigns, each with 10,000 sites and 65,536 subnets. A subnet can have 8 routers,
