@@ -2,7 +2,7 @@ import tasks
 import server/scenarios { anonymous, day, kill, move_clock, start }
 import ./scenes {
   add_campaign, add_site, add_subnet, engineer, fetch_days, move_cutover, refusal, set_status,
-  with_plan, with_server,
+  with_mistyped_plan, with_plan, with_server,
 }
 
 with scenarios
@@ -140,5 +140,55 @@ test "the next campaign's cutover waits for what a deleted one advertised of its
     expect early.text_at("message").contains("2027-05-03")
     expect add_site("oslo", "2027-05-03").status() == 201
     expect refusal(move_cutover("oslo", "2027-05-02")) == "409 already_advertised"
+  })
+}
+
+// Deletes the campaign, and enters another that starts on 1 March.
+fn replace_campaign(from: Str, to: Str) {
+  expect engineer().delete("/campaigns/move").status() == 204
+  kill()
+  start([])
+  expect add_campaign("move", from, to, "2027-03-01").status() == 201
+}
+
+test "a fetched campaign can be deleted before it starts, and its new prefix holds nothing back" {
+  (from, to) = each(("2001:db8:a::/48", "2001:db8:b::/48"), ("2001:db8:b::/48", "2001:db8:c::/48"))
+  with_mistyped_plan(() => {
+    replace_campaign(from, to)
+    expect add_site("oslo", "2027-03-04").status() == 201
+  })
+}
+
+test "a campaign that's deleted before it starts holds back cutovers of its old prefix" {
+  with_mistyped_plan(() => {
+    replace_campaign("2001:db8:aa:100::/56", "2001:db8:b::/48")
+    expect refusal(add_site("oslo", "2027-04-01")) == "409 already_advertised"
+    expect add_site("oslo", "2027-04-02").status() == 201
+    expect refusal(move_cutover("oslo", "2027-04-01")) == "409 already_advertised"
+  })
+}
+
+test "it holds them back for the latest of its sites' promises" {
+  latest = each("bergen", "rome")  // These come before and after "oslo".
+  with_mistyped_plan(() => {
+    for site in ["bergen", "rome"] { expect add_site(site, "2027-07-24").status() == 201 }
+    expect add_subnet("1", latest, ["r3"]).status() == 201
+    move_clock(day * 2)
+    expect fetch_days("r3") == [(7, 30)]
+
+    move_clock(day * 5)
+    replace_campaign("2001:db8:aa::/48", "2001:db8:b::/48")
+    expect refusal(add_site("oslo", "2027-04-03")) == "409 already_advertised"
+    expect add_site("oslo", "2027-04-04").status() == 201
+  })
+}
+
+test "a fetched campaign can be called off until its start date begins" {
+  is_late = each(false, true)
+  with_mistyped_plan(() => {
+    move_clock(day * 24 + 14h + 59m)
+    if is_late { move_clock(1m) }
+    reply = engineer().delete("/campaigns/move")
+    expect if is_late { refusal(reply) == "409 in_use" } else { reply.status() == 204 }
   })
 }

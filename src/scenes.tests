@@ -61,6 +61,19 @@ pub fn with_plan(scene: fn()) {
   })
 }
 
+// Begins with a campaign "move" whose old prefix should have been 2001:db8:a::/48. It starts on 26
+// March. Of its subnet's two routers r1 has fetched, so hosts may hold the old prefix until 2
+// April.
+pub fn with_mistyped_plan(scene: fn()) {
+  with_server(() => {
+    expect add_campaign("move", "2001:db8:aa::/48", "2001:db8:b::/48", "2027-03-26").status() == 201
+    expect add_site("oslo", "2027-07-24").status() == 201
+    expect add_subnet("2a", "oslo", ["r1", "r2"]).status() == 201
+    expect fetch_days("r1") == [(7, 30)]
+    scene()
+  })
+}
+
 // Fetches, and returns each subnet's old lifetimes as (preferred, valid), which have to be whole
 // days.
 pub fn fetch_days(router: Str = "r1") -> List<(Int, Int)> {
