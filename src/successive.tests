@@ -18,7 +18,18 @@ table Provider | prefix: Str       | net: Str {
 type Hours = Int where 1 <= it <= 1_000
 type Days = Int where 3 <= it <= 45
 
-data Move { from: Provider, to: Provider, lifetime: Hours, days_to_cutover: Days, is_fetched: Bool }
+// A move that's called off is deleted on the eve of its start, that many days after it's entered.
+type Course = finished | called_off(Days)
+
+data Move {
+  from: Provider,
+  to: Provider,
+  lifetime: Hours,
+  days_to_cutover: Days,
+  is_fetched: Bool,
+  course: Course,
+}
+
 type Moves = List<Move> where it.size <= 4
 
 // Times are hours since 1 March began, and dates are days since then.
@@ -32,6 +43,7 @@ fn Network.fetch(edit self) {
   reply = script().post("/routers/r1/fetch", "")
   for which in ["old_prefix", "new_prefix"] {
     advert = "subnets.0.advertise.{which}"
+    if reply.json_at(advert) == "null" { continue }
     hours = reply.int_at("{advert}.lifetimes.valid").ceil_div(3_600)
     if hours == 0 { continue }
 
@@ -45,21 +57,26 @@ fn Network.first_safe_cutover(self, provider: Provider) -> Int {
   (@held_until.get(provider.net) else 0).ceil_div(24)
 }
 
-fn Network.begin(self, move: Move) {
+fn Network.pass_until(edit self, today: Int) {
+  move_clock(day * (today - @today))
+  @today = today
+}
+
+fn Network.begin(self, move: Move, start_date: Int) {
   seconds = move.lifetime * 3_600
   body = json.object()
     .put("name", "move")
     .put("old_prefix", move.from.prefix)
     .put("new_prefix", move.to.prefix)
-    .put("start_date", date(@today))
+    .put("start_date", date(start_date))
     .object("lifetimes", json.object().put("preferred", seconds).put("valid", seconds))
   expect engineer().post("/campaigns", body.finish()).status() == 201
 }
 
 // Asks for the move's cutover, as a new site's and as a change. Returns the date that it settles
 // on.
-fn Network.schedule(self, move: Move) -> Int {
-  (wanted, safe) = (@today + move.days_to_cutover, @first_safe_cutover(move.from))
+fn Network.schedule(self, move: Move, start_date: Int) -> Int {
+  (wanted, safe) = (start_date + move.days_to_cutover, @first_safe_cutover(move.from))
   expect add_site("bergen", date(wanted)).status() == if wanted >= safe { 201 } else { 409 }
 
   cutover = max(wanted, safe)
@@ -69,16 +86,18 @@ fn Network.schedule(self, move: Move) -> Int {
 }
 
 fn Network.renumber(edit self, move: Move) {
-  @begin(move)
-  cutover = @schedule(move)
+  start_date = if move.course is :called_off(days) { @today + days + 1 } else { @today }
+  @begin(move, start_date)
+  cutover = @schedule(move, start_date)
   expect add_subnet("1").status() == 201
   if move.is_fetched {
     @fetch()
-    move_clock(day * (cutover - @today))
-    @today = cutover
+    @pass_until(if move.course is :finished { cutover } else { start_date - 1 })
     @fetch()
     expect @first_safe_cutover(move.from) <= cutover
-    for status in ["live", "retired"] { expect set_status("1", status).status() == 200 }
+    if move.course is :finished {
+      for status in ["live", "retired"] { expect set_status("1", status).status() == 200 }
+    }
   }
 
   expect engineer().delete("/campaigns/move").status() == 204
@@ -96,7 +115,8 @@ test "a cutover is accepted just if hosts will have dropped the prefix, whoever 
       if move.from.net == move.to.net { continue }
       network.renumber(move)
 
-      // Drawn moves seldom follow on from each other, so also go straight back.
+      // Drawn moves seldom follow on from each other, so also try again, and go straight back.
+      if move.course is :called_off(_) { network.renumber(Move { ..move, course: :finished }) }
       network.renumber(Move { ..move, from: move.to, to: move.from })
     }
   })
