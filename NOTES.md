@@ -10,9 +10,6 @@
   whether it was taken off the subnet or the campaign was deleted. A script that keeps its
   configuration on an error then goes on advertising past the cutover, and one that obeys
   `use_until` drops the new prefix too. Routers that were once known could get an empty list.
-- **How is a move called off?** After one fetch, a campaign can be deleted only by starting it and
-  retiring its fetched subnets, which withdraws the prefix that's still wanted. Until it starts, the
-  way out is to postpone the cutovers and then the start. A mistyped old prefix can't be corrected.
 - **Is a subnet in a later campaign the same subnet?** Taken as no, so a /64's lifetimes can go up
   when its campaign is deleted and another is entered, even from 0. Otherwise a network could never
   move back to a prefix that it had left.
@@ -42,6 +39,8 @@
    preferred until then. From that date, neither the new prefix nor the date can change.
 7. Only engineers can see or change the plan. A script can only fetch.
 8. No two prefixes overlap, in one campaign or across campaigns, so no /64 is advertised twice.
+9. Deleting a campaign, at any stage, never lets a later one cut a prefix over while hosts may still
+   hold it from our answers.
 
 ## Other rules
 - A cutover can't be set in the past, or less than 3 days after the start date.
@@ -51,11 +50,11 @@
 - A subnet that has been fetched can't be deleted. It can move to another site only if everything
   fetched for its present site runs out by the other's cutover.
 - A site can be deleted only when it has no subnets.
-- A campaign can be deleted once every fetched subnet is retired and the old prefix's fetched
-  lifetimes have run out. Routers then get nothing for its subnets, not even the new prefix, and a
-  later campaign's lifetimes start afresh.
-- If a deleted campaign was ever fetched, its whole new prefix counts as advertised on the day of
-  the deletion. That holds back every site of a later campaign whose old prefix overlaps it.
+- From its start date, a campaign can be deleted only once every fetched subnet is retired and the
+  old prefix's fetched lifetimes have run out. If it was ever fetched, its whole new prefix then
+  counts as advertised on the day of the deletion.
+- What a deleted campaign advertised holds back every site of a later campaign whose old prefix
+  overlaps it, whichever subnets the two have.
 - After its cutover, the old prefix stays in each answer with lifetimes of 0.
 - A router that no subnet lists gets 404. Any script's token can fetch for any router.
 - A fetch ignores idempotency keys, so it's never given an earlier day's answer.

@@ -66,7 +66,12 @@ which is when the lifetimes that were already fetched run out.
 
 To renumber again, delete the finished campaign and enter its new prefix as the next one's old
 prefix. Hosts still hold it, so no cutover is accepted until its valid lifetime has run out, which
-by default is 32 days after the deletion. NOTES.md has the other rules.
+by default is 32 days after the deletion.
+
+Before its start date, a campaign can be deleted whatever has been fetched, which is how to mend a
+mistyped old prefix. Its new prefix was never advertised, and holds nothing back. Its old prefix
+was, so no cutover for any part of it is accepted before the latest `promised_until` of the deleted
+campaign's sites. NOTES.md has the other rules.
 
 ## What's proved, and what isn't
 
@@ -98,10 +103,12 @@ Proved of every route, including any that's added later:
   that don't overlap never give the same /64.
 - A subnet's status changes to retired only from live, and then never changes again. That a new
   subnet begins as staged is only tested.
-- A campaign isn't deleted while a fetched subnet isn't retired, or a site's `promised_until` is
-  still to come.
-- Deleting a fetched campaign puts its new prefix on record for good, with the time that an answer
-  from that day would run out. No cutover for any part of that prefix can then be set earlier.
+- A campaign that has started isn't deleted while a fetched subnet isn't retired, or a site's
+  `promised_until` is still to come. If it was fetched, deleting it puts its new prefix on record,
+  with the time that an answer from that day would run out.
+- Deleting a campaign before its start puts its old prefix on record, with the latest of its sites'
+  `promised_until`, if any has one.
+- Those records stay for good, and no cutover for any part of such a prefix can be set earlier.
 - A route needs an engineer, unless it's the fetch, which needs a token, or the health check.
 
 Where the proofs stop:

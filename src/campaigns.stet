@@ -6,7 +6,7 @@ import server/http { Created, Reply, Request, Response, Staff }
 import server/verbs { Verbs }
 import ./lifetimes
 import ./prefix { Prefix, SubnetId }
-import ./state { database, Campaign, FullLifetimes, Name, State }
+import ./state { database, Campaign, FullLifetimes, Leftover, Name, State }
 import ./sites
 import ./subnets
 
@@ -104,20 +104,22 @@ fn correct(caller: Staff<Text>, request: Request, campaign: Str, new: Correction
   })
 }
 
-// Deleting a finished campaign frees its new prefix to be the old one of the next.
+// Deleting a finished campaign frees its new prefix to be the old one of the next, and deleting one
+// that hasn't started calls it off. Either way, later cutovers have to wait for what hosts hold.
 fn delete(caller: Staff<Text>, request: Request, campaign: Str) -> Response {
   database.write(request, caller, (state, tx) => {
-    plan = state.campaign(campaign)
-    if state.is_in_use(campaign, tx.now) {
-      fail error.conflict(
-        "Every fetched subnet has to be retired, and its old prefix's lifetimes have to run out.",
-        code: "in_use",
-      )
-    }
+    (plan, today) = (state.campaign(campaign), time.date(tx.now))
+    if plan.has_started(today) {
+      if state.is_in_use(campaign, tx.now) {
+        fail error.conflict(
+          "Every fetched subnet has to be retired, and its old prefix's lifetimes have to run out.",
+          code: "in_use",
+        )
+      }
 
-    // Hosts go on holding the new prefix, so the next campaign's cutovers have to wait for them.
-    if state.was_fetched(campaign) {
-      state.leftovers.insert(tx.new_id(), plan.leftover(time.date(tx.now)))
+      if state.was_fetched(campaign) { state.leftovers.insert(tx.new_id(), plan.leftover(today)) }
+    } else if state.latest_promise(campaign) is some(held_until) {
+      state.leftovers.insert(tx.new_id(), Leftover { prefix: plan.old_prefix, held_until })
     }
 
     _ = state.subnets.remove_range(:under(campaign))

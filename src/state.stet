@@ -62,10 +62,10 @@ pub fn Campaign.prefixes_of(self, id: SubnetId) -> (Prefix, Prefix) {
   (old_net, new_net)
 }
 
-// A deleted campaign's new prefix, and the latest that a host could hold it for.
+// A prefix that a deleted campaign advertised, and the latest that a host could hold it for.
 pub data Leftover { prefix: Prefix, held_until: Moment }
 
-// What the campaign leaves behind if it's deleted today. Its routers may have just fetched.
+// What a started campaign leaves behind if it's deleted today. Its routers may have just fetched.
 pub fn Campaign.leftover(self, today: Date) -> Leftover {
   claim result.prefix == @new_prefix
   claim result.held_until.micros()
@@ -241,6 +241,39 @@ pub fn State.was_fetched(self, campaign: Str) -> Bool {
   false
 }
 
+// The latest that a host could hold the campaign's old prefix for, at any of its sites.
+pub fn State.latest_promise(self, campaign: Str) -> Moment? {
+  claim every name: Text {
+    if @sites.row((campaign, name))?.promised_until is some(promised) {
+      result is some(latest) and promised <= latest
+    }
+  }
+
+  claim if result is some(latest) {
+    any key: (Text, Text) {
+      key.0 == campaign and @sites.row(key)?.promised_until == latest
+    }
+  }
+
+  var latest: Moment? = none
+  keys = @sites.keys_in(:under(campaign))
+  for done, key in keys {
+    invariant every i in 0..done {
+      if @sites.row(keys[i])?.promised_until is some(promised) {
+        latest is some(end) and promised <= end
+      }
+    }
+
+    invariant latest is none or any i in 0..done { @sites.row(keys[i])?.promised_until == latest }
+
+    if @sites.get(key)?.promised_until is some(promised) {
+      latest = max(latest else promised, promised)
+    }
+  }
+
+  latest
+}
+
 // The latest that a host could hold any part of the prefix for, by deleted campaigns' answers.
 pub fn State.held_until(self, net: Prefix) -> Moment? {
   claim every id: Text {
@@ -348,23 +381,40 @@ pub State is saved_state.Stored {
 
     tx.guard_rule("a campaign that changes still suits its sites and subnets", still_fits)
 
-    left_unused = campaigns.all_changes(before.campaigns, (name, _, now) => {
-      now is not none or not before.is_in_use(name, tx.now)
+    left_unused = campaigns.all_changes(before.campaigns, (name, was, now) => {
+      (some(plan), none) = (was, now) else return true
+      not plan.has_started(today) or not before.is_in_use(name, tx.now)
     })
 
-    kept_left_unused = tx.keeps_rule("a campaign isn't removed while it's in use", left_unused)
+    kept_left_unused =
+      tx.keeps_rule("a campaign that has started isn't removed while it's in use", left_unused)
     proved require kept_left_unused
 
     leaves_record = campaigns.all_changes(before.campaigns, (name, was, now) => {
       (some(plan), none) = (was, now) else return true
-      not before.was_fetched(name) or leftovers.all().values().has(plan.leftover(today))
+      not plan.has_started(today)
+        or not before.was_fetched(name)
+        or leftovers.all().values().has(plan.leftover(today))
     })
 
     kept_leaves_record = tx.keeps_rule(
-      "a fetched campaign that's removed leaves its new prefix on record",
+      "a fetched campaign that's removed after its start leaves its new prefix on record",
       leaves_record,
     )
     proved require kept_leaves_record
+
+    leaves_promise = campaigns.all_changes(before.campaigns, (name, was, now) => {
+      (some(plan), none) = (was, now) else return true
+      held_until = before.latest_promise(name) else return true
+      plan.has_started(today)
+        or leftovers.all().values().has(Leftover { prefix: plan.old_prefix, held_until })
+    })
+
+    kept_leaves_promise = tx.keeps_rule(
+      "a fetched campaign that's removed before its start leaves its old prefix on record",
+      leaves_promise,
+    )
+    proved require kept_leaves_promise
 
     kept_leftovers = tx.keeps_rule(
       "what a removed campaign advertised stays on record",

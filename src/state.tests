@@ -148,17 +148,17 @@ fn retired_example() -> State {
   state
 }
 
-test "a campaign is removed only once it's both retired and expired" {
-  rule = "a campaign isn't removed while it's in use"
-  expect remove_on(example(), "2027-03-01") == rule
+test "a campaign that has started is removed only once it's both retired and expired" {
+  rule = "a campaign that has started isn't removed while it's in use"
+  expect remove_on(example(), "2027-03-03") == rule
   expect remove_on(example(), "2027-04-01") == rule
   expect remove_on(retired_example(), "2027-03-31") == rule
   expect remove_on(retired_example(), "2027-04-01") is none
 }
 
-test "a fetched campaign that's removed leaves its new prefix on record" {
-  (rule, today) =
-    ("a fetched campaign that's removed leaves its new prefix on record", "2027-04-01")
+test "a fetched campaign that's removed after its start leaves its new prefix on record" {
+  rule = "a fetched campaign that's removed after its start leaves its new prefix on record"
+  today = "2027-04-01"
   expect refusal_of(retired_example(), today, remove_without_trace) == rule
 
   right = leftover_on(today)
@@ -169,6 +169,21 @@ test "a fetched campaign that's removed leaves its new prefix on record" {
 
   expect remove_on(retired_example(), today, Leftover { ..right, prefix: net("2001:db8:a::/48") })
     == rule
+}
+
+test "a fetched campaign that's removed before its start leaves its old prefix on record" {
+  rule = "a fetched campaign that's removed before its start leaves its old prefix on record"
+  today = "2027-03-02"
+  right = Leftover { prefix: net("2001:db8:a::/48"), held_until: date("2027-04-01").start_of_day() }
+  expect remove_on(example(), today, right) is none
+  expect refusal_of(example(), today, remove_without_trace) == rule
+
+  wrong = each(
+    Leftover { ..right, held_until: right.held_until - 1s },
+    Leftover { ..right, prefix: net("2001:db8:a::/56") },
+    Leftover { ..right, prefix: net("2001:db8:b::/56") },
+  )
+  expect remove_on(example(), today, wrong) == rule
 }
 
 // Makes a change when hosts may hold `held` until just after 20 March begins.
