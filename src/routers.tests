@@ -1,5 +1,7 @@
 import server/scenarios { anonymous, day, kill, move_clock, power_loss, start }
-import ./scenes { add_site, add_subnet, engineer, fetch_days, refusal, script, with_plan }
+import ./scenes {
+  add_site, add_subnet, engineer, fetch_days, refusal, script, with_mistyped_plan, with_plan,
+}
 
 with scenarios
 
@@ -71,5 +73,30 @@ test "a script can fetch but can't see the plan, and a stranger can do neither" 
     expect script().get("/campaigns").status() == 403
     expect anonymous().post("/routers/r1/fetch", "").status() == 401
     expect engineer().post("/routers/r1/fetch", "").status() == 200
+  })
+}
+
+fn fetch_for(router: Str) -> scenarios.Reply { script().post("/routers/{router}/fetch", "") }
+
+fn hand_to_r3() {
+  expect engineer().patch("/campaigns/move/subnets/2a", `{"routers":["r3"]}`).status() == 200
+}
+
+test "a router that has fetched gets an empty list once it has no subnet, until the campaign goes" {
+  with_mistyped_plan(() => {
+    hand_to_r3()
+    power_loss()
+    start([])
+    reply = fetch_for("r1")
+    expect reply.status() == 200
+    expect reply.body == `{"date":"2027-03-01","use_until":"2027-03-03T00:00:00.000Z","subnets":[]}`
+    expect refusal(fetch_for("r2")) == "404 not_found"
+
+    expect engineer().delete("/campaigns/move").status() == 204
+    expect refusal(fetch_for("r1")) == "404 not_found"
+
+    // Another campaign of the same name isn't the one that it fetched.
+    expect scenes.add_campaign().status() == 201
+    expect refusal(fetch_for("r1")) == "404 not_found"
   })
 }
