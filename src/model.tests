@@ -37,6 +37,7 @@ data Model {
   start: Int = 2,
   sites: List<Site> = [Site { cutover: 31 }, Site { cutover: 9 }],
   subnets: List<Subnet?> = [none, none],
+  has_fetched: Set<Text> = Set(),
 }
 
 fn Routers.names(self) -> List<Text> {
@@ -130,7 +131,12 @@ fn Model.fetch_and_compare(edit self, router: Str) {
     @subnets[Int(id)] = Subnet { ..subnet, last: given }
   }
 
-  expect if count == 0 { reply.status() == 404 } else { reply.int_at("subnets.size") == count }
+  if count > 0 { @has_fetched.add(router) }
+  if @has_fetched.has(router) {
+    expect reply.int_at("subnets.size") == count
+  } else {
+    expect reply.status() == 404
+  }
 }
 
 fn Model.take_step(edit self, step: Step) {

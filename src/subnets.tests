@@ -120,7 +120,7 @@ test "a subnet's new router carries on from the old one's lifetimes" {
     expect scenes.move_cutover("oslo", "2027-12-01").status() == 200
     expect patch("1", `{"routers":["r2"]}`).text_at("site") == "oslo"
     expect fetch_days("r2") == [(7, 29)]
-    expect scenes.script().post("/routers/r1/fetch", "").status() == 404
+    expect fetch_days("r1") == []
   })
 }
 
