@@ -6,10 +6,11 @@
   subnet's answer has only the old prefix, at 0. One fetch with the clock past a cutover withdraws
   the old prefix for good. A fetch could be refused when the clock is behind the last one, but then
   one wrong date in the future would stop every router until someone cleared it.
-- **What should a router get once its last subnet is gone?** It gets 404, as a mistyped name does,
-  whether it was taken off the subnet or the campaign was deleted. A script that keeps its
-  configuration on an error then goes on advertising past the cutover, and one that obeys
-  `use_until` drops the new prefix too. Routers that were once known could get an empty list.
+- **May deleting a campaign cause an empty answer, if the router also fetched from another?** Say
+  that r1 fetched from X and was taken off it, and its only subnets are in Y. Once Y is deleted, r1
+  has no subnet and X still exists, so it gets an empty list. That follows the rule for empty lists,
+  but not its aim that a deletion causes none. A 404 would leave r1 advertising X's old prefix if it
+  hadn't fetched since.
 - **Is a subnet in a later campaign the same subnet?** Taken as no, so a /64's lifetimes can go up
   when its campaign is deleted and another is entered, even from 0. Otherwise a network could never
   move back to a prefix that it had left.
@@ -41,6 +42,7 @@
 8. No two prefixes overlap, in one campaign or across campaigns, so no /64 is advertised twice.
 9. Deleting a campaign, at any stage, never lets a later one cut a prefix over while hosts may still
    hold it from our answers.
+10. A name that has never fetched a subnet is never given an empty answer.
 
 ## Other rules
 - A cutover can't be set in the past, or less than 3 days after the start date.
@@ -56,7 +58,9 @@
 - What a deleted campaign advertised holds back every site of a later campaign whose old prefix
   overlaps it, whichever subnets the two have.
 - After its cutover, the old prefix stays in each answer with lifetimes of 0.
-- A router that no subnet lists gets 404. Any script's token can fetch for any router.
+- Any script's token can fetch for any router.
+- A campaign that's entered under a deleted one's name is another campaign, which no router has
+  fetched yet.
 - A fetch ignores idempotency keys, so it's never given an earlier day's answer.
 - Names have 1 to 64 lower-case letters, digits, dots, dashes or underscores, and begin with a letter
   or a digit.

@@ -34,6 +34,21 @@ A router's script then runs this once a day:
 `new_prefix` is null before its start date. Subnet IDs are in hex, lifetimes in seconds and dates in
 UTC. A refusal has an `error` code and a `message`.
 
+## What a script should do
+
+| Reply | It means | The script should |
+|-|-|-|
+| 200 with subnets | These are all of the router's subnets | Advertise them, in place of the last answer's |
+| 200 with empty `subnets` | No subnet lists the router, but it has fetched from a campaign that still exists | Stop advertising all that earlier answers gave it |
+| 404, any other error, or none | The name is mistyped, its campaign was deleted, or the service is in trouble | Alert someone and try again. Keep the last answer until its `use_until`, and then stop advertising it |
+
+An answer that's repeated after `use_until` can outlast the cutover. A script should leave the
+router's own configuration alone, whatever the reply.
+
+**Before you delete a campaign,** put the prefix that you're keeping into the routers' own
+configuration. That's the new one if the move is finished, and the old one if it's called off. After
+the deletion, no answer has either of them.
+
 ## Routes
 
 | Route | |
@@ -79,7 +94,11 @@ The proofs take the store's word for what it saves and finds, and take the clock
 
 Proved of each fetch:
 - The answer has every subnet that lists the router, each once, and no other. Working it out never
-  fails for a router that has a subnet. That the route refuses for no other reason is only tested.
+  fails for a router that has a subnet, or is on record as having fetched from a campaign that
+  exists. That the route refuses for no other reason is only tested.
+- The answer is empty only for a router with such a record. A fetch makes that record for its own
+  router and each campaign in its answer, and for no other. That a campaign doesn't inherit the
+  records of a deleted one with its name is only tested.
 - A subnet's /64 is the provider's prefix followed by its unchanged ID, and different IDs never
   share addresses. The answer has the old /64, and the new one from the start date and not before.
 - The old prefix's lifetimes are exactly those of the schedule above, and are cut further only to
@@ -96,6 +115,7 @@ Proved of every route, including any that's added later:
 - A subnet's saved lifetimes can't change without its site's `promised_until` covering them. No
   cutover or subnet can move so that a fetched lifetime outlasts the cutover.
 - While a campaign exists, neither its own lifetimes nor a subnet's last fetched ones go up.
+- Only src/routers.stet can record a fetch, and no edit of a campaign loses those records.
 - A campaign's old prefix never changes. Once it has started, nor does its new prefix or start date.
 - Every cutover is at least 3 days after its start date. Before that start, no subnet is retired or
   has its old prefix's preferred lifetime taken to 0.
@@ -125,6 +145,7 @@ The rules on what's saved are also checked at every change.
 Only tested: reading and printing prefixes, JSON, the sheet and engineers' other views, which token
 is an engineer's, the quotas, and surviving crashes and races. src/model.tests compares generated
 edits, fetches and restarts with a plain model, to test that a fair edit is accepted and is saved as
-it was asked for. src/successive.tests does the same for cutovers in a series of campaigns.
+it was asked for. src/successive.tests does the same for cutovers in a series of campaigns, and
+src/handovers.tests for which routers get an empty list.
 test/largest.py runs a campaign of 65,536 subnets through the built server. Its sheet takes under
 a second, and deleting it holds up other writes for 2 to 3 s.

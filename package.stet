@@ -8,3 +8,5 @@ limits src/main.stet
   may edit ($DATA or data) including $MORE_DATA
   // A change that skipped the proofs would be outside what README.md calls proved.
   nobody may use saved_state.Tx.skip_proof
+  // Only a fetch can make a router's name one that gets an empty answer.
+  only src/routers may use src/state.State.note_fetch

@@ -35,7 +35,7 @@ data CampaignView is Json {
 data CampaignList is Json { campaigns: List<CampaignView> }
 
 fn view(name: Str, plan: Campaign) -> CampaignView {
-  Campaign { old_prefix, new_prefix, start_date, lifetimes: full } = plan
+  Campaign { old_prefix, new_prefix, start_date, lifetimes: full, id: _ } = plan
   CampaignView { name, old_prefix, new_prefix, start_date, lifetimes: full }
 }
 
@@ -58,7 +58,7 @@ data NewCampaign is Json {
 }
 
 fn create(caller: Staff<Text>, request: Request, body: NewCampaign) -> Response {
-  database.write(request, caller, (state, _) => {
+  database.write(request, caller, (state, tx) => {
     if state.campaigns.has(body.name) {
       fail error.conflict("There's already a campaign with that name.", code: "name_taken")
     }
@@ -72,6 +72,7 @@ fn create(caller: Staff<Text>, request: Request, body: NewCampaign) -> Response 
       new_prefix: body.new_prefix,
       start_date: body.start_date,
       lifetimes: body.lifetimes,
+      id: tx.new_id(),
     }
 
     check_prefixes(state, body.name, plan)

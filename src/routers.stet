@@ -52,6 +52,28 @@ fn answer_router(edit state: State, name: Str, today: Date) -> Answer {
     }
   }
 
+  // Nor is one that has fetched from a campaign that still exists.
+  claim every campaign: Text {
+    if (old state).is_valid() and (old state).has_fetched(name, campaign) { succeeds }
+  }
+
+  // No other name gets an empty answer.
+  claim if succeeds and result.subnets.is_empty() {
+    any campaign: Text { (old state).has_fetched(name, campaign) }
+  }
+
+  // It records that this router has fetched from each campaign in the answer, and no other fetch.
+  claim if succeeds {
+    every entry in result.subnets { state.has_fetched(name, entry.campaign) }
+  }
+
+  claim if succeeds {
+    every key: (Text, Text) {
+      state.fetched_from.row(key) == (old state).fetched_from.row(key)
+        or result.subnets.any(entry => (name, entry.campaign) == key)
+    }
+  }
+
   // Each subnet's answer is the right one, and is the one that's saved.
   claim if succeeds {
     every entry in result.subnets {
@@ -86,6 +108,16 @@ fn answer_router(edit state: State, name: Str, today: Date) -> Answer {
     }
   }
 
+  // It leaves the old prefix preferred until the new one starts.
+  claim if succeeds and (old state).is_valid() {
+    every key: (Text, SubnetId) {
+      if state.subnets.row(key) is some(subnet) and subnet.is_deprecated() {
+        ((old state).subnets.row(key) is some(earlier) and earlier.is_deprecated())
+          or (state.campaigns.row(key.0) is some(plan) and plan.has_started(today))
+      }
+    }
+  }
+
   // It changes neither the plan nor a status.
   claim state.has_plan_of(old state)
 
@@ -115,6 +147,10 @@ fn answer_router(edit state: State, name: Str, today: Date) -> Answer {
   }
 
   // An empty answer would have a script with a mistyped name wipe its router's prefixes.
-  if subnets.is_empty() { fail error.not_found("No subnet lists that router.") }
+  if subnets.is_empty() and not state.knows_router(name) {
+    fail error.not_found("No subnet lists that router.")
+  }
+
+  state.note_fetch(name, subnets.map(entry => entry.campaign))
   Answer { date: today, use_until: lifetimes.use_until(today), subnets }
 }

@@ -21,11 +21,13 @@ fn is_name(text: Str) -> Bool {
 // What a prefix is advertised with when its cutover is far off, or it has none.
 pub type FullLifetimes = Lifetimes where it.preferred > 0, "the preferred lifetime can't be 0"
 
+// `id` tells a campaign from an earlier one of the same name. The oldest saved rows have none.
 pub data Campaign {
   old_prefix: Prefix,
   new_prefix: Prefix,
   start_date: Date,
   lifetimes: FullLifetimes,
+  id: Text = "",
 }
 
 pub fn Campaign.has_started(self, today: Date) -> Bool {
@@ -130,7 +132,7 @@ pub fn Subnet.matches(self, site: Name?, status: Status?) -> Bool {
 }
 
 // Whether hosts are told, from now on, not to prefer the old prefix.
-fn Subnet.is_deprecated(self) -> Bool { @status is :retired or @last_fetched?.preferred == 0 }
+pub fn Subnet.is_deprecated(self) -> Bool { @status is :retired or @last_fetched?.preferred == 0 }
 
 pub spec fn Subnet.lists(self, router: Str) -> Bool {
   any name in @routers { name == router }
@@ -162,6 +164,10 @@ pub type State {
   pub sites: store.Table<(Text, Text), Site> = store.Table(),  // by campaign and name
   pub subnets: store.Table<(Text, SubnetId), Subnet, store.InMemory, SubnetIndexes> = store.Table(),
   pub leftovers: store.Table<Text, Leftover> = store.Table(),
+
+  // The `id` of each campaign that a router has fetched from, by router and campaign. These outlast
+  // their campaign, which can have more routers than one change could remove.
+  pub readonly fetched_from: store.Table<(Text, Text), Text> = store.Table(),
 }
 
 pub State is store.Tables
@@ -239,6 +245,42 @@ pub fn State.was_fetched(self, campaign: Str) -> Bool {
   }
 
   false
+}
+
+// Whether there's a campaign with this name, and the router has fetched one of its subnets.
+pub spec fn State.has_fetched(self, router: Str, campaign: Str) -> Bool {
+  @campaigns.row(campaign) is some(plan) and @fetched_from.row((router, campaign)) == plan.id
+}
+
+// Whether the router has fetched a subnet of a campaign that still exists.
+pub fn State.knows_router(self, router: Str) -> Bool {
+  claim result == any campaign: Text { @has_fetched(router, campaign) }
+
+  for row in @campaigns.all() {
+    if @fetched_from.get((router, row.key())) == row.value().id { return true }
+  }
+
+  false
+}
+
+// Records that the router has fetched a subnet of each of these campaigns.
+pub fn State.note_fetch(edit self, router: Str, campaigns: [Text]) {
+  claim identical(self, State { ..old self, fetched_from: @fetched_from })
+  claim every campaign in campaigns { @has_fetched(router, campaign) }
+
+  claim every key: (Text, Text) {
+    @fetched_from.row(key) == (old @fetched_from).row(key)
+      or (key.0 == router and campaigns.has(key.1))
+  }
+
+  for done, campaign in campaigns {
+    invariant every i in 0..done { @has_fetched(router, campaigns[i]) }
+
+    plan = @campaigns.get(campaign) else panic("a stored subnet has a campaign")
+    if @fetched_from.get((router, campaign)) != plan.id {
+      @fetched_from.put((router, campaign), plan.id)
+    }
+  }
 }
 
 // The latest that a host could hold the campaign's old prefix for, at any of its sites.
@@ -334,7 +376,7 @@ pub proof fn new_state_is_valid() { claim State {}.is_valid() }
 pub State is saved_state.Stored {
   fn rules(before: State, after: State, edit tx: Tx) {
     // A new table won't compile until it's listed here.
-    State { campaigns, sites, subnets, leftovers } = after
+    State { campaigns, sites, subnets, leftovers, fetched_from: _ } = after
     today = time.date(tx.now)
 
     same_old_prefix = campaigns.all_changes(before.campaigns, (_, was, now) => {
@@ -343,6 +385,13 @@ pub State is saved_state.Stored {
 
     kept_same_old_prefix = tx.keeps_rule("a campaign's old prefix never changes", same_old_prefix)
     proved require kept_same_old_prefix
+
+    same_id = campaigns.all_changes(before.campaigns, (_, was, now) => {
+      was is none or now is none or was?.id == now?.id
+    })
+
+    kept_same_id = tx.keeps_rule("a campaign doesn't forget which routers fetched it", same_id)
+    proved require kept_same_id
 
     // The new prefix is advertised with these, so this is what keeps its lifetimes from going up.
     never_longer = campaigns.all_changes(before.campaigns, (_, was, now) => {

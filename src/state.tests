@@ -70,6 +70,11 @@ test "a campaign keeps its old prefix" {
     == "a campaign's old prefix never changes"
 }
 
+test "a campaign keeps its id" {
+  expect change_campaign(plan => { plan.id = "other" })
+    == "a campaign doesn't forget which routers fetched it"
+}
+
 test "a campaign's lifetimes never increase" {
   full = lifetimes.usual
   expect change_campaign(plan => { plan.lifetimes = fetched }) is none
