@@ -80,6 +80,18 @@ test "a campaign can have lifetimes of its own, if a router could advertise them
   })
 }
 
+test "a new campaign's valid lifetime is at most a year" {
+  with_server(() => {
+    for valid in [31_536_001, 2_592_000_000] {
+      reply = add_with_lifetimes(604_800, valid)
+      expect reply.status() == 400
+      expect reply.text_at("error") == "bad_request" and reply.text_at("field") == "lifetimes"
+    }
+
+    expect add_with_lifetimes(604_800, 31_536_000).status() == 201
+  })
+}
+
 fn patch(body: Str) -> scenarios.Reply { engineer().patch("/campaigns/move", body) }
 
 test "the new prefix and its start can change until it starts, if the plan still fits" {
