@@ -29,6 +29,9 @@ pub Lifetimes is Json
 // The defaults of RFC 4861.
 pub const usual = Lifetimes { preferred: 7 * seconds_per_day, valid: 30 * seconds_per_day }
 
+// A deleted campaign holds back the next one for its valid lifetime, so a new one's has a limit.
+pub const max_valid = 365 * seconds_per_day
+
 pub const withdrawn = Lifetimes { preferred: 0, valid: 0 }
 
 pub fn Lifetimes.is_within(self, limit: Lifetimes) -> Bool {

@@ -402,6 +402,16 @@ pub State is saved_state.Stored {
     kept_never_longer = tx.keeps_rule("a campaign's lifetimes never increase", never_longer)
     proved require kept_never_longer
 
+    // Campaigns from before this limit may be over it.
+    within_a_year = campaigns.all_changes(before.campaigns, (_, was, now) => {
+      (none, some(plan)) = (was, now) else return true
+      plan.lifetimes.valid <= lifetimes.max_valid
+    })
+
+    kept_within_a_year =
+      tx.keeps_rule("a new campaign's valid lifetime is at most a year", within_a_year)
+    proved require kept_within_a_year
+
     start_is_final = campaigns.all_changes(before.campaigns, (_, was, now) => {
       (some(earlier), some(later)) = (was, now) else return true
       not earlier.has_started(today)

@@ -100,6 +100,30 @@ fn add_campaign(edit state: State, name: Str, from: Str, to: Str) {
   state.campaigns.insert(name, Campaign { ..plan, old_prefix: net(from), new_prefix: net(to) })
 }
 
+fn State.set_valid_lifetime(edit self, campaign: Str, valid: lifetimes.Seconds) {
+  _ = @campaigns.update(campaign, plan => { plan.lifetimes = Lifetimes { preferred: 1, valid } })
+}
+
+fn add_with_valid_lifetime(valid: lifetimes.Seconds) -> Text? {
+  change(state => {
+    add_campaign(edit state, "next", "2001:db8:c::/48", "2001:db8:d::/48")
+    state.set_valid_lifetime("next", valid)
+  })
+}
+
+test "a new campaign's valid lifetime is at most a year, but a saved one's may be longer" {
+  expect add_with_valid_lifetime(31_536_000) is none
+  expect add_with_valid_lifetime(31_536_001) == "a new campaign's valid lifetime is at most a year"
+
+  var saved = example()
+  saved.set_valid_lifetime("move", 2_592_000_000)
+  postponed = refusal_of(saved, "2027-03-01", state => {
+    _ = state.campaigns.update("move", plan => { plan.start_date = date("2027-03-04") })
+  })
+
+  expect postponed is none
+}
+
 test "no two prefixes overlap, in one campaign or across them" {
   rule = "no two prefixes overlap"
   (free, also_free) = ("2001:db8:c::/48", "2001:db8:b:100::/56")
