@@ -14,9 +14,6 @@
 - **Is a subnet in a later campaign the same subnet?** Taken as no, so a /64's lifetimes can go up
   when its campaign is deleted and another is entered, even from 0. Otherwise a network could never
   move back to a prefix that it had left.
-- **Should a campaign's lifetimes be capped?** They can be 136 years. Hosts are taken to hold a
-  prefix for all of its valid lifetime, so a very long one holds back the next campaign's cutovers
-  for as long, and nothing overrides that.
 - **When on its date is a cutover?** Taken as 00:00 UTC, the earliest reading. Start dates and "a
   day" are in UTC too.
 - **How long does a router repeat one answer?** Until its script next runs, which is taken to be

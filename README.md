@@ -53,7 +53,7 @@ the deletion, no answer has either of them.
 
 | Route | |
 |-|-|
-| `POST, GET /campaigns` | A new one may have full `lifetimes` of its own. They default to 7 and 30 days |
+| `POST, GET /campaigns` | A new one may have full `lifetimes` of its own. They default to 7 and 30 days, and can be at most 365 (31,536,000 seconds) |
 | `GET, PATCH, DELETE /campaigns/:campaign` | `new_prefix` and `start_date` can change until it starts |
 | `POST, GET …/sites` | Each counts its staged, live and retired subnets |
 | `GET, PATCH, DELETE …/sites/:site` | `cutover_date` can change |
@@ -116,6 +116,7 @@ Proved of every route, including any that's added later:
   cutover or subnet can move so that a fetched lifetime outlasts the cutover.
 - While a campaign exists, neither its own lifetimes nor a subnet's last fetched ones go up.
 - Only src/routers.stet can record a fetch, and no edit of a campaign loses those records.
+- No campaign is added with a valid lifetime of over 365 days.
 - A campaign's old prefix never changes. Once it has started, nor does its new prefix or start date.
 - Every cutover is at least 3 days after its start date. Before that start, no subnet is retired or
   has its old prefix's preferred lifetime taken to 0.

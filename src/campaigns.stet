@@ -49,12 +49,15 @@ fn show(_: Staff<Text>, request: Request, campaign: Str) -> CampaignView {
   database.read(request, state => view(campaign, state.campaign(campaign)))
 }
 
+type NewLifetimes = FullLifetimes
+  where it.valid <= lifetimes.max_valid, "the valid lifetime can be at most 31536000 seconds"
+
 data NewCampaign is Json {
   name: Name,
   old_prefix: Prefix,
   new_prefix: Prefix,
   start_date: Date,
-  lifetimes: FullLifetimes = lifetimes.usual,
+  lifetimes: NewLifetimes = lifetimes.usual,
 }
 
 fn create(caller: Staff<Text>, request: Request, body: NewCampaign) -> Response {
