@@ -204,3 +204,22 @@ test "a fetched campaign can be called off until its start date begins" {
     expect if is_late { refusal(reply) == "409 in_use" } else { reply.status() == 204 }
   })
 }
+
+fn refused_field(reply: scenarios.Reply) -> Text {
+  expect reply.status() == 400 and reply.text_at("error") == "bad_request"
+  reply.text_at("field")
+}
+
+test "a provider's prefix lies wholly within 2000::/3 or fc00::/7" {
+  bad = each("ff02::/16", "fe80::/10", "::/64", "4000::/16", "fc00::/6")
+  with_server(() => {
+    expect refused_field(add_campaign(to: bad)) == "new_prefix"
+    expect refused_field(add_campaign(from: bad)) == "old_prefix"
+
+    expect add_campaign(to: "fd00:1::/48", start_date: "2027-03-26").status() == 201
+    before = engineer().get("/campaigns/move").body
+    correction = json.object().put("new_prefix", bad).put("start_date", "2027-03-27")
+    expect refused_field(patch(correction.finish())) == "new_prefix"
+    expect engineer().get("/campaigns/move").body == before
+  })
+}
