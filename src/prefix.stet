@@ -47,6 +47,20 @@ pub fn Prefix.overlaps(self, other: Prefix) -> Bool {
   @first.shr(bits_below) == other.first.shr(bits_below)
 }
 
+// Whether the whole prefix is global (2000::/3) or unique local (fc00::/7), as a provider's is.
+pub fn Prefix.is_routable(self) -> Bool {
+  claim result == (@lies_between(0x2000, 0x3fff) or @lies_between(0xfc00, 0xfdff))
+
+  (@length >= 3 and @first.high >> 61 == 0b001)
+    or (@length >= 7 and @first.high >> 57 == 0b1111_110)
+}
+
+// Whether the first and last addresses under the prefix both begin with 16 bits in this range.
+spec fn Prefix.lies_between(self, lowest: u64, highest: u64) -> Bool {
+  last = @first.high | ((u64(1) << (64 - @length)) - 1)
+  lowest <= @first.high >> 48 and last >> 48 <= highest
+}
+
 // The bits between a provider's prefix and the 64th. It's written in hex, as it is in an address.
 pub data SubnetId { bits: u64 }
 

@@ -25,6 +25,16 @@ test "prefixes overlap when one is under the other" {
   expect not narrow.overlaps(parsed("2001:db8:a:fe00::/56"))
 }
 
+test "a routable prefix is wholly global or unique local" {
+  for text in ["2000::/3", "3fff:ffff:ffff:ffff::/64", "fc00::/7", "fdff:ffff:ffff:ffff::/64"] {
+    expect parsed(text).is_routable()
+  }
+
+  for text in ["::/2", "1fff::/16", "4000::/3", "fbff::/16", "fc00::/6", "fe00::/7", "8000::/1"] {
+    expect not parsed(text).is_routable()
+  }
+}
+
 fn mapped(provider: Str, id: Str) -> Text? {
   net = try parsed(provider).subnet(SubnetId.read(id) else panic("that's an ID"))
   "{net}"

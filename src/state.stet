@@ -412,6 +412,16 @@ pub State is saved_state.Stored {
       tx.keeps_rule("a new campaign's valid lifetime is at most a year", within_a_year)
     proved require kept_within_a_year
 
+    // Campaigns from before this rule keep the prefixes that they have.
+    routable = campaigns.all_changes(before.campaigns, (_, was, now) => {
+      plan = now else return true
+      (was?.old_prefix == plan.old_prefix or plan.old_prefix.is_routable())
+        and (was?.new_prefix == plan.new_prefix or plan.new_prefix.is_routable())
+    })
+
+    kept_routable = tx.keeps_rule("a prefix that's entered is global or unique local", routable)
+    proved require kept_routable
+
     start_is_final = campaigns.all_changes(before.campaigns, (_, was, now) => {
       (some(earlier), some(later)) = (was, now) else return true
       not earlier.has_started(today)

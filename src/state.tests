@@ -124,6 +124,21 @@ test "a new campaign's valid lifetime is at most a year, but a saved one's may b
   expect postponed is none
 }
 
+test "a prefix that's entered is global or unique local, but a saved one needn't be" {
+  rule = "a prefix that's entered is global or unique local"
+  expect change(state => add_campaign(edit state, "next", "fe80::/10", "fd00::/8")) == rule
+  expect change(state => add_campaign(edit state, "next", "fd00::/8", "ff02::/16")) == rule
+  expect change_campaign(plan => { plan.new_prefix = net("ff02::/16") }) == rule
+
+  var saved = example()
+  add_campaign(edit saved, "odd", "fe80::/10", "ff02::/16")
+  postponed = refusal_of(saved, "2027-03-01", state => {
+    _ = state.campaigns.update("odd", plan => { plan.start_date = date("2027-03-04") })
+  })
+
+  expect postponed is none
+}
+
 test "no two prefixes overlap, in one campaign or across them" {
   rule = "no two prefixes overlap"
   (free, also_free) = ("2001:db8:c::/48", "2001:db8:b:100::/56")
