@@ -59,6 +59,8 @@
 - A campaign that's entered under a deleted one's name is another campaign, which no router has
   fetched yet.
 - A fetch ignores idempotency keys, so it's never given an earlier day's answer.
+- A saved campaign keeps lifetimes or prefixes that a new one would be refused, and its start date
+  can still be corrected.
 - Names have 1 to 64 lower-case letters, digits, dots, dashes or underscores, and begin with a letter
   or a digit.
 - There can be 100 campaigns, each with 10,000 sites and 65,536 subnets. A subnet can have 8 routers,

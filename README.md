@@ -32,7 +32,8 @@ A router's script then runs this once a day:
 ```
 
 `new_prefix` is null before its start date. Subnet IDs are in hex, lifetimes in seconds and dates in
-UTC. A refusal has an `error` code and a `message`.
+UTC. A provider's prefix has to lie wholly within 2000::/3 or fc00::/7. A refusal has an `error`
+code and a `message`.
 
 ## What a script should do
 
@@ -116,7 +117,8 @@ Proved of every route, including any that's added later:
   cutover or subnet can move so that a fetched lifetime outlasts the cutover.
 - While a campaign exists, neither its own lifetimes nor a subnet's last fetched ones go up.
 - Only src/routers.stet can record a fetch, and no edit of a campaign loses those records.
-- No campaign is added with a valid lifetime of over 365 days.
+- No campaign is added with a valid lifetime of over 365 days, and no prefix is entered or corrected
+  to one that isn't wholly within 2000::/3 or fc00::/7.
 - A campaign's old prefix never changes. Once it has started, nor does its new prefix or start date.
 - Every cutover is at least 3 days after its start date. Before that start, no subnet is retired or
   has its old prefix's preferred lifetime taken to 0.

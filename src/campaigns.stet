@@ -49,13 +49,16 @@ fn show(_: Staff<Text>, request: Request, campaign: Str) -> CampaignView {
   database.read(request, state => view(campaign, state.campaign(campaign)))
 }
 
+// These limits are on requests, since saved campaigns may be outside them.
+type ProviderPrefix = Prefix where it.is_routable(), "must lie wholly within 2000::/3 or fc00::/7"
+
 type NewLifetimes = FullLifetimes
   where it.valid <= lifetimes.max_valid, "the valid lifetime can be at most 31536000 seconds"
 
 data NewCampaign is Json {
   name: Name,
-  old_prefix: Prefix,
-  new_prefix: Prefix,
+  old_prefix: ProviderPrefix,
+  new_prefix: ProviderPrefix,
   start_date: Date,
   lifetimes: NewLifetimes = lifetimes.usual,
 }
@@ -84,7 +87,7 @@ fn create(caller: Staff<Text>, request: Request, body: NewCampaign) -> Response 
   })
 }
 
-data Correction { new_prefix: Prefix?, start_date: Date? }
+data Correction { new_prefix: ProviderPrefix?, start_date: Date? }
 Correction is Json { null_is_none = false }
 
 // A provider may deliver late, or deliver a different prefix than the one that was planned for.
