@@ -223,3 +223,18 @@ test "a provider's prefix lies wholly within 2000::/3 or fc00::/7" {
     expect engineer().get("/campaigns/move").body == before
   })
 }
+
+test "a started campaign's lifetimes can't be shortened to let the next one cut over early" {
+  with_server(() => {
+    expect add_campaign("move", "2001:db8:a::/48", "2001:db8:b::/48", "2027-03-01").status() == 201
+    expect add_site("oslo", "2027-04-10").status() == 201 and add_subnet("2a").status() == 201
+    for status in ["live", "retired"] { expect set_status("2a", status).status() == 200 }
+    answer = scenes.script().post("/routers/r1/fetch", "")
+    expect answer.int_at("subnets.0.advertise.new_prefix.lifetimes.valid") == 2_592_000
+    expect patch(`{"lifetimes":{"preferred":86400,"valid":86400}}`).status() == 400
+
+    replace_campaign("2001:db8:b::/48", "2001:db8:c::/48")
+    expect refusal(add_site("oslo", "2027-03-04")) == "409 already_advertised"
+    expect add_site("oslo", "2027-04-02").status() == 201
+  })
+}
