@@ -119,7 +119,8 @@ Proved of every route, including any that's added later:
 - Only src/routers.stet can record a fetch, and no edit of a campaign loses those records.
 - No campaign is added with a valid lifetime of over 365 days, and no prefix is entered or corrected
   to one that isn't wholly within 2000::/3 or fc00::/7.
-- A campaign's old prefix never changes. Once it has started, nor does its new prefix or start date.
+- A campaign's old prefix never changes. Once it has started, nor do its new prefix, its start date
+  or its own lifetimes.
 - Every cutover is at least 3 days after its start date. Before that start, no subnet is retired or
   has its old prefix's preferred lifetime taken to 0.
 - No campaign is saved with prefixes that overlap each other or another campaign's, and prefixes

@@ -434,6 +434,16 @@ pub State is saved_state.Stored {
     )
     proved require kept_start_is_final
 
+    // A deletion's record goes by these, so they have to be what hosts were told of the new prefix.
+    same_lifetimes = campaigns.all_changes(before.campaigns, (_, was, now) => {
+      (some(earlier), some(later)) = (was, now) else return true
+      not earlier.has_started(today) or later.lifetimes == earlier.lifetimes
+    })
+
+    kept_same_lifetimes =
+      tx.keeps_rule("a campaign that has started keeps its lifetimes", same_lifetimes)
+    proved require kept_same_lifetimes
+
     apart = campaigns.all_changes(before.campaigns, (name, _, now) => {
       plan = now else return true
       not plan.old_prefix.overlaps(plan.new_prefix) and not after.overlaps_another(name, plan)

@@ -95,6 +95,17 @@ test "the new prefix and its start are final from the start date" {
   expect change_campaign_on("2027-03-03", plan => { plan.start_date = other_start }) == rule
 }
 
+test "a campaign's lifetimes are final from the start date" {
+  full = lifetimes.usual
+  shorter = each(
+    Lifetimes { ..full, preferred: full.preferred - 1 },
+    Lifetimes { ..full, valid: full.valid - 1 },
+  )
+  expect change_campaign_on("2027-03-02", plan => { plan.lifetimes = shorter }) is none
+  expect change_campaign_on("2027-03-03", plan => { plan.lifetimes = shorter })
+    == "a campaign that has started keeps its lifetimes"
+}
+
 fn add_campaign(edit state: State, name: Str, from: Str, to: Str) {
   plan = example().campaigns.get("move") else panic("the example has it")
   state.campaigns.insert(name, Campaign { ..plan, old_prefix: net(from), new_prefix: net(to) })
