@@ -205,6 +205,21 @@ test "a fetched campaign can be called off until its start date begins" {
   })
 }
 
+test "when a fetch races a deletion, either it's refused or the next cutover waits for it" {
+  with_plan(() => {
+    expect add_subnet("1").status() == 201
+    (fetched, deleted) = simulate(only: [], () => {
+      tasks.all(
+        () => scenes.script().post("/routers/r1/fetch", "").status(),
+        () => engineer().delete("/campaigns/move").status(),
+      )
+    })
+
+    expect deleted == 204 and add_campaign().status() == 201
+    expect (fetched, add_site("oslo", "2027-03-31").status()) is (200, 409) | (404, 201)
+  })
+}
+
 fn refused_field(reply: scenarios.Reply) -> Text {
   expect reply.status() == 400 and reply.text_at("error") == "bad_request"
   reply.text_at("field")
