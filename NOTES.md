@@ -1,29 +1,11 @@
 # Notes
 
 ## Open questions
-- **Should a wrong clock be able to leave a subnet with no prefix?** The clock is trusted. If it's
-  set back to before a start date, the new prefix is left out and can be edited again, and a retired
-  subnet's answer has only the old prefix, at 0. One fetch with the clock past a cutover withdraws
-  the old prefix for good. A fetch could be refused when the clock is behind the last one, but then
-  one wrong date in the future would stop every router until someone cleared it.
 - **May deleting a campaign cause an empty answer, if the router also fetched from another?** Say
   that r1 fetched from X and was taken off it, and its only subnets are in Y. Once Y is deleted, r1
   has no subnet and X still exists, so it gets an empty list. That follows the rule for empty lists,
   but not its aim that a deletion causes none. A 404 would leave r1 advertising X's old prefix if it
   hadn't fetched since.
-- **Is a subnet in a later campaign the same subnet?** Taken as no, so a /64's lifetimes can go up
-  when its campaign is deleted and another is entered, even from 0. Otherwise a network could never
-  move back to a prefix that it had left.
-- **When on its date is a cutover?** Taken as 00:00 UTC, the earliest reading. Start dates and "a
-  day" are in UTC too.
-- **How long does a router repeat one answer?** Until its script next runs, which is taken to be
-  any time on the next day. Lifetimes count from the end of that day, so the old prefix's valid
-  lifetime reaches 0 two days before the cutover date. A router that misses a whole day can still
-  overrun the cutover.
-- **What about lifetimes advertised before a router's first fetch?** The service can't know them.
-  Enter a cutover that is far enough off for those to run out.
-- **What do the statuses mean?** Engineers set them. Staged is planned, live is working on the new
-  prefix, and retired is done with the old one, which is then advertised with lifetimes of 0.
 
 ## Rules that must always hold
 1. A subnet keeps its ID. Only the bits above the ID change.

@@ -87,7 +87,28 @@ by default is 32 days after the deletion.
 Before its start date, a campaign can be deleted whatever has been fetched, which is how to mend a
 mistyped old prefix. Its new prefix was never advertised, and holds nothing back. Its old prefix
 was, so no cutover for any part of it is accepted before the latest `promised_until` of the deleted
-campaign's sites. NOTES.md has the other rules.
+campaign's sites.
+
+## Limits
+
+- **The clock is trusted.** If it's set back to before a start date, the campaign counts as not
+  started. The new prefix is then left out, so a retired subnet has no prefix, and the campaign can
+  be edited or deleted as if hosts had never heard of that prefix. One fetch with the clock past a
+  cutover withdraws the old prefix for good.
+- **A move that has started can't be called off.** Its cutovers can be postponed, but deleting it
+  takes retiring its fetched subnets, which withdraws the old prefix.
+- **A subnet in a later campaign is a new subnet,** whose lifetimes start afresh. So a /64's
+  lifetimes can go up, even from 0, when a campaign is deleted and another is entered. That's also
+  so if the first one never started.
+- **A cutover is at 00:00 UTC** on its date. Start dates and days are in UTC too.
+- **An answer is used until the end of the next day.** So the old prefix's valid lifetime reaches 0
+  two days before the cutover date, and a router that repeats an answer for longer can overrun it.
+- **Nothing is known from before a router's first fetch,** or of its own configuration. Enter a
+  cutover that's far enough off for those lifetimes to run out.
+- **Engineers set the statuses.** Staged is planned, live is working on the new prefix, and retired
+  is done with the old one, which is then advertised with lifetimes of 0.
+
+NOTES.md has the other rules.
 
 ## What's proved, and what isn't
 
@@ -147,7 +168,7 @@ Checked at run time: a new campaign's lifetimes have preferred above 0 and no lo
 The rules on what's saved are also checked at every change.
 
 Only tested: reading and printing prefixes, JSON, the sheet and engineers' other views, which token
-is an engineer's, the quotas, and surviving crashes and races. src/model.tests compares generated
+is an engineer's, the quotas, surviving crashes and races, and opening the last release's data. src/model.tests compares generated
 edits, fetches and restarts with a plain model, to test that a fair edit is accepted and is saved as
 it was asked for. src/successive.tests does the same for cutovers in a series of campaigns, and
 src/handovers.tests for which routers get an empty list.
