@@ -6,6 +6,7 @@ import http.client
 import io
 import ipaddress
 import json
+import multiprocessing
 import os
 import subprocess
 import threading
@@ -27,6 +28,13 @@ def start():
         )
     assert child.stdout.readline(), "the server didn't start"
     return child
+
+
+def keep_copy(server, folder):
+    server.kill()
+    server.wait()
+    subprocess.run(["cp", "-a", "data", folder], check=True)
+    return start()
 
 
 def call(status, method, path, body=None):
@@ -69,12 +77,18 @@ def expected_prefix(provider, number):
     return str(ipaddress.ip_network((first, 64)))
 
 
+def post_all(path, bodies):
+    with ThreadPoolExecutor(24) as pool:
+        list(pool.map(lambda body: call(201, "POST", path, body), bodies))
+
+
 def fill():
     campaign = {"name": "big", "old_prefix": OLD, "new_prefix": "3fff::/48", "start_date": day(5)}
     call(201, "POST", "/campaigns", campaign)
-    with ThreadPoolExecutor(32) as pool:
-        list(pool.map(lambda n: call(201, "POST", "/campaigns/big/sites", site(n)), range(SITES)))
-        list(pool.map(lambda n: call(201, "POST", "/campaigns/big/subnets", subnet(n)), range(SUBNETS)))
+    with multiprocessing.get_context("fork").Pool(3) as pool:
+        for name, make, count in [("sites", site, SITES), ("subnets", subnet, SUBNETS)]:
+            parts = [[make(n) for n in range(first, count, 3)] for first in range(3)]
+            pool.starmap(post_all, [(f"/campaigns/big/{name}", part) for part in parts])
 
 
 def check_quotas():
@@ -98,14 +112,12 @@ server = start()
 try:
     fill()
     check_quotas()
+    server = keep_copy(server, "unstarted")
     timed(200, "PATCH", "/campaigns/big", {"new_prefix": NEW, "start_date": day(0)})
     check_reads()
 
-    # A campaign that was fetched can't be deleted, so keep a copy of the data from before that.
-    server.kill()
-    server.wait()
-    subprocess.run(["cp", "-a", "data", "unfetched"], check=True)
-    server = start()
+    # A started campaign that was fetched can't be deleted, so keep a copy from before the fetch.
+    server = keep_copy(server, "unfetched")
     answer = timed(200, "POST", f"/routers/{routers(0)[0]}/fetch")
     assert len(answer["subnets"]) == SUBNETS_PER_ROUTER
     assert timed(409, "DELETE", "/campaigns/big")["error"] == "in_use"
@@ -115,6 +127,14 @@ try:
     os.environ["DATA"] = "unfetched"
     server = start()
     timed(204, "DELETE", "/campaigns/big")
+    server.kill()
+    server.wait()
+
+    os.environ["DATA"] = "unstarted"
+    server = start()
+    timed(200, "POST", f"/routers/{routers(0)[0]}/fetch")
+    timed(204, "DELETE", "/campaigns/big")
+    timed(404, "POST", f"/routers/{routers(0)[0]}/fetch")
 finally:
     server.kill()
     server.wait()
