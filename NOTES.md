@@ -39,7 +39,7 @@
 - After its cutover, the old prefix stays in each answer with lifetimes of 0.
 - Any script's token can fetch for any router.
 - A campaign that's entered under a deleted one's name is another campaign, which no router has
-  fetched yet.
+  fetched yet. Fetches from before the service gave empty answers don't count either.
 - A fetch ignores idempotency keys, so it's never given an earlier day's answer.
 - A saved campaign keeps lifetimes or prefixes that a new one would be refused, and its start date
   can still be corrected.

@@ -137,7 +137,7 @@ Proved of every route, including any that's added later:
 - A subnet's saved lifetimes can't change without its site's `promised_until` covering them. No
   cutover or subnet can move so that a fetched lifetime outlasts the cutover.
 - While a campaign exists, neither its own lifetimes nor a subnet's last fetched ones go up.
-- Only src/routers.stet can record a fetch, and no edit of a campaign loses those records.
+- No route outside src/routers.stet records a fetch, and no edit of a campaign loses those records.
 - No campaign is added with a valid lifetime of over 365 days, and no prefix is entered or corrected
   to one that isn't wholly within 2000::/3 or fc00::/7.
 - A campaign's old prefix never changes. Once it has started, nor do its new prefix, its start date
@@ -168,9 +168,10 @@ Checked at run time: a new campaign's lifetimes have preferred above 0 and no lo
 The rules on what's saved are also checked at every change.
 
 Only tested: reading and printing prefixes, JSON, the sheet and engineers' other views, which token
-is an engineer's, the quotas, surviving crashes and races, and opening the last release's data. src/model.tests compares generated
-edits, fetches and restarts with a plain model, to test that a fair edit is accepted and is saved as
-it was asked for. src/successive.tests does the same for cutovers in a series of campaigns, and
-src/handovers.tests for which routers get an empty list.
+is an engineer's, the quotas, surviving crashes and races, and opening an earlier release's data.
+src/model.tests compares generated edits, fetches and restarts with a plain model, to test that a
+fair edit is accepted and is saved as it was asked for. src/successive.tests does the same for
+cutovers in a series of campaigns, and src/handovers.tests for which routers get an empty list.
 test/largest.py runs a campaign of 65,536 subnets through the built server. Its sheet takes under
-a second, and deleting it holds up other writes for 2 to 3 s.
+a second, and deleting it holds up other writes for 2 to 5 s, depending on the machine. That can
+reach 9 s if every subnet has 8 routers of its own.
