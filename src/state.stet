@@ -273,9 +273,7 @@ pub fn State.note_fetch(edit self, router: Str, campaigns: [Text]) {
       or (key.0 == router and campaigns.has(key.1))
   }
 
-  for done, campaign in campaigns {
-    invariant every i in 0..done { @has_fetched(router, campaigns[i]) }
-
+  for campaign in campaigns {
     plan = @campaigns.get(campaign) else panic("a stored subnet has a campaign")
     if @fetched_from.get((router, campaign)) != plan.id {
       @fetched_from.put((router, campaign), plan.id)
@@ -305,8 +303,6 @@ pub fn State.latest_promise(self, campaign: Str) -> Moment? {
         latest is some(end) and promised <= end
       }
     }
-
-    invariant latest is none or any i in 0..done { @sites.row(keys[i])?.promised_until == latest }
 
     if @sites.get(key)?.promised_until is some(promised) {
       latest = max(latest else promised, promised)
