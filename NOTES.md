@@ -1,11 +1,7 @@
 # Notes
 
 ## Open questions
-- **May deleting a campaign cause an empty answer, if the router also fetched from another?** Say
-  that r1 fetched from X and was taken off it, and its only subnets are in Y. Once Y is deleted, r1
-  has no subnet and X still exists, so it gets an empty list. That follows the rule for empty lists,
-  but not its aim that a deletion causes none. A 404 would leave r1 advertising X's old prefix if it
-  hadn't fetched since.
+None.
 
 ## Rules that must always hold
 1. A subnet keeps its ID. Only the bits above the ID change.
@@ -22,12 +18,24 @@
 9. Deleting a campaign, at any stage, never lets a later one cut a prefix over while hosts may still
    hold it from our answers.
 10. A name that has never fetched a subnet is never given an empty answer.
+11. No subnet becomes live or retired unless each router that it lists has an unexpired last answer
+    with its new prefix.
+12. A router is never shown as current on the strength of another router's fetch, an engineer's, or
+    an expired one.
 
 ## Other rules
 - A cutover can't be set in the past, or less than 3 days after the start date.
 - A subnet can go live only from the start date. It can go back to staged, is retired only from
   live, and then stays retired.
+- A subnet becomes live or retired only if every router that it lists is current, which is checked
+  after the rules above. Dropped routers don't count, and a status stays whatever routers do later.
 - Any fetch counts as advertised, even an engineer's. Lists and sheets don't.
+- A router's last answer is the latest 200 that its fetch got with a script's token, even an empty
+  one. Fetches from before the service kept last answers don't count.
+- A last answer outlasts its campaigns, but gives no state on a later campaign's subnets. It can be
+  forgotten only while no subnet lists the router, and that changes nothing else.
+- A dropped router stays dropped, even past its answer's `use_until`, until it fetches again, is
+  listed again or is forgotten.
 - A subnet that has been fetched can't be deleted. It can move to another site only if everything
   fetched for its present site runs out by the other's cutover.
 - A site can be deleted only when it has no subnets.
@@ -40,6 +48,8 @@
 - Any script's token can fetch for any router.
 - A campaign that's entered under a deleted one's name is another campaign, which no router has
   fetched yet. Fetches from before the service gave empty answers don't count either.
+- Deleting one campaign can cause an empty answer, if the router also fetched from another that
+  still exists.
 - A fetch ignores idempotency keys, so it's never given an earlier day's answer.
 - A saved campaign keeps lifetimes or prefixes that a new one would be refused, and its start date
   can still be corrected.
