@@ -10,3 +10,5 @@ limits src/main.stet
   nobody may use saved_state.Tx.skip_proof
   // Only a fetch can make a router's name one that gets an empty answer.
   only src/routers may use src/state.State.note_fetch
+  // Only a fetch can make a router current.
+  only src/routers may use src/state.State.note_answer

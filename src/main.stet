@@ -10,10 +10,8 @@ import ./campaigns
 import ./routers
 import ./sheet
 import ./sites
-import ./state { database }
+import ./state { database, engineer_role }
 import ./subnets
-
-const engineer_role = 1
 
 fn add_routes(edit router: http.Router<Text>) {
   // Only engineers can see or change the plan.

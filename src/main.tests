@@ -129,9 +129,12 @@ fn set_up_team(name: Str) -> Customer {
   _ = ann.put("{path}/subnets/1/status", `{"status":"live"}`)
   _ = ann.put("{path}/subnets/2/status", `{"status":"live"}`)
   _ = ann.put("{path}/subnets/2/status", `{"status":"retired"}`)
+  _ = ann.patch("{path}/subnets/2", `{"routers":["gone"]}`)
+  _ = script().post("/routers/gone/fetch", "")
+  _ = ann.patch("{path}/subnets/2", `{"routers":["r2"]}`)
   Customer {
     people: [engineer(), script()],
-    refused: [(script(), "/* except /routers/* /healthz")],
+    refused: [(script(), "/* except /routers/:name/fetch /healthz")],
   }
 }
 

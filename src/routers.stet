@@ -1,17 +1,18 @@
-// The route that routers' configuration scripts call each day.
+// The route that routers' configuration scripts call each day, and the one that forgets a router.
 import error
 import json { Json }
 import time { Date }
-import server/http { SignedIn }
+import server/http { Request, Response, SignedIn, Staff }
 import server/verbs { Verbs }
 import ./adverts { Adverts }
 import ./lifetimes
 import ./prefix { SubnetId }
-import ./state { database, State }
+import ./state { database, engineer_role, LastAnswer, State, Told }
 
-// It's a POST because the answer is saved before it's sent.
 pub fn add_routes(edit router: http.Router<Text>) {
+  // It's a POST because the answer is saved before it's sent.
   router.write("POST /routers/:name/fetch", fetch)
+  router.write("DELETE /routers/:name", forget)
 }
 
 data SubnetAnswer is Json { campaign: Text, id: SubnetId, advertise: Adverts }
@@ -33,8 +34,28 @@ fn fetch(caller: SignedIn<Text>, name: Str) -> Answer {
     }
 
     tx.allow_when_full()  // A router that gets no answer goes on advertising a stale one.
-    answer_router(edit state, name, time.date(tx.now))
+    answer = answer_router(edit state, name, time.date(tx.now))
+
+    // An engineer's answer may never reach the router.
+    if tx.role < engineer_role { state.note_answer(name, summarize(answer, state)) }
+    answer
   })
+}
+
+// What's kept of an answer, which is enough to tell whether its router is current.
+fn summarize(answer: Answer, state: State) -> LastAnswer {
+  subnets = Map.of(answer.subnets, entry => {
+    plan = state.campaigns.get(entry.campaign) else panic("a stored subnet has a campaign")
+    told = Told {
+      campaign_id: plan.id,
+      new_prefix: entry.advertise.new_prefix?.prefix,
+      old_valid: entry.advertise.old_prefix.lifetimes.valid,
+    }
+
+    ((entry.campaign, entry.id), told)
+  })
+
+  LastAnswer { date: answer.date, subnets }
 }
 
 // Returns the day's answer for all of a router's subnets, and records it.
@@ -153,4 +174,17 @@ fn answer_router(edit state: State, name: Str, today: Date) -> Answer {
 
   state.note_fetch(name, subnets.map(entry => entry.campaign))
   Answer { date: today, use_until: lifetimes.use_until(today), subnets }
+}
+
+// Forgets the last answer of a router that's gone for good, so that no subnet waits for it.
+fn forget(caller: Staff<Text>, request: Request, name: Str) -> Response {
+  database.write(request, caller, (state, _) => {
+    if state.subnets.count_by(it => it.router, name) > 0 {
+      fail error.conflict("A subnet still lists the router.", code: "has_subnets")
+    }
+
+    if not state.last_answers.has(name) { fail error.not_found("That router has no last answer.") }
+    state.forget_answer(name)
+    http.empty(204)
+  })
 }

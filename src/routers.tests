@@ -100,3 +100,30 @@ test "a router that has fetched gets an empty list once it has no subnet, until 
     expect refusal(fetch_for("r1")) == "404 not_found"
   })
 }
+
+fn delete_router(router: Str) -> scenarios.Reply { engineer().delete("/routers/{router}") }
+
+test "a router's last answer can be forgotten once no subnet lists it" {
+  with_mistyped_plan(() => {
+    expect refusal(delete_router("r1")) == "409 has_subnets"
+      and refusal(delete_router("r2")) == "409 has_subnets"
+    hand_to_r3()
+    power_loss()
+    start([])
+    expect script().delete("/routers/r1").status() == 403
+    expect delete_router("r1").status() == 204
+    expect refusal(delete_router("r1")) == "404 not_found"
+
+    // It still gets an empty answer, and that's a last answer too.
+    expect fetch_days("r1") == [] and delete_router("r1").status() == 204
+  })
+}
+
+test "neither an engineer's fetch nor a refused one is a last answer" {
+  with_mistyped_plan(() => {
+    expect engineer().post("/routers/r2/fetch", "").status() == 200
+    expect fetch_for("r4").status() == 404
+    hand_to_r3()
+    for router in ["r2", "r4"] { expect refusal(delete_router(router)) == "404 not_found" }
+  })
+}

@@ -7,6 +7,9 @@ import server/store
 import ./lifetimes { Lifetimes }
 import ./prefix { Prefix, SubnetId }
 
+// A script's token has a lower role.
+pub const engineer_role = 1
+
 // Names go in paths and in routers' configuration, so they have one spelling and need no escaping.
 pub type Name = Text
   where is_name(it),
@@ -159,6 +162,12 @@ SubnetIndexes is store.Indexes<(Text, SubnetId), Subnet> {
   }
 }
 
+// What an answer said of one subnet: its new /64 if it had that, and the old one's valid lifetime.
+pub data Told { campaign_id: Text, new_prefix: Prefix?, old_valid: lifetimes.Seconds }
+
+// The latest answer that a router's script got. Its subnets are by campaign and ID.
+pub data LastAnswer { date: Date, subnets: Map<(Text, SubnetId), Told> }
+
 pub type State {
   pub campaigns: store.Table<Text, Campaign> = store.Table(),
   pub sites: store.Table<(Text, Text), Site> = store.Table(),  // by campaign and name
@@ -168,6 +177,9 @@ pub type State {
   // The `id` of each campaign that a router has fetched from, by router and campaign. These outlast
   // their campaign, which can have more routers than one change could remove.
   pub readonly fetched_from: store.Table<(Text, Text), Text> = store.Table(),
+
+  // By router. Deleting a campaign leaves these alone too.
+  pub readonly last_answers: store.Table<Text, LastAnswer> = store.Table(),
 }
 
 pub State is store.Tables
@@ -281,6 +293,12 @@ pub fn State.note_fetch(edit self, router: Str, campaigns: [Text]) {
   }
 }
 
+pub fn State.note_answer(edit self, router: Str, take answer: LastAnswer) {
+  @last_answers.put(router, answer)
+}
+
+pub fn State.forget_answer(edit self, router: Str) { @last_answers.remove(router) }
+
 // The latest that a host could hold the campaign's old prefix for, at any of its sites.
 pub fn State.latest_promise(self, campaign: Str) -> Moment? {
   claim every name: Text {
@@ -372,7 +390,7 @@ pub proof fn new_state_is_valid() { claim State {}.is_valid() }
 pub State is saved_state.Stored {
   fn rules(before: State, after: State, edit tx: Tx) {
     // A new table won't compile until it's listed here.
-    State { campaigns, sites, subnets, leftovers, fetched_from: _ } = after
+    State { campaigns, sites, subnets, leftovers, fetched_from: _, last_answers } = after
     today = time.date(tx.now)
 
     same_old_prefix = campaigns.all_changes(before.campaigns, (_, was, now) => {
@@ -595,6 +613,15 @@ pub State is saved_state.Stored {
     })
 
     tx.guard_rule("a site isn't removed while it has subnets", none_stranded)
+
+    by_script = last_answers.all_changes(before.last_answers, (_, _, now) => {
+      answer = now else return true
+      tx.role < engineer_role and answer.date == today
+    })
+
+    kept_by_script =
+      tx.keeps_rule("a last answer is a script's, and has the day that it's saved", by_script)
+    proved require kept_by_script
 
     // Only the tests that break a rule on purpose skip these.
     if not tx.skips_proof {

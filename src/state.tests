@@ -30,8 +30,8 @@ fn example() -> State {
 
 // Makes a change at the start of a day, and returns the name of the rule that refuses it, if any.
 // The tests compare names, so that one rule can't hide the loss of another.
-fn refusal_of(before: State, today: Str, make_edit: fn(edit State)) -> Text? {
-  var after = copy before, tx = saved_state.fake_tx("ann", date(today).start_of_day())
+fn refusal_of(before: State, today: Str, make_edit: fn(edit State), role: Int = 0) -> Text? {
+  var after = copy before, tx = saved_state.fake_tx("ann", date(today).start_of_day(), role)
   make_edit(edit after)
   saved_state.run_rules(before, after, edit tx)
   tx.broken_rule.map(broken => "{broken}")
@@ -367,4 +367,17 @@ test "a site answers for what its subnets advertise" {
   })
 
   expect late == rule
+}
+
+// Saves an empty answer on 3 March.
+fn save_answer(dated: Str, role: Int) -> Text? {
+  answer = LastAnswer { date: date(dated), subnets: Map() }
+  refusal_of(example(), "2027-03-03", state => state.note_answer("r1", answer), role)
+}
+
+test "a last answer is a script's, and has the day that it's saved" {
+  rule = "a last answer is a script's, and has the day that it's saved"
+  expect save_answer("2027-03-03", 0) is none
+  expect save_answer("2027-03-03", engineer_role) == rule
+  expect save_answer(each("2027-03-02", "2027-03-04"), 0) == rule
 }
