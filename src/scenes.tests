@@ -1,5 +1,6 @@
 // What the scenes share. Each runs the real server, and begins on 2027-03-01 at 09:00 UTC.
 import json
+import time
 import server/scenarios { Reply, TestClient, as_user }
 import ./main
 
@@ -72,6 +73,37 @@ pub fn with_mistyped_plan(scene: fn()) {
     expect fetch_days("r1") == [(7, 30)]
     scene()
   })
+}
+
+// Enters a campaign "move", its site "oslo", which cuts over on 10 April, and subnet 2a there on
+// routers r1 and r2.
+pub fn add_pair(start_date: Str) {
+  expect add_campaign("move", "2001:db8:a::/48", "2001:db8:b::/48", start_date).status() == 201
+  expect add_site("oslo", "2027-04-10").status() == 201
+  expect add_subnet("2a", "oslo", ["r1", "r2"]).status() == 201
+}
+
+pub fn with_pair(start_date: Str = "2027-03-01", scene: fn()) {
+  with_server(() => {
+    add_pair(start_date)
+    scene()
+  })
+}
+
+pub fn set_routers(routers: List<Text>) {
+  body = json.object().put("routers", routers).finish()
+  expect engineer().patch("/campaigns/move/subnets/2a", body).status() == 200
+}
+
+pub fn move_clock_to(moment: Str) {
+  wanted = time.parse(moment) else panic("that's a time")
+  scenarios.move_clock(wanted - Moment.from_ms(scenarios.checkpoint().at))
+}
+
+pub fn fetch_all(routers: List<Text>) {
+  for router in routers {
+    expect script().post("/routers/{router}/fetch", "").status() == 200
+  }
 }
 
 // Fetches, and returns each subnet's old lifetimes as (preferred, valid), which have to be whole

@@ -168,6 +168,15 @@ pub data Told { campaign_id: Text, new_prefix: Prefix?, old_valid: lifetimes.Sec
 // The latest answer that a router's script got. Its subnets are by campaign and ID.
 pub data LastAnswer { date: Date, subnets: Map<(Text, SubnetId), Told> }
 
+// A subnet is found by its campaign's name and `id`, since the oldest campaigns share an `id`.
+pub data AnswerIndexes { subnet: store.Index<(Text, Text, SubnetId)> }
+
+AnswerIndexes is store.Indexes<Text, LastAnswer> {
+  fn add_keys(edit self, _router: Text, answer: LastAnswer) {
+    for (campaign, id), told in answer.subnets { @subnet.add((campaign, told.campaign_id, id)) }
+  }
+}
+
 pub type State {
   pub campaigns: store.Table<Text, Campaign> = store.Table(),
   pub sites: store.Table<(Text, Text), Site> = store.Table(),  // by campaign and name
@@ -179,7 +188,8 @@ pub type State {
   pub readonly fetched_from: store.Table<(Text, Text), Text> = store.Table(),
 
   // By router. Deleting a campaign leaves these alone too.
-  pub readonly last_answers: store.Table<Text, LastAnswer> = store.Table(),
+  pub readonly last_answers: store.Table<Text, LastAnswer, store.InMemory, AnswerIndexes> =
+    store.Table(),
 }
 
 pub State is store.Tables

@@ -6,6 +6,7 @@ import server/http { Created, Reply, Request, Response, Staff }
 import server/verbs { Verbs }
 import ./adverts { Adverts }
 import ./prefix { Prefix, SubnetId }
+import ./readiness { Subject, Waiting }
 import ./sites
 import ./state { database, Campaign, Name, Routers, State, Status, Subnet }
 
@@ -30,14 +31,17 @@ data SubnetView is Json {
   old_prefix: Prefix,
   new_prefix: Prefix,
   advertise: Adverts,
+  waiting_for: List<Waiting>,
 }
 
 fn view(state: State, campaign: Str, id: SubnetId, today: Date) -> SubnetView {
-  (plan, subnet) = (state.campaign(campaign), state.subnet(campaign, id))
+  subject = Subject.of(state, campaign, id, today)
+  Subject { plan, subnet, .. } = subject
   Subnet { site, routers, status, .. } = subnet
   (old_prefix, new_prefix) = plan.prefixes_of(id)
   advertise = adverts.on_day(today, plan, state.site(campaign, site), id, subnet)
-  SubnetView { id, site, routers, status, old_prefix, new_prefix, advertise }
+  waiting_for = subject.waiting_for(state)
+  SubnetView { id, site, routers, status, old_prefix, new_prefix, advertise, waiting_for }
 }
 
 type PageSize = Int where 1 <= it <= 1_000

@@ -1,0 +1,54 @@
+// Whether routers have fetched what their subnets need them to.
+import json { Json }
+import time { Date }
+import ./lifetimes
+import ./prefix { SubnetId }
+import ./state { Campaign, LastAnswer, State, Subnet }
+
+pub type RouterState = current | behind | overdue | missing | dropped
+pub RouterState is Json
+
+pub data Waiting is Json { router: Text, state: RouterState }
+
+// A stored subnet on one day, with all that its routers' states depend on but their answers.
+pub data Subject { key: (Text, SubnetId), plan: Campaign, subnet: Subnet, today: Date }
+
+pub fn Subject.of(state: State, campaign: Str, id: SubnetId, today: Date) -> Subject {
+  (plan, subnet) = (state.campaign(campaign), state.subnet(campaign, id))
+  Subject { key: (campaign, id), plan, subnet, today }
+}
+
+// The routers that have a state on the subnet, in name order.
+pub fn Subject.routers(self, state: State) -> List<Text> {
+  (campaign, id) = @key
+  var names = state.last_answers.all_with_key(it => it.subnet, (campaign, @plan.id, id)).keys()
+  for name in @subnet.routers { names.push_unique(name) }
+  names.sort()
+  names
+}
+
+// The state of one of those routers.
+pub fn Subject.state_of(self, state: State, router: Str) -> RouterState {
+  if not @subnet.routers.has(router) { return :dropped }
+
+  // An answer can have thousands of subnets, which `get` would copy.
+  state.last_answers.read(router, answer => @judge(answer)) else :missing
+}
+
+// The state of a router that the subnet lists, by its last answer.
+fn Subject.judge(self, answer: LastAnswer) -> RouterState {
+  told = answer.subnets.get(@key) else return :missing
+  if told.campaign_id != @plan.id { return :missing }
+  if @today.start_of_day() >= lifetimes.use_until(answer.date) { return :overdue }
+
+  (_, new_prefix) = @plan.prefixes_of(@key.1)
+  if @plan.has_started(@today) and told.new_prefix != new_prefix { return :behind }
+  if @subnet.status is :retired and told.old_valid > 0 { :behind } else { :current }
+}
+
+// The routers that aren't current, in name order.
+pub fn Subject.waiting_for(self, state: State) -> List<Waiting> {
+  @routers(state)
+    .map(router => Waiting { router, state: @state_of(state, router) })
+    .filter(waiting => waiting.state is not :current)
+}

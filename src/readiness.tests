@@ -1,0 +1,124 @@
+import server/scenarios { day, move_clock, power_loss, start }
+import ./scenes { engineer, fetch_all, set_routers, set_status, with_pair }
+
+with scenarios
+
+// What 2a waits for, as in "r1:missing r2:behind".
+fn waiting() -> Text {
+  subnet = engineer().get("/campaigns/move/subnets/2a")
+  cells = List.filled_by(subnet.int_at("waiting_for.size"), i => {
+    "{subnet.text_at("waiting_for.{i}.router")}:{subnet.text_at("waiting_for.{i}.state")}"
+  })
+
+  cells.join(" ")
+}
+
+fn promised_until() -> Text {
+  engineer().get("/campaigns/move/sites/oslo").text_at("promised_until")
+}
+
+test "a subnet waits for each router's own script" {
+  with_pair(() => {
+    expect engineer().post("/routers/r2/fetch", "").status() == 200
+    expect promised_until() == "2027-04-02T00:00:00.000Z"
+    expect waiting() == "r1:missing r2:missing"
+
+    fetch_all(["r1"])
+    expect engineer().get("/campaigns/move/subnets").json_at("subnets.0.waiting_for")
+      == `[{"router":"r2","state":"missing"}]`
+
+    fetch_all(["r2"])
+    expect engineer().get("/campaigns/move/subnets/2a").json_at("waiting_for") == "[]"
+  })
+}
+
+test "a router is overdue from its answer's use_until, even after a restart" {
+  with_pair(() => {
+    fetch_all(["r1", "r2"])
+    expect set_status("2a", "live").status() == 200
+    power_loss()
+    start([])
+    move_clock(day)
+    fetch_all(["r1"])
+    expect engineer().post("/routers/r2/fetch", "").status() == 200
+
+    scenes.move_clock_to("2027-03-02T23:59:59Z")
+    expect waiting() == ""
+    scenes.move_clock_to("2027-03-03T00:00:00Z")
+    expect waiting() == "r2:overdue"
+    expect engineer().get("/campaigns/move/subnets/2a").text_at("status") == "live"
+  })
+}
+
+test "a router that fetched before the start is behind from then on" {
+  with_pair(start_date: "2027-03-02", () => {
+    fetch_all(["r1", "r2"])
+    expect waiting() == ""
+    scenes.move_clock_to("2027-03-02T00:00:00Z")
+    expect waiting() == "r1:behind r2:behind"
+    fetch_all(["r1", "r2"])
+    expect waiting() == ""
+  })
+}
+
+test "it's also behind if the start is brought forward to the day that it fetched" {
+  with_pair(start_date: "2027-03-26", () => {
+    fetch_all(["r1", "r2"])
+    expect engineer().patch("/campaigns/move", `{"start_date":"2027-03-01"}`).status() == 200
+    expect waiting() == "r1:behind r2:behind"
+    move_clock(day * 2)
+    expect waiting() == "r1:overdue r2:overdue"
+  })
+}
+
+test "a router is behind on a retired subnet until it's told to withdraw the old prefix" {
+  with_pair(() => {
+    fetch_all(["r1", "r2"])
+    for status in ["live", "retired"] { expect set_status("2a", status).status() == 200 }
+    expect waiting() == "r1:behind r2:behind"
+    fetch_all(["r1"])
+    expect waiting() == "r2:behind"
+    fetch_all(["r2"])
+    expect waiting() == ""
+  })
+}
+
+test "a router that's taken off a subnet is dropped until it fetches again" {
+  with_pair(() => {
+    fetch_all(["r1", "r2"])
+    expect set_status("2a", "live").status() == 200
+    set_routers(["r3", "r1"])
+    expect waiting() == "r2:dropped r3:missing"
+    fetch_all(["r3"])
+    expect waiting() == "r2:dropped"
+    expect scenes.fetch_days("r2") == []
+    expect waiting() == ""
+  })
+}
+
+test "a dropped router that's gone for good can be forgotten, which changes nothing else" {
+  with_pair(() => {
+    fetch_all(["r1", "r2"])
+    expect scenes.refusal(engineer().delete("/routers/r2")) == "409 has_subnets"
+    set_routers(["r1"])
+    expect set_status("2a", "live").status() == 200
+    expect waiting() == "r2:dropped"
+
+    expect scenes.script().delete("/routers/r2").status() == 403
+    for status in [204, 404] { expect engineer().delete("/routers/r2").status() == status }
+    expect waiting() == ""
+    expect promised_until() == "2027-04-02T00:00:00.000Z"
+    expect scenes.fetch_days("r2") == []
+  })
+}
+
+test "a deleted campaign's subnet isn't a later campaign's" {
+  with_pair(start_date: "2027-03-26", () => {
+    fetch_all(["r1", "r2"])
+    expect engineer().delete("/campaigns/move").status() == 204
+    scenes.add_pair("2027-03-26")
+    expect waiting() == "r1:missing r2:missing"
+    set_routers(["r1"])
+    expect waiting() == "r1:missing"
+  })
+}
