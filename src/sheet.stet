@@ -7,6 +7,7 @@ import server/verbs { Verbs }
 import ./adverts
 import ./lifetimes { Lifetimes }
 import ./prefix { SubnetId }
+import ./readiness { Subject }
 import ./state { database, Name, State, Status }
 
 pub fn add_routes(edit router: http.Router<Text>) {
@@ -29,6 +30,7 @@ table Column             | format: csv.ColumnFormat {
   start_date             | :general
   new_preferred_lifetime | :general
   new_valid_lifetime     | :general
+  waiting_for            | :words
 }
 
 data Wanted is http.Query { site: Name?, status: Status? }
@@ -52,7 +54,8 @@ fn download(_: Staff<Text>, request: Request, campaign: Str, wanted: Wanted) -> 
 }
 
 fn write_subnet(edit sheet: csv.Writer, state: State, campaign: Str, id: SubnetId, today: Date) {
-  (plan, subnet) = (state.campaign(campaign), state.subnet(campaign, id))
+  subject = Subject.of(state, campaign, id, today)
+  Subject { plan, subnet, .. } = subject
   site = state.site(campaign, subnet.site)
   (old_prefix, new_prefix) = plan.prefixes_of(id)
   answer = adverts.on_day(today, plan, site, id, subnet)
@@ -71,6 +74,7 @@ fn write_subnet(edit sheet: csv.Writer, state: State, campaign: Str, id: SubnetI
       :start_date => "{plan.start_date}"
       :new_preferred_lifetime => answer.new_prefix.map(it => "{it.lifetimes.preferred}") else ""
       :new_valid_lifetime => answer.new_prefix.map(it => "{it.lifetimes.valid}") else ""
+      :waiting_for => subject.waiting_for(state).map(it => "{it.router}:{it.state}").join(" ")
     })
   }
 

@@ -1,5 +1,7 @@
 import server/scenarios { day, move_clock }
-import ./scenes { add_site, add_subnet, engineer, set_status, with_plan }
+import ./scenes {
+  add_site, add_subnet, engineer, fetch_all, set_routers, set_status, with_pair, with_plan,
+}
 
 with scenarios
 
@@ -14,15 +16,16 @@ test "the sheet has each subnet's prefixes, dates and lifetimes for the day" {
     expect add_subnet("2a", "oslo", ["r1", "r2"]).status() == 201
     expect lines() == [
       "date,site,subnet_id,status,routers,old_prefix,cutover_date,old_preferred_lifetime,"
-        + "old_valid_lifetime,new_prefix,start_date,new_preferred_lifetime,new_valid_lifetime",
+        + "old_valid_lifetime,new_prefix,start_date,new_preferred_lifetime,new_valid_lifetime,"
+        + "waiting_for",
       "2027-03-01,oslo,0x2a,staged,r1 r2,2001:db8:a:2a::/64,2027-04-01,604800,2505600,"
-        + "2001:db8:b:12a::/64,2027-03-03,,",
+        + "2001:db8:b:12a::/64,2027-03-03,,,r1:missing r2:missing",
     ]
 
     move_clock(day * 27)
     expect lines()[1]
       == "2027-03-28,oslo,0x2a,staged,r1 r2,2001:db8:a:2a::/64,2027-04-01,86400,172800,"
-        + "2001:db8:b:12a::/64,2027-03-03,604800,2592000"
+        + "2001:db8:b:12a::/64,2027-03-03,604800,2592000,r1:missing r2:missing"
   })
 }
 
@@ -37,5 +40,26 @@ test "the sheet can have just one site's staged subnets" {
     expect lines("site=oslo&status=staged") is [_, row] and row.contains(",oslo,0x2,staged,")
     expect engineer().get("/campaigns/move/plan.csv?site=rome").status() == 404
     expect engineer().get("/campaigns/other/plan.csv").status() == 404
+  })
+}
+
+fn last_cell() -> Text {
+  lines()[1].cut_last(',').1 else panic("a row has several cells")
+}
+
+test "the last column has the routers that a subnet is waiting for" {
+  with_pair(() => {
+    fetch_all(["r1"])
+    expect last_cell() == "r2:missing"
+    fetch_all(["r2"])
+    expect last_cell() == ""
+    set_routers(["r3", "r1"])
+    expect last_cell() == "r2:dropped r3:missing"
+
+    // A name that a spreadsheet could take for a number is written as it is.
+    for name in ["1", "1e5", "3-4"] {
+      set_routers(["r1", "r2", name])
+      expect last_cell() == "{name}:missing"
+    }
   })
 }
