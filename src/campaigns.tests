@@ -125,11 +125,16 @@ test "a fetched campaign can be deleted once it's both retired and expired" {
   with_plan(() => {
     expect add_subnet("1").status() == 201 and fetch_days() == [(7, 29)]
     move_clock(day * 2)
-    expect set_status("1", "live").status() == 200
+    expect fetch_days() == [(7, 27)] and set_status("1", "live").status() == 200
     if is_retired_first { _ = set_status("1", "retired") } else { move_clock(day * 29) }
     expect refusal(engineer().delete("/campaigns/move")) == "409 in_use"
 
-    if is_retired_first { move_clock(day * 29) } else { _ = set_status("1", "retired") }
+    if is_retired_first {
+      move_clock(day * 29)
+    } else {
+      expect fetch_days() == [(0, 0)] and set_status("1", "retired").status() == 200
+    }
+
     expect engineer().delete("/campaigns/move").status() == 204
     expect add_campaign("next", "2001:db8:b:100::/56", "2001:db8:c::/48").status() == 201
   })
@@ -242,8 +247,10 @@ test "a provider's prefix lies wholly within 2000::/3 or fc00::/7" {
 test "a started campaign's lifetimes can't be shortened to let the next one cut over early" {
   with_server(() => {
     expect add_campaign("move", "2001:db8:a::/48", "2001:db8:b::/48", "2027-03-01").status() == 201
-    expect add_site("oslo", "2027-04-10").status() == 201 and add_subnet("2a").status() == 201
+    expect add_site("oslo", "2027-04-10").status() == 201
+      and add_subnet("2a", routers: []).status() == 201
     for status in ["live", "retired"] { expect set_status("2a", status).status() == 200 }
+    scenes.set_routers(["r1"])
     answer = scenes.script().post("/routers/r1/fetch", "")
     expect answer.int_at("subnets.0.advertise.new_prefix.lifetimes.valid") == 2_592_000
     expect patch(`{"lifetimes":{"preferred":86400,"valid":86400}}`).status() == 400

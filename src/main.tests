@@ -73,7 +73,7 @@ type Step =
   | restart
   | reschedule(Place, Days)
   | move_to(Place)
-  | retire
+  | retire(after_fetching: Bool)
 
 type Steps = List<Step> where it.size <= 20
 
@@ -93,8 +93,12 @@ fn take_step(edit hosts: Hosts, step: Step) {
       body = json.object().put("site", site.name).finish()
       expect engineer().patch("/campaigns/move/subnets/2a", body).status() is 200 | 409
     }
-    :retire => for status in ["live", "retired"] {
-      expect set_status("2a", status).status() is 200 | 409
+    :retire(after_fetching) => {
+      if after_fetching {
+        for router in ["r1", "r2"] { hosts.hear_from(router) }
+      }
+
+      for status in ["live", "retired"] { expect set_status("2a", status).status() is 200 | 409 }
     }
   }
 }
@@ -126,6 +130,8 @@ fn set_up_team(name: Str) -> Customer {
   _ = ann.post("{path}/sites", `{"name":"spare","cutover_date":"2027-04-01"}`)
   _ = ann.delete("{path}/sites/spare")
   _ = ann.patch(path, `{"start_date":"2027-03-01"}`)
+  _ = script().post("/routers/r1/fetch", "")
+  _ = ann.patch("{path}/subnets/2", `{"routers":[]}`)
   _ = ann.put("{path}/subnets/1/status", `{"status":"live"}`)
   _ = ann.put("{path}/subnets/2/status", `{"status":"live"}`)
   _ = ann.put("{path}/subnets/2/status", `{"status":"retired"}`)

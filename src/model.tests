@@ -19,7 +19,7 @@ type Step =
   | add(Id, Place, Routers)
   | delete(Id)
   | change(Id, Place, Routers)
-  | mark(Id, Status)
+  | mark(Id, Status, after_fetching: Bool)
   | reschedule(Place, Days)
   | move_start(Days)
   | fetch(is_r1: Bool)
@@ -32,12 +32,15 @@ type Steps = List<Step> where it.size <= 30
 data Site { cutover: Int, promised: Int? = none }
 data Subnet { site: Place, routers: List<Text>, status: Status = :staged, last: (Int, Int)? = none }
 
+// A router's last answer, with the old prefix's valid lifetime for each subnet that it had.
+data Answer { day: Int, has_new_prefix: Bool, valid: List<Int?> = [none, none] }
+
 data Model {
   today: Int = 0,
   start: Int = 2,
   sites: List<Site> = [Site { cutover: 31 }, Site { cutover: 9 }],
   subnets: List<Subnet?> = [none, none],
-  has_fetched: Set<Text> = Set(),
+  answers: Map<Text, Answer> = Map(),
 }
 
 fn Routers.names(self) -> List<Text> {
@@ -56,6 +59,17 @@ fn Model.lifetimes(self, subnet: Subnet) -> (Int, Int) {
 }
 
 fn Site.promise(edit self, until: Int) { @promised = max(@promised else until, until) }
+
+// It's none if the router has no state on the subnet.
+fn Model.router_state(self, id: Id, subnet: Subnet, router: Str) -> Text? {
+  is_listed = subnet.routers.any(name => name == router)
+  answer = @answers.get(router) else return if is_listed { "missing" } else { none }
+  valid = answer.valid[Int(id)] else return if is_listed { "missing" } else { none }
+  if not is_listed { return "dropped" }
+  if @today >= answer.day + 2 { return "overdue" }
+  if @today >= @start and not answer.has_new_prefix { return "behind" }
+  if subnet.status is :retired and valid > 0 { "behind" } else { "current" }
+}
 
 // Each of these returns the status that the request should get.
 
@@ -87,6 +101,8 @@ fn Model.mark(edit self, id: Id, status: Status) -> Int {
   subnet = @subnets[Int(id)] else return 404
   if (subnet.status, status) is (:staged, :retired) | (:retired, :staged | :live) { return 409 }
   if status is not :staged and @today < @start { return 409 }
+  is_held_up = subnet.routers.any(name => @router_state(id, subnet, name) != "current")
+  if status is not :staged and status != subnet.status and is_held_up { return 409 }
   @subnets[Int(id)] = Subnet { ..subnet, status }
   200
 }
@@ -118,7 +134,7 @@ fn Model.adverts(self, id: Id, subnet: Subnet) -> Text {
 
 fn Model.fetch_and_compare(edit self, router: Str) {
   reply = script().post("/routers/{router}/fetch", "")
-  var count = 0
+  var count = 0, answer = Answer { day: @today, has_new_prefix: @today >= @start }
   for id in Id.all {
     subnet = @subnets[Int(id)] else continue
     if not subnet.routers.any(name => name == router) { continue }
@@ -129,11 +145,12 @@ fn Model.fetch_and_compare(edit self, router: Str) {
     given = @lifetimes(subnet)
     if given.1 > 0 { @sites[Int(subnet.site)].promise(@today + 2 + given.1) }
     @subnets[Int(id)] = Subnet { ..subnet, last: given }
+    answer.valid[Int(id)] = given.1
   }
 
-  if count > 0 { @has_fetched.add(router) }
-  if @has_fetched.has(router) {
+  if count > 0 or @answers.has(router) {
     expect reply.int_at("subnets.size") == count
+    @answers[router] = answer
   } else {
     expect reply.status() == 404
   }
@@ -149,7 +166,13 @@ fn Model.take_step(edit self, step: Step) {
       body = json.object().put("site", site.name).put("routers", routers.names()).finish()
       expect engineer().patch("{path}/subnets/{id}", body).status() == @change(id, site, routers)
     }
-    :mark(id, status) => expect set_status(id.name, status.name).status() == @mark(id, status)
+    :mark(id, status, after_fetching) => {
+      if after_fetching {
+        for router in Routers.both.names() { @fetch_and_compare(router) }
+      }
+
+      expect set_status(id.name, status.name).status() == @mark(id, status)
+    }
     :reschedule(site, days) => {
       cutover = @today + days
       expect move_cutover(site.name, date(cutover)).status() == @reschedule(site, cutover)
@@ -190,6 +213,14 @@ fn Model.compare(self) {
       ",{subnet.site},0x{id},{subnet.status},{subnet.routers.join(" ")},2001:db8:a:{id}::/64,"
         + "{cutover},{preferred * 86_400},{valid * 86_400},"
     )
+
+    waiting = Routers.both.names().filter_map(router => {
+      state = try @router_state(id, subnet, router)
+      if state == "current" { return none }
+      json.object().put("router", router).put("state", state).finish()
+    })
+
+    expect shown.json_at("waiting_for") == "[{waiting.join(",")}]"
   }
 }
 

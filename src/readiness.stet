@@ -3,7 +3,7 @@ import json { Json }
 import time { Date }
 import ./lifetimes
 import ./prefix { SubnetId }
-import ./state { Campaign, LastAnswer, State, Subnet }
+import ./state { Campaign, LastAnswer, Name, State, Subnet }
 
 pub type RouterState = current | behind | overdue | missing | dropped
 pub RouterState is Json
@@ -51,4 +51,10 @@ pub fn Subject.waiting_for(self, state: State) -> List<Waiting> {
   @routers(state)
     .map(router => Waiting { router, state: @state_of(state, router) })
     .filter(waiting => waiting.state is not :current)
+}
+
+// The routers that keep the subnet from becoming live or retired. Dropped ones don't, so that
+// taking a dead router off is a way past it.
+pub fn Subject.blockers(self, state: State) -> List<Name> {
+  @subnet.routers.filter(router => @state_of(state, router) is not :current)
 }

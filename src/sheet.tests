@@ -34,6 +34,7 @@ test "the sheet can have just one site's staged subnets" {
     expect add_site("bergen").status() == 201 and add_subnet("9", "bergen").status() == 201
     for id in ["1", "2"] { expect add_subnet(id).status() == 201 }
     move_clock(day * 2)
+    fetch_all(["r1"])
     expect set_status("1", "live").status() == 200
 
     expect lines().size == 4

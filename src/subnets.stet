@@ -117,9 +117,22 @@ fn change_status(
       fail error.conflict("The new prefix hasn't started yet.", code: "not_started")
     }
 
+    if new.status is not :staged and new.status != subnet.status {
+      late_routers = Subject.of(state, campaign, id, today).blockers(state)
+      if not late_routers.is_empty() { return refuse_for(late_routers) }
+    }
+
     state.subnets.put((campaign, id), Subnet { ..subnet, status: new.status })
     http.json_of(200, view(state, campaign, id, today))
   })
+}
+
+data Refusal is Json { error: Text, message: Text }
+
+// This is a response and not a failure, whose message is logged and so can't have names in it.
+fn refuse_for(late_routers: [Text]) -> Response {
+  message = "These routers aren't current: {late_routers.sorted().join(", ")}."
+  http.json(409, json.encode(Refusal { error: "routers_not_current", message }))
 }
 
 data Correction { site: Name?, routers: Routers? }

@@ -1,8 +1,8 @@
 import tasks
 import server/scenarios { day, kill, move_clock, start }
 import ./scenes {
-  add_campaign, add_site, add_subnet, engineer, fetch_days, refusal, set_status, with_plan,
-  with_server,
+  add_campaign, add_site, add_subnet, engineer, fetch_all, fetch_days, refusal, set_routers,
+  set_status, with_pair, with_plan, with_server,
 }
 
 with scenarios
@@ -64,6 +64,7 @@ test "a subnet goes live once the new prefix has started, and retiring it is fin
     expect refusal(set_status("1", "live")) == "409 not_started"
     move_clock(day * 2)
     expect refusal(set_status("1", "retired")) == "409 bad_status_change"
+    fetch_all(["r1"])
     for status in ["live", "staged", "live"] { expect set_status("1", status).status() == 200 }
     expect fetch_days() == [(7, 27)]
 
@@ -79,6 +80,96 @@ test "a subnet goes live once the new prefix has started, and retiring it is fin
   })
 }
 
+// The routers that keep 2a from taking this status, as the refusal names them.
+fn holding_up(status: Str) -> Text {
+  before = engineer().get("/campaigns/move/subnets/2a").body
+  reply = set_status("2a", status)
+  expect refusal(reply) == "409 routers_not_current"
+  expect engineer().get("/campaigns/move/subnets/2a").body == before
+  reply.text_at("message").trim_prefix("These routers aren't current: ").trim_suffix(".")
+}
+
+test "a subnet goes live only once each of its routers' scripts has fetched" {
+  with_pair(() => {
+    expect engineer().post("/routers/r2/fetch", "").status() == 200
+    expect holding_up("live") == "r1, r2"
+    expect refusal(set_status("2a", "retired")) == "409 bad_status_change"
+    fetch_all(["r1"])
+    expect holding_up("live") == "r2"
+    fetch_all(["r2"])
+    expect set_status("2a", "live").status() == 200
+  })
+}
+
+test "an answer from before the start doesn't let a subnet go live" {
+  with_pair(start_date: "2027-03-02", () => {
+    expect refusal(set_status("2a", "live")) == "409 not_started"
+    fetch_all(["r1", "r2"])
+    scenes.move_clock_to("2027-03-02T00:00:00Z")
+    expect holding_up("live") == "r1, r2"
+    fetch_all(["r1", "r2"])
+    expect set_status("2a", "live").status() == 200
+  })
+}
+
+test "an overdue router stops a retirement, but not a repeat or a step back" {
+  with_pair(() => {
+    fetch_all(["r1", "r2"])
+    expect set_status("2a", "live").status() == 200
+    move_clock(day)
+    fetch_all(["r1"])
+    scenes.move_clock_to("2027-03-03T00:00:00Z")
+    expect holding_up("retired") == "r2"
+    for status in ["live", "staged"] { expect set_status("2a", status).status() == 200 }
+    expect holding_up("live") == "r2"
+
+    set_routers(["r1"])
+    for status in ["live", "retired"] { expect set_status("2a", status).status() == 200 }
+  })
+}
+
+test "a subnet with no routers passes, and keeps its status when it's given some" {
+  with_pair(() => {
+    set_routers([])
+    expect set_status("2a", "live").status() == 200
+
+    longest = List.filled_by(8, i => "{i}".repeat(64))
+    set_routers(longest.reversed())
+    expect engineer().get("/campaigns/move/subnets/2a").text_at("status") == "live"
+    expect holding_up("retired") == longest.join(", ")
+  })
+}
+
+test "a request that was refused for its routers can be repeated with the same idempotency key" {
+  with_pair(() => {
+    client = engineer().with_header("idempotency-key", "go-live")
+    (path, body) = ("/campaigns/move/subnets/2a/status", `{"status":"live"}`)
+    expect refusal(client.put(path, body)) == "409 routers_not_current"
+    fetch_all(["r1", "r2"])
+    expect client.put(path, body).status() == 200
+  })
+}
+
+test "when going live races a fetch and a new router, it succeeds only before that's listed" {
+  with_pair(() => {
+    fetch_all(["r1"])
+    (live, _, edited) = simulate(only: [], () => {
+      tasks.all(
+        () => set_status("2a", "live"),
+        () => fetch_days("r2"),
+        () => patch("2a", `{"routers":["r1","r2","r3"]}`),
+      )
+    })
+
+    if live.status() == 200 {
+      expect live.json_at("routers") == `["r1","r2"]` and live.json_at("waiting_for") == "[]"
+      expect edited.text_at("status") == "live"
+    } else {
+      expect refusal(live) == "409 routers_not_current" and edited.text_at("status") == "staged"
+    }
+  })
+}
+
 fn listed_ids(query: Str) -> List<Text> {
   page = engineer().get("/campaigns/move/subnets?{query}")
   List.filled_by(page.int_at("subnets.size"), i => page.text_at("subnets.{i}.id"))
@@ -89,6 +180,7 @@ test "engineers can list and count subnets by site and status" {
     expect add_site("bergen").status() == 201 and add_subnet("9", "bergen").status() == 201
     for id in ["1", "2", "3"] { expect add_subnet(id).status() == 201 }
     move_clock(day * 2)
+    fetch_all(["r1"])
     expect set_status("2", "live").status() == 200
 
     expect listed_ids("status=staged") == ["1", "3", "9"]
