@@ -303,6 +303,20 @@ pub fn State.note_fetch(edit self, router: Str, campaigns: [Text]) {
   }
 }
 
+// Whether the router's last answer is still in use, and has this subnet's new prefix.
+fn State.has_new_prefix(self, router: Str, key: (Text, SubnetId), today: Date) -> Bool {
+  plan = @campaigns.get(key.0) else return false
+  found = @last_answers.read(router, answer => {
+    time.days_between(answer.date, today) < 2
+      and answer.subnets.get(key) is some(told)
+      and told.campaign_id == plan.id
+      and told.new_prefix is some(net)
+      and plan.new_prefix.subnet(key.1) == net
+  })
+
+  found == true
+}
+
 pub fn State.note_answer(edit self, router: Str, take answer: LastAnswer) {
   @last_answers.put(router, answer)
 }
@@ -585,6 +599,19 @@ pub State is saved_state.Stored {
     })
 
     tx.guard_rule("the old prefix stays preferred until the new one starts", stays_preferred)
+
+    routers_told = subnets.all_changes(before.subnets, (key, was, now) => {
+      subnet = now else return true
+      subnet.status is :staged
+        or was?.status == subnet.status
+        or subnet.routers.all(router => after.has_new_prefix(router, key, today))
+    })
+
+    kept_routers_told = tx.keeps_rule(
+      "a subnet becomes live or retired only while its routers have the new prefix",
+      routers_told,
+    )
+    proved require kept_routers_told
 
     in_time = sites.all_changes(before.sites, (_, was, now) => {
       site = now else return true

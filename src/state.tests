@@ -7,6 +7,17 @@ fn net(text: Str) -> Prefix { Prefix.read(text) else panic("that's a prefix") }
 const key: (Text, SubnetId) = ("move", SubnetId { bits: 0x2a })
 const fetched = Lifetimes { preferred: 100, valid: 200 }
 
+fn told_new_prefix() -> Told {
+  Told { campaign_id: "", new_prefix: net("2001:db8:b:2a::/64"), old_valid: fetched.valid }
+}
+
+fn State.tell(edit self, router: Str, told: Told) {
+  @note_answer(router, LastAnswer {
+    date: date("2027-03-03"),
+    subnets: Map.of_pairs([(key, told)]),
+  })
+}
+
 // One campaign, with a subnet at "oslo" that has been fetched, and no subnet at "bergen".
 fn example() -> State {
   var state = State {}
@@ -25,6 +36,7 @@ fn example() -> State {
   })
 
   state.subnets.insert(key, Subnet { site: "oslo", routers: ["r1"], last_fetched: fetched })
+  state.tell("r1", told_new_prefix())
   state
 }
 
@@ -380,4 +392,34 @@ test "a last answer is a script's, and has the day that it's saved" {
   expect save_answer("2027-03-03", 0) is none
   expect save_answer("2027-03-03", engineer_role) == rule
   expect save_answer(each("2027-03-02", "2027-03-04"), 0) == rule
+}
+
+// Lists a second router, which was told this on 3 March, and moves the subnet on from `from`.
+fn advance(from: Status, today: Str, told: Told?) -> Text? {
+  var before = example()
+  before.edit_subnet(subnet => { (subnet.status, subnet.routers) = (from, ["r1", "r2"]) })
+  if told is some(given) { before.tell("r2", given) }
+  refusal_of(before, today, state => {
+    state.edit_subnet(subnet => {
+      subnet.status = if from is :staged { :live } else { :retired }
+    })
+  })
+}
+
+test "a subnet becomes live or retired only while its routers have the new prefix" {
+  rule = "a subnet becomes live or retired only while its routers have the new prefix"
+  (from, right) = (each(Status.staged, :live), told_new_prefix())
+  expect advance(from, "2027-03-04", right) is none
+  expect advance(from, "2027-03-05", right) == rule
+  expect advance(from, "2027-03-04", none) == rule
+
+  wrong = each(
+    Told { ..right, new_prefix: none },
+    Told { ..right, new_prefix: net("2001:db8:c:2a::/64") },
+    Told { ..right, campaign_id: "deleted" },
+  )
+  expect advance(from, "2027-03-04", wrong) == rule
+
+  born_live = Subnet { site: "oslo", routers: ["r1"], status: :live }
+  expect change(state => state.subnets.insert(("move", SubnetId { bits: 1 }), born_live)) == rule
 }
