@@ -58,3 +58,13 @@ pub fn Subject.waiting_for(self, state: State) -> List<Waiting> {
 pub fn Subject.blockers(self, state: State) -> List<Name> {
   @subnet.routers.filter(router => @state_of(state, router) is not :current)
 }
+
+// Whether none of the site's subnets is staged or waiting for a router.
+pub fn is_ready(state: State, campaign: Str, site: Str, today: Date) -> Bool {
+  if state.count_subnets(campaign, site, :staged) > 0 { return false }
+  for id in state.subnets_at(campaign, site) {
+    if not Subject.of(state, campaign, id, today).waiting_for(state).is_empty() { return false }
+  }
+
+  true
+}

@@ -13,6 +13,10 @@ fn waiting() -> Text {
   cells.join(" ")
 }
 
+fn oslo_is_ready() -> Bool {
+  engineer().get("/campaigns/move/sites/oslo").json_at("ready") == "true"
+}
+
 fn promised_until() -> Text {
   engineer().get("/campaigns/move/sites/oslo").text_at("promised_until")
 }
@@ -29,6 +33,8 @@ test "a subnet waits for each router's own script" {
 
     fetch_all(["r2"])
     expect engineer().get("/campaigns/move/subnets/2a").json_at("waiting_for") == "[]"
+    expect not oslo_is_ready()
+    expect set_status("2a", "live").status() == 200 and oslo_is_ready()
   })
 }
 
@@ -43,9 +49,9 @@ test "a router is overdue from its answer's use_until, even after a restart" {
     expect engineer().post("/routers/r2/fetch", "").status() == 200
 
     scenes.move_clock_to("2027-03-02T23:59:59Z")
-    expect waiting() == ""
+    expect waiting() == "" and oslo_is_ready()
     scenes.move_clock_to("2027-03-03T00:00:00Z")
-    expect waiting() == "r2:overdue"
+    expect waiting() == "r2:overdue" and not oslo_is_ready()
     expect engineer().get("/campaigns/move/subnets/2a").text_at("status") == "live"
   })
 }
@@ -75,11 +81,11 @@ test "a router is behind on a retired subnet until it's told to withdraw the old
   with_pair(() => {
     fetch_all(["r1", "r2"])
     for status in ["live", "retired"] { expect set_status("2a", status).status() == 200 }
-    expect waiting() == "r1:behind r2:behind"
+    expect waiting() == "r1:behind r2:behind" and not oslo_is_ready()
     fetch_all(["r1"])
-    expect waiting() == "r2:behind"
+    expect waiting() == "r2:behind" and not oslo_is_ready()
     fetch_all(["r2"])
-    expect waiting() == ""
+    expect waiting() == "" and oslo_is_ready()
   })
 }
 
@@ -90,9 +96,9 @@ test "a router that's taken off a subnet is dropped until it fetches again" {
     set_routers(["r3", "r1"])
     expect waiting() == "r2:dropped r3:missing"
     fetch_all(["r3"])
-    expect waiting() == "r2:dropped"
+    expect waiting() == "r2:dropped" and not oslo_is_ready()
     expect scenes.fetch_days("r2") == []
-    expect waiting() == ""
+    expect waiting() == "" and oslo_is_ready()
   })
 }
 
@@ -102,11 +108,11 @@ test "a dropped router that's gone for good can be forgotten, which changes noth
     expect scenes.refusal(engineer().delete("/routers/r2")) == "409 has_subnets"
     set_routers(["r1"])
     expect set_status("2a", "live").status() == 200
-    expect waiting() == "r2:dropped"
+    expect waiting() == "r2:dropped" and not oslo_is_ready()
 
     expect scenes.script().delete("/routers/r2").status() == 403
     for status in [204, 404] { expect engineer().delete("/routers/r2").status() == status }
-    expect waiting() == ""
+    expect waiting() == "" and oslo_is_ready()
     expect promised_until() == "2027-04-02T00:00:00.000Z"
     expect scenes.fetch_days("r2") == []
   })

@@ -5,45 +5,71 @@ import time { Date }
 import server/http { Created, Reply, Request, Response, Staff }
 import server/verbs { Verbs }
 import ./lifetimes { min_overlap_days }
+import ./readiness
 import ./state { database, Campaign, Name, Site, State }
 
 const max_sites = 10_000
 
 pub fn add_routes(edit router: http.Router<Text>) {
   router.write("POST /campaigns/:campaign/sites", create)
-  router.read("GET /campaigns/:campaign/sites", list)
-  router.read("GET /campaigns/:campaign/sites/:site", show)
-  router.write("PATCH /campaigns/:campaign/sites/:site", reschedule)
   router.write("DELETE /campaigns/:campaign/sites/:site", delete)
+
+  // To say whether a site is ready, these may visit every one of the campaign's subnets.
+  router.with(http.Options { cpu: 10s }, group => {
+    group.read("GET /campaigns/:campaign/sites", list)
+    group.read("GET /campaigns/:campaign/sites/:site", show)
+    group.write("PATCH /campaigns/:campaign/sites/:site", reschedule)
+  })
 }
 
 data Progress is Json { staged: Int, live: Int, retired: Int }
 
-data SiteView { name: Text, cutover_date: Date, promised_until: Moment?, subnets: Progress }
+data SiteView {
+  name: Text,
+  cutover_date: Date,
+  promised_until: Moment?,
+  subnets: Progress,
+  ready: Bool,
+}
+
 SiteView is Json { writes_null = true }
 
 data SiteList is Json { sites: List<SiteView> }
 
-fn view(state: State, campaign: Str, name: Str, site: Site) -> SiteView {
+fn view(state: State, campaign: Str, name: Str, site: Site, today: Date) -> SiteView {
   subnets = Progress {
     staged: state.count_subnets(campaign, name, :staged),
     live: state.count_subnets(campaign, name, :live),
     retired: state.count_subnets(campaign, name, :retired),
   }
 
-  SiteView { name, cutover_date: site.cutover_date, promised_until: site.promised_until, subnets }
+  Site { cutover_date, promised_until } = site
+  ready = readiness.is_ready(state, campaign, name, today)
+  SiteView { name, cutover_date, promised_until, subnets, ready }
 }
 
-fn list(_: Staff<Text>, request: Request, campaign: Str) -> SiteList {
+// A Bool in a query would take other spellings too, such as 1.
+type TrueOrFalse = Text where it == "true" or it == "false", "must be true or false"
+
+data Wanted is http.Query { ready: TrueOrFalse? }
+
+fn list(_: Staff<Text>, request: Request, campaign: Str, wanted: Wanted) -> SiteList {
+  today = time.date(Clock.now())
   database.read(request, state => {
     _ = state.campaign(campaign)
-    rows = state.sites.all().under(campaign)
-    SiteList { sites: rows.map(row => view(state, campaign, row.key().1, row.value())) }
+    var sites = List<SiteView>()
+    for row in state.sites.all().under(campaign) {
+      site = view(state, campaign, row.key().1, row.value(), today)
+      if wanted.ready is none or (wanted.ready == "true") == site.ready { sites.push(site) }
+    }
+
+    SiteList { sites }
   })
 }
 
 fn show(_: Staff<Text>, request: Request, campaign: Str, site: Str) -> SiteView {
-  database.read(request, state => view(state, campaign, site, state.site(campaign, site)))
+  today = time.date(Clock.now())
+  database.read(request, state => view(state, campaign, site, state.site(campaign, site), today))
 }
 
 data NewSite is Json { name: Name, cutover_date: Date }
@@ -62,7 +88,7 @@ fn create(caller: Staff<Text>, request: Request, campaign: Str, new: NewSite) ->
     check_cutover(state, plan, new.cutover_date, time.date(tx.now))
     site = Site { cutover_date: new.cutover_date }
     state.sites.insert((campaign, new.name), site)
-    Created(view(state, campaign, new.name, site)).respond()
+    Created(view(state, campaign, new.name, site, time.date(tx.now))).respond()
   })
 }
 
@@ -80,7 +106,7 @@ fn reschedule(
     check_cutover(state, state.campaign(campaign), moved.cutover_date, time.date(tx.now))
     check_promise(moved)
     state.sites.put((campaign, site), moved)
-    http.json_of(200, view(state, campaign, site, moved))
+    http.json_of(200, view(state, campaign, site, moved, time.date(tx.now)))
   })
 }
 

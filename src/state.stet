@@ -212,6 +212,13 @@ pub fn State.count_subnets(self, campaign: Str, site: Str, status: Status) -> In
   @subnets.count_by(it => it.status, (campaign, site, status.name))
 }
 
+// The IDs of a site's subnets, in no particular order.
+pub fn State.subnets_at(self, campaign: Str, site: Str) -> List<SubnetId> {
+  Status.all.flat_map(status => {
+    @subnets.all_with_key(it => it.status, (campaign, site, status.name)).keys().map(key => key.1)
+  })
+}
+
 pub fn State.has_subnets(self, campaign: Str, site: Str) -> Bool {
   claim every id: SubnetId {
     if @subnets.row((campaign, id)) is some(subnet) and subnet.site == site { result }
