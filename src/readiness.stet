@@ -59,6 +59,20 @@ pub fn Subject.blockers(self, state: State) -> List<Name> {
   @subnet.routers.filter(router => @state_of(state, router) is not :current)
 }
 
+// The campaign's subnets that the router has a state on.
+pub fn subnets_of(state: State, campaign: Str, router: Str) -> Set<SubnetId> {
+  plan = state.campaign(campaign)
+  listed = state.subnets.all_with_key(it => it.router, router).under(campaign).keys()
+  var ids = Set.of(listed.map(key => key.1))
+  _ = state.last_answers.read(router, answer => {
+    for (name, id), told in answer.subnets {
+      if name == campaign and told.campaign_id == plan.id { ids.add(id) }
+    }
+  })
+
+  ids
+}
+
 // Whether none of the site's subnets is staged or waiting for a router.
 pub fn is_ready(state: State, campaign: Str, site: Str, today: Date) -> Bool {
   if state.count_subnets(campaign, site, :staged) > 0 { return false }

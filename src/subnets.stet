@@ -44,7 +44,7 @@ fn view(state: State, campaign: Str, id: SubnetId, today: Date) -> SubnetView {
   SubnetView { id, site, routers, status, old_prefix, new_prefix, advertise, waiting_for }
 }
 
-type PageSize = Int where 1 <= it <= 1_000
+pub type PageSize = Int where 1 <= it <= 1_000
 data Wanted is http.Query { site: Name?, status: Status?, from: Text = "", limit: PageSize = 100 }
 
 data SubnetPage { subnets: List<SubnetView>, next: Text? }
