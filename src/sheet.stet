@@ -11,7 +11,8 @@ import ./readiness { Subject }
 import ./state { database, Name, State, Status }
 
 pub fn add_routes(edit router: http.Router<Text>) {
-  router.with(http.Options { cpu: 10s }, group => {
+  // The largest campaign's sheet grows by 38 MB each time that all of its routers are dropped.
+  router.with(http.Options { cpu: 10s, memory: 1 << 30 }, group => {
     group.read("GET /campaigns/:campaign/plan.csv", download)
   })
 }

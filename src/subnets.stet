@@ -13,6 +13,9 @@ import ./state { database, Campaign, Name, Routers, State, Status, Subnet }
 const max_subnets = 65_536            // All of a /48.
 const max_subnets_per_router = 4_096  // One for each VLAN.
 
+// The default would end a page early if its subnets were waiting for all of their routers.
+const max_page_bytes = 64 << 20
+
 pub fn add_routes(edit router: http.Router<Text>) {
   router.write("POST /campaigns/:campaign/subnets", create)
   router.read("GET /campaigns/:campaign/subnets", list)
@@ -56,7 +59,7 @@ fn list(_: Staff<Text>, request: Request, campaign: Str, wanted: Wanted) -> Subn
     _ = state.campaign(campaign)
     if wanted.site is some(site) { _ = state.site(campaign, site) }
     rows = state.subnets.all().under(campaign)
-    page = rows.page(wanted.from, wanted.limit, ((_, id), subnet) => {
+    page = rows.page(wanted.from, wanted.limit, max_bytes: max_page_bytes, ((_, id), subnet) => {
       if subnet.matches(wanted.site, wanted.status) {
         view(state, campaign, id, today)
       } else {

@@ -10,12 +10,12 @@ import os
 import pathlib
 import subprocess
 
-TOKEN = "an-engineer-0123456789"
+TOKEN, SCRIPT_TOKEN = "an-engineer-0123456789", "a-script-0123456789"
 
 
-def call(status, method, path, body=None):
+def call(status, method, path, body=None, token=TOKEN):
     connection = http.client.HTTPConnection("127.0.0.1", os.environ["PORT"], timeout=60)
-    headers = {"authorization": f"Bearer {TOKEN}", "content-type": "application/json"}
+    headers = {"authorization": f"Bearer {token}", "content-type": "application/json"}
     connection.request(method, path, json.dumps(body).encode() if body else None, headers)
     reply = connection.getresponse()
     text = reply.read()
@@ -24,7 +24,7 @@ def call(status, method, path, body=None):
 
 
 subprocess.run(["tar", "-xzf", pathlib.Path(__file__).with_suffix(".tar.gz")], check=True)
-tokens = {"ENGINEER_TOKENS": f"ann:{TOKEN}", "SCRIPT_TOKENS": "cron:a-script-0123456789"}
+tokens = {"ENGINEER_TOKENS": f"ann:{TOKEN}", "SCRIPT_TOKENS": f"cron:{SCRIPT_TOKEN}"}
 server = subprocess.Popen([os.environ["PROGRAM"]], env=os.environ | tokens, stdout=subprocess.PIPE)
 try:
     assert server.stdout.readline(), "the server didn't start"
@@ -38,6 +38,11 @@ try:
         "old_prefix": {"prefix": "fe80:0:0:2a::/64", "lifetimes": full},
         "new_prefix": {"prefix": "ff02:0:0:2a::/64", "lifetimes": full},
     }
+
+    # Fetches from before last answers were kept don't count.
+    call(200, "POST", "/routers/r2/fetch", token=SCRIPT_TOKEN)
+    waiting_for = call(200, "GET", "/campaigns/odd/subnets/2a")["waiting_for"]
+    assert waiting_for == [{"router": "r1", "state": "missing"}], waiting_for
 
     call(200, "PATCH", "/campaigns/odd/subnets/2a", {"routers": ["r2"]})
     assert call(200, "POST", "/routers/r1/fetch")["subnets"] == []

@@ -14,14 +14,14 @@ import time
 from concurrent.futures import ThreadPoolExecutor
 
 SITES, SUBNETS, ROUTERS_PER_SUBNET, SUBNETS_PER_ROUTER = 10_000, 65_536, 8, 4_096
-TOKEN = "an-engineer-0123456789"
+TOKEN, SCRIPT_TOKEN = "an-engineer-0123456789", "a-script-0123456789"
 OLD, NEW = "2001:db8:a::/48", "2001:db8:c00::/40"
 TODAY = datetime.datetime.now(datetime.timezone.utc).date()
 local = threading.local()
 
 
 def start():
-    tokens = {"ENGINEER_TOKENS": f"ann:{TOKEN}", "SCRIPT_TOKENS": "cron:a-script-0123456789"}
+    tokens = {"ENGINEER_TOKENS": f"ann:{TOKEN}", "SCRIPT_TOKENS": f"cron:{SCRIPT_TOKEN}"}
     with open("server.log", "a") as log:
         child = subprocess.Popen(
             [os.environ["PROGRAM"]], env=os.environ | tokens, stdout=subprocess.PIPE, stderr=log
@@ -37,10 +37,10 @@ def keep_copy(server, folder):
     return start()
 
 
-def call(status, method, path, body=None):
+def call(status, method, path, body=None, token=TOKEN):
     if not hasattr(local, "connection"):
         local.connection = http.client.HTTPConnection("127.0.0.1", os.environ["PORT"], timeout=60)
-    headers = {"authorization": f"Bearer {TOKEN}", "content-type": "application/json"}
+    headers = {"authorization": f"Bearer {token}", "content-type": "application/json"}
     local.connection.request(method, path, json.dumps(body).encode() if body else None, headers)
     reply = local.connection.getresponse()
     text = reply.read().decode("utf-8-sig")
@@ -48,10 +48,10 @@ def call(status, method, path, body=None):
     return json.loads(text) if "json" in reply.getheader("content-type", "") else text
 
 
-def timed(status, method, path, body=None):
+def timed(status, method, path, body=None, token=TOKEN):
     vars(local).pop("connection", None)  # It may have been idle for too long.
     began = time.monotonic()
-    reply = call(status, method, path, body)
+    reply = call(status, method, path, body, token)
     print(f"{time.monotonic() - began:6.2f} s  {method} {path[:50]}")
     return reply
 
@@ -106,6 +106,24 @@ def check_reads():
     for number, row in enumerate(rows):
         assert row["old_prefix"] == expected_prefix(OLD, number), row
         assert row["new_prefix"] == expected_prefix(NEW, number), row
+        assert row["waiting_for"] == " ".join(f"{name}:missing" for name in routers(number)), row
+
+
+def check_routers():
+    """Follows the routers of subnet 0, which have 4,096 subnets each, once the first has fetched."""
+    first, *others = routers(0)
+    path = "/campaigns/big/subnets/0"
+    refusal = timed(409, "PUT", f"{path}/status", {"status": "live"})
+    assert [name for name in routers(0) if name in refusal["message"]] == others
+    for name in others:
+        call(200, "POST", f"/routers/{name}/fetch", token=SCRIPT_TOKEN)
+    assert timed(200, "PUT", f"{path}/status", {"status": "live"})["waiting_for"] == []
+
+    listed = timed(200, "GET", "/campaigns/big/routers?limit=1000")["routers"]
+    assert [(it["subnets"]["current"], it["subnets"]["missing"]) for it in listed] == (
+        [(SUBNETS_PER_ROUTER, 0)] * 8 + [(0, SUBNETS_PER_ROUTER)] * 120
+    )
+    assert timed(409, "DELETE", f"/routers/{first}")["error"] == "has_subnets"
 
 
 server = start()
@@ -118,8 +136,9 @@ try:
 
     # A started campaign that was fetched can't be deleted, so keep a copy from before the fetch.
     server = keep_copy(server, "unfetched")
-    answer = timed(200, "POST", f"/routers/{routers(0)[0]}/fetch")
+    answer = timed(200, "POST", f"/routers/{routers(0)[0]}/fetch", token=SCRIPT_TOKEN)
     assert len(answer["subnets"]) == SUBNETS_PER_ROUTER
+    check_routers()
     assert timed(409, "DELETE", "/campaigns/big")["error"] == "in_use"
     server.terminate()
     assert server.wait(30) == 0
@@ -132,9 +151,10 @@ try:
 
     os.environ["DATA"] = "unstarted"
     server = start()
-    timed(200, "POST", f"/routers/{routers(0)[0]}/fetch")
+    timed(200, "POST", f"/routers/{routers(0)[0]}/fetch", token=SCRIPT_TOKEN)
     timed(204, "DELETE", "/campaigns/big")
     timed(404, "POST", f"/routers/{routers(0)[0]}/fetch")
+    timed(204, "DELETE", f"/routers/{routers(0)[0]}")
 finally:
     server.kill()
     server.wait()
