@@ -1,5 +1,6 @@
 // These tests break each rule in `State.rules` on purpose. The routes never do, so nothing else
 // would notice if a rule were weakened or removed.
+import ./readiness { Subject }
 
 fn date(text: Str) -> Date { Date.parse(text) else panic("that's a date") }
 fn net(text: Str) -> Prefix { Prefix.read(text) else panic("that's a prefix") }
@@ -422,4 +423,13 @@ test "a subnet becomes live or retired only while its routers have the new prefi
 
   born_live = Subnet { site: "oslo", routers: ["r1"], status: :live }
   expect change(state => state.subnets.insert(("move", SubnetId { bits: 1 }), born_live)) == rule
+}
+
+// No route can make such campaigns any more, so a scene can't test this.
+test "two of the oldest campaigns, which have no id, don't share their routers" {
+  var state = example()
+  add_campaign(edit state, "next", "2001:db8:c::/48", "2001:db8:d::/48")
+  state.subnets.insert(("next", key.1), Subnet { site: "oslo", routers: [] })
+  expect Subject.of(state, "next", key.1, date("2027-03-03")).routers(state) == []
+  expect readiness.subnets_of(state, "next", "r1").is_empty()
 }
