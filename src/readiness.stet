@@ -18,18 +18,58 @@ pub fn Subject.of(state: State, campaign: Str, id: SubnetId, today: Date) -> Sub
   Subject { key: (campaign, id), plan, subnet, today }
 }
 
+// Whether the subnet lists the router, or is in its last answer.
+spec fn Subject.has_router(self, state: State, router: Str) -> Bool {
+  @subnet.lists(router)
+    or state.last_answers.row(router) is some(answer)
+      and answer.has_subnet(@key.0, @plan.id, @key.1)
+}
+
 // The routers that have a state on the subnet, in name order.
 pub fn Subject.routers(self, state: State) -> List<Text> {
+  claim every router: Text { result.has(router) == @has_router(state, router) }
+
   (campaign, id) = @key
-  var names = state.last_answers.all_with_key(it => it.subnet, (campaign, @plan.id, id)).keys()
+  var names = state.routers_told_of(campaign, @plan.id, id)
   for name in @subnet.routers { names.push_unique(name) }
   names.sort()
   names
 }
 
+// README.md's list of states, written apart from the code so that a slip in one isn't in the other.
+spec fn Subject.due_state(self, state: State, router: Str) -> RouterState {
+  if not @subnet.lists(router) {
+    :dropped
+  } else if state.last_answers.row(router) is some(answer)
+      and answer.subnets.get(@key) is some(told)
+      and told.campaign_id == @plan.id {
+    has_started = time.days_between(@plan.start_date, @today) >= 0
+    has_new_prefix = told.new_prefix is some(net) and @plan.new_prefix.subnet(@key.1) == net
+    if time.days_between(answer.date, @today) >= 2 {
+      :overdue
+    } else if (has_started and not has_new_prefix)
+        or (@subnet.status is :retired and told.old_valid > 0) {
+      :behind
+    } else {
+      :current
+    }
+  } else {
+    :missing
+  }
+}
+
 // The state of one of those routers.
 pub fn Subject.state_of(self, state: State, router: Str) -> RouterState {
-  if not @subnet.routers.has(router) { return :dropped }
+  claim result == @due_state(state, router)
+
+  // A router is only ever current by an answer of its own that it may still use.
+  claim if result is :current {
+    state.last_answers.row(router) is some(answer)
+      and answer.subnets.has(@key)
+      and @today.start_of_day() < lifetimes.use_until(answer.date)
+  }
+
+  if not @subnet.routers.any(name => name == router) { return :dropped }
 
   // An answer can have thousands of subnets, which `get` would copy.
   state.last_answers.read(router, answer => @judge(answer)) else :missing
@@ -48,6 +88,13 @@ fn Subject.judge(self, answer: LastAnswer) -> RouterState {
 
 // The routers that aren't current, in name order.
 pub fn Subject.waiting_for(self, state: State) -> List<Waiting> {
+  claim every router: Text {
+    result.any(waiting => waiting.router == router)
+      == (@has_router(state, router) and @due_state(state, router) is not :current)
+  }
+
+  claim every waiting in result { waiting.state == @due_state(state, waiting.router) }
+
   @routers(state)
     .map(router => Waiting { router, state: @state_of(state, router) })
     .filter(waiting => waiting.state is not :current)
@@ -56,6 +103,11 @@ pub fn Subject.waiting_for(self, state: State) -> List<Waiting> {
 // The routers that keep the subnet from becoming live or retired. Dropped ones don't, so that
 // taking a dead router off is a way past it.
 pub fn Subject.blockers(self, state: State) -> List<Name> {
+  claim every router in result { @subnet.lists(router) }
+  claim every router in @subnet.routers {
+    result.has(router) == (@due_state(state, router) is not :current)
+  }
+
   @subnet.routers.filter(router => @state_of(state, router) is not :current)
 }
 

@@ -33,6 +33,17 @@ fn fetch(caller: SignedIn<Text>, name: Str) -> Answer {
       }
     }
 
+    // A script's answer becomes its router's last answer, and no other last answer changes.
+    claim if succeeds and tx.role < engineer_role {
+      state.last_answers.row(name) is some(last) and result.is_kept_as(last, state)
+    }
+
+    claim every router: Text {
+      if router != name or tx.role >= engineer_role {
+        identical(state.last_answers.row(router), (old state).last_answers.row(router))
+      }
+    }
+
     tx.allow_when_full()  // A router that gets no answer goes on advertising a stale one.
     answer = answer_router(edit state, name, time.date(tx.now))
 
@@ -42,8 +53,24 @@ fn fetch(caller: SignedIn<Text>, name: Str) -> Answer {
   })
 }
 
+// Whether `last` has this answer's date and subnets, and says nothing that the answer doesn't.
+spec fn Answer.is_kept_as(self, last: LastAnswer, state: State) -> Bool {
+  last.date == @date
+    and (every entry in @subnets { last.subnets.has((entry.campaign, entry.id)) })
+    and every key, told in last.subnets {
+      any entry in @subnets {
+        (entry.campaign, entry.id) == key
+          and state.campaigns.row(entry.campaign)?.id == told.campaign_id
+          and entry.advertise.new_prefix?.prefix == told.new_prefix
+          and entry.advertise.old_prefix.lifetimes.valid == told.old_valid
+      }
+    }
+}
+
 // What's kept of an answer, which is enough to tell whether its router is current.
 fn summarize(answer: Answer, state: State) -> LastAnswer {
+  claim answer.is_kept_as(result, state)
+
   subnets = Map.of(answer.subnets, entry => {
     plan = state.campaigns.get(entry.campaign) else panic("a stored subnet has a campaign")
     told = Told {

@@ -168,11 +168,19 @@ pub data Told { campaign_id: Text, new_prefix: Prefix?, old_valid: lifetimes.Sec
 // The latest answer that a router's script got. Its subnets are by campaign and ID.
 pub data LastAnswer { date: Date, subnets: Map<(Text, SubnetId), Told> }
 
+pub spec fn LastAnswer.has_subnet(self, campaign: Str, campaign_id: Str, id: SubnetId) -> Bool {
+  @subnets.get((campaign, id)) is some(told) and told.campaign_id == campaign_id
+}
+
 // A subnet is found by its campaign's name and `id`, since the oldest campaigns share an `id`.
 pub data AnswerIndexes { subnet: store.Index<(Text, Text, SubnetId)> }
 
 AnswerIndexes is store.Indexes<Text, LastAnswer> {
   fn add_keys(edit self, _router: Text, answer: LastAnswer) {
+    claim every key: (Text, Text, SubnetId) {
+      @subnet.has(key) == ((old @subnet).has(key) or answer.has_subnet(key.0, key.1, key.2))
+    }
+
     for (campaign, id), told in answer.subnets { @subnet.add((campaign, told.campaign_id, id)) }
   }
 }
@@ -312,6 +320,15 @@ pub fn State.note_fetch(edit self, router: Str, campaigns: [Text]) {
 
 // Whether the router's last answer is still in use, and has this subnet's new prefix.
 fn State.has_new_prefix(self, router: Str, key: (Text, SubnetId), today: Date) -> Bool {
+  claim result
+    == (@campaigns.row(key.0) is some(campaign)
+      and @last_answers.row(router) is some(last)
+      and today.start_of_day() < lifetimes.use_until(last.date)
+      and last.subnets.get(key) is some(given)
+      and given.campaign_id == campaign.id
+      and given.new_prefix is not none
+      and given.new_prefix == campaign.new_prefix.subnet(key.1))
+
   plan = @campaigns.get(key.0) else return false
   found = @last_answers.read(router, answer => {
     time.days_between(answer.date, today) < 2
@@ -322,6 +339,17 @@ fn State.has_new_prefix(self, router: Str, key: (Text, SubnetId), today: Date) -
   })
 
   found == true
+}
+
+// The routers whose last answers have this subnet.
+pub fn State.routers_told_of(self, campaign: Str, campaign_id: Str, id: SubnetId) -> List<Text> {
+  claim every router: Text {
+    result.has(router)
+      == (@last_answers.row(router) is some(answer)
+        and answer.has_subnet(campaign, campaign_id, id))
+  }
+
+  @last_answers.all_with_key(it => it.subnet, (campaign, campaign_id, id)).keys()
 }
 
 pub fn State.note_answer(edit self, router: Str, take answer: LastAnswer) {
