@@ -125,8 +125,25 @@ pub fn subnets_of(state: State, campaign: Str, router: Str) -> Set<SubnetId> {
   ids
 }
 
+spec fn Subject.is_settled(self, state: State) -> Bool {
+  every router: Text {
+    if @has_router(state, router) { @due_state(state, router) is :current }
+  }
+}
+
 // Whether none of the site's subnets is staged or waiting for a router.
 pub fn is_ready(state: State, campaign: Str, site: Str, today: Date) -> Bool {
+  claim every id: SubnetId {
+    if succeeds
+        and result
+        and state.campaigns.row(campaign) is some(plan)
+        and state.subnets.row((campaign, id)) is some(subnet)
+        and subnet.site == site {
+      subnet.status is not :staged
+        and Subject { key: (campaign, id), plan, subnet, today }.is_settled(state)
+    }
+  }
+
   if state.count_subnets(campaign, site, :staged) > 0 { return false }
   for id in state.subnets_at(campaign, site) {
     if not Subject.of(state, campaign, id, today).waiting_for(state).is_empty() { return false }

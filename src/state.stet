@@ -222,9 +222,25 @@ pub fn State.count_subnets(self, campaign: Str, site: Str, status: Status) -> In
 
 // The IDs of a site's subnets, in no particular order.
 pub fn State.subnets_at(self, campaign: Str, site: Str) -> List<SubnetId> {
-  Status.all.flat_map(status => {
-    @subnets.all_with_key(it => it.status, (campaign, site, status.name)).keys().map(key => key.1)
-  })
+  claim every id: SubnetId {
+    if @subnets.row((campaign, id)) is some(subnet) and subnet.site == site { result.has(id) }
+  }
+
+  @subnet_ids(campaign, site, :staged)
+    + @subnet_ids(campaign, site, :live)
+    + @subnet_ids(campaign, site, :retired)
+}
+
+fn State.subnet_ids(self, campaign: Str, site: Str, status: Status) -> List<SubnetId> {
+  claim every id: SubnetId {
+    if @subnets.row((campaign, id)) is some(subnet)
+        and subnet.site == site
+        and subnet.status == status {
+      result.has(id)
+    }
+  }
+
+  @subnets.all_with_key(it => it.status, (campaign, site, status.name)).keys().map(key => key.1)
 }
 
 pub fn State.has_subnets(self, campaign: Str, site: Str) -> Bool {
