@@ -53,6 +53,7 @@ None.
 - A fetch ignores idempotency keys, so it's never given an earlier day's answer.
 - A saved campaign keeps lifetimes or prefixes that a new one would be refused, and its start date
   can still be corrected.
+- A filter that's sent empty, as in `?ready=`, filters nothing.
 - Names have 1 to 64 lower-case letters, digits, dots, dashes or underscores, and begin with a letter
   or a digit.
 - There can be 100 campaigns, each with 10,000 sites and 65,536 subnets. A subnet can have 8 routers,

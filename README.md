@@ -17,7 +17,6 @@ Both settings are comma-separated `name:token` pairs. It listens on `HOST` and `
       "old_prefix": "2001:db8:a::/48", "new_prefix": "2001:db8:b:100::/56"}'
     api /campaigns/move/sites --json '{"name": "oslo", "cutover_date": "2030-04-01"}'
     api /campaigns/move/subnets --json '{"id": "2a", "site": "oslo", "routers": ["r1", "r2"]}'
-    api /campaigns/move/subnets/2a/status -X PUT --json '{"status": "live"}'
     api '/campaigns/move/plan.csv?site=oslo'
 
 A router's script then runs this once a day:
@@ -50,19 +49,57 @@ router's own configuration alone, whatever the reply.
 configuration. That's the new one if the move is finished, and the old one if it's called off. After
 the deletion, no answer has either of them.
 
+## An engineer's morning check
+
+Ask which sites aren't ready, which routers have stopped fetching, and what a site is waiting for:
+
+    api '/campaigns/move/sites?ready=false'
+    api '/campaigns/move/routers?state=overdue'
+    api '/campaigns/move/routers?site=oslo'
+    api '/campaigns/move/plan.csv?site=oslo'
+
+```json
+{"routers": [{"name": "r2", "last_fetch": "2027-01-05",
+  "subnets": {"current": 0, "behind": 0, "overdue": 1, "missing": 0, "dropped": 0}}], "next": null}
+```
+
+A router's *last answer* is the latest 200 that its fetch got with a script's token. It has a state
+on each subnet that lists it or is in that answer, which is the first of these that applies:
+
+| State | It means | What to do |
+|-|-|-|
+| `dropped` | The subnet no longer lists it | Have it fetch. If it's gone for good, `DELETE /routers/:name` |
+| `missing` | It has no last answer, or that lacks the subnet | Have it fetch, and check the name that its script uses |
+| `overdue` | The answer's `use_until` has been reached | Mend its script, or take it off the subnet |
+| `behind` | The campaign has started but the answer lacks the new prefix, or the subnet is retired but the answer gave its old prefix a valid lifetime above 0 | Wait for its next fetch |
+| `current` | None of those | |
+
+A subnet's `waiting_for`, which is also the sheet's last column, has the routers that aren't current.
+A site is `ready` unless one of its subnets is staged or is waiting for a router. A subnet can become
+live or retired only while every router that it lists is current, and otherwise gets 409
+`routers_not_current`:
+
+    api /campaigns/move/subnets/2a/status -X PUT --json '{"status": "live"}'
+
+**A fetch doesn't prove that the router applied its answer.** It doesn't even prove that the answer
+arrived, and any script's token can fetch under any router's name. Check what the router advertises
+before you rely on `current`.
+
 ## Routes
 
 | Route | |
 |-|-|
 | `POST, GET /campaigns` | A new one may have full `lifetimes` of its own. They default to 7 and 30 days, and can be at most 365 (31,536,000 seconds) |
 | `GET, PATCH, DELETE /campaigns/:campaign` | `new_prefix` and `start_date` can change until it starts |
-| `POST, GET …/sites` | Each counts its staged, live and retired subnets |
+| `POST, GET …/sites` | Each counts its staged, live and retired subnets, and says if it's `ready`. Filter by `?ready=true` or `false` |
 | `GET, PATCH, DELETE …/sites/:site` | `cutover_date` can change |
 | `POST, GET …/subnets` | Filter by `?site=` and `?status=`. Page by `?limit=`, and pass `next` as `?from=` |
 | `GET, PATCH, DELETE …/subnets/:id` | `site` and `routers` can change |
 | `PUT …/subnets/:id/status` | `staged`, `live` or `retired` |
 | `GET …/plan.csv` | The sheet, with today's lifetimes. Filter by `?site=` and `?status=` |
+| `GET …/routers` | Each has its `last_fetch`, and counts its subnets by state. `?site=` looks only at that site's subnets, and `?state=` then keeps routers with one in that state. Paged as subnets are |
 | `POST /routers/:name/fetch` | The only route that takes a script's token |
+| `DELETE /routers/:name` | Forgets the last answer of a router that no subnet lists |
 | `GET /healthz` | Needs no token |
 
 ## How lifetimes shrink
@@ -106,7 +143,10 @@ campaign's sites.
 - **Nothing is known from before a router's first fetch,** or of its own configuration. Enter a
   cutover that's far enough off for those lifetimes to run out.
 - **Engineers set the statuses.** Staged is planned, live is working on the new prefix, and retired
-  is done with the old one, which is then advertised with lifetimes of 0.
+  is done with the old one, which is then advertised with lifetimes of 0. A status stays as it was
+  set, whatever routers do later.
+- **Dropped routers have no quota.** If they make a sheet too large for a request's 1 GiB of memory,
+  it gets 507. Ask for it by site, or forget the routers that are gone.
 
 NOTES.md has the other rules.
 
@@ -130,6 +170,16 @@ Proved of each fetch:
   the next day.
 - The old lifetimes in the answer are the ones that are saved, and the site's `promised_until`
   covers them.
+- A script's fetch replaces its own router's last answer with the date, the subnets, the new
+  prefixes and the old valid lifetimes that it's sent. It changes no other router's, and an
+  engineer's fetch changes none.
+
+Proved of routers' states:
+- A router's state on a subnet is the one in the table above, by its own last answer. So it's never
+  current by an expired one.
+- A subnet is waiting for just the routers that have a state on it and aren't current.
+- A site that's ready has no subnet that's staged or waiting. That every other site is ready is only
+  tested, as are the order of names, and the list of routers with its counts, filters and pages.
 
 Proved of every route, including any that's added later:
 - Every subnet has a site, and an ID that fits both prefixes. The check that today's routes make
@@ -148,6 +198,9 @@ Proved of every route, including any that's added later:
   that don't overlap never give the same /64.
 - A subnet's status changes to retired only from live, and then never changes again. That a new
   subnet begins as staged is only tested.
+- No subnet becomes live or retired unless each router that it lists has an unexpired last answer
+  with its new prefix.
+- No engineer's request saves a last answer, and one that's saved has that day's date.
 - A campaign that has started isn't deleted while a fetched subnet isn't retired, or a site's
   `promised_until` is still to come. If it was fetched, deleting it puts its new prefix on record,
   with the time that an answer from that day would run out.
@@ -168,10 +221,13 @@ Checked at run time: a new campaign's lifetimes have preferred above 0 and no lo
 The rules on what's saved are also checked at every change.
 
 Only tested: reading and printing prefixes, JSON, the sheet and engineers' other views, which token
-is an engineer's, the quotas, surviving crashes and races, and opening an earlier release's data.
+is an engineer's, when a router can be forgotten, the quotas, surviving crashes and races, and opening an earlier release's data.
 src/model.tests compares generated edits, fetches and restarts with a plain model, to test that a
 fair edit is accepted and is saved as it was asked for. src/successive.tests does the same for
-cutovers in a series of campaigns, and src/handovers.tests for which routers get an empty list.
-test/largest.py runs a campaign of 65,536 subnets through the built server. Its sheet takes under
-a second, and deleting it holds up other writes for 2 to 5 s, depending on the machine. That can
-reach 9 s if every subnet has 8 routers of its own.
+cutovers in a series of campaigns, src/handovers.tests for which routers get an empty list, and
+src/mornings.tests for the morning check.
+
+test/largest.py runs a campaign of 65,536 subnets through the built server, and
+slow/most_routers.py one whose subnets have 8 routers of their own. At that size, the sheet, the
+list of sites and a page of routers each take up to 3 s. Deleting the campaign holds up other
+writes for 3 to 9 s, and moving the cutover of a site that has all of its subnets for up to 2 s.
