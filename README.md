@@ -221,7 +221,9 @@ Checked at run time: a new campaign's lifetimes have preferred above 0 and no lo
 The rules on what's saved are also checked at every change.
 
 Only tested: reading and printing prefixes, JSON, the sheet and engineers' other views, which token
-is an engineer's, when a router can be forgotten, the quotas, surviving crashes and races, and opening an earlier release's data.
+is an engineer's, when a router can be forgotten, the quotas, surviving crashes and races, and
+opening an earlier release's data.
+
 src/model.tests compares generated edits, fetches and restarts with a plain model, to test that a
 fair edit is accepted and is saved as it was asked for. src/successive.tests does the same for
 cutovers in a series of campaigns, src/handovers.tests for which routers get an empty list, and
