@@ -258,7 +258,11 @@ fn State.overlaps_another(self, name: Str, plan: Campaign) -> Bool {
   }
 
   for row in @campaigns.all() {
-    if row.key() != name and plan.overlaps(row.value()) { return true }
+    if row.key() != name and plan.overlaps(row.value()) {
+      // This names the campaign that the claim asks for, which the prover is slow to find.
+      prove @campaigns.row(row.key()) is some(found) and plan.overlaps(found)
+      return true
+    }
   }
 
   false
