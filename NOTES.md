@@ -22,6 +22,10 @@ None.
     with its new prefix.
 12. A router is never shown as current on the strength of another router's fetch, an engineer's, or
     an expired one.
+13. A router is replaced on all of its subnets or on none, even if the service crashes. A refused
+    replacement changes nothing.
+14. A replacement changes no subnet's site, status, prefixes or lifetimes, and no site's cutover or
+    `promised_until`.
 
 ## Other rules
 - A cutover can't be set in the past, or less than 3 days after the start date.
@@ -36,6 +40,10 @@ None.
   forgotten only while no subnet lists the router, and that changes nothing else.
 - A dropped router stays dropped, even past its answer's `use_until`, until it fetches again, is
   listed again or is forgotten.
+- Replacing a router forgets it, even on subnets that had dropped it earlier. Its name can still be
+  listed again.
+- A replacement hands over none of the old router's fetches (rules 10 and 12). The new router's
+  states go by its own last answer.
 - A subnet that has been fetched can't be deleted. It can move to another site only if everything
   fetched for its present site runs out by the other's cutover.
 - A site can be deleted only when it has no subnets.
