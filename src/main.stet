@@ -7,6 +7,7 @@ import server/config
 import server/http
 import server/saved_state
 import ./campaigns
+import ./replacement
 import ./roster
 import ./routers
 import ./sheet
@@ -26,6 +27,7 @@ fn add_routes(edit router: http.Router<Text>) {
   sites.add_routes(edit router)
   subnets.add_routes(edit router)
   routers.add_routes(edit router)
+  replacement.add_routes(edit router)
   roster.add_routes(edit router)
   sheet.add_routes(edit router)
   router.health("/healthz", () => true)

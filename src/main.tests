@@ -137,7 +137,8 @@ fn set_up_team(name: Str) -> Customer {
   _ = ann.put("{path}/subnets/2/status", `{"status":"retired"}`)
   _ = ann.patch("{path}/subnets/2", `{"routers":["gone"]}`)
   _ = script().post("/routers/gone/fetch", "")
-  _ = ann.patch("{path}/subnets/2", `{"routers":["r2"]}`)
+  _ = ann.patch("{path}/subnets/2", `{"routers":["dead"]}`)
+  _ = ann.post("/routers/dead/replace", `{"with":"r2"}`)
   Customer {
     people: [engineer(), script()],
     refused: [(script(), "/* except /routers/:name/fetch /healthz")],

@@ -186,7 +186,7 @@ pub fn check_room(plan: Campaign, id: SubnetId) {
   }
 }
 
-fn check_router_quotas(state: State, routers: Routers) {
+pub fn check_router_quotas(state: State, routers: Routers) {
   if routers.any(name => state.subnets.count_by(it => it.router, name) > max_subnets_per_router) {
     fail error.conflict(
       "A router can have at most {max_subnets_per_router} subnets.",

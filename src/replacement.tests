@@ -1,0 +1,160 @@
+import server/scenarios { Reply, power_loss, start }
+import ./scenes {
+  add_campaign, add_subnet, engineer, fetch_all, fetch_days, move_cutover, refusal, script,
+  set_status, with_pair,
+}
+
+with scenarios
+
+// Begins with subnets 2a on r1 and r2, 2b on r2, and 2c on r1.
+fn with_three_subnets(scene: fn()) {
+  with_pair(() => {
+    expect add_subnet("2b", "oslo", ["r2"]).status() == 201
+    expect add_subnet("2c", "oslo", ["r1"]).status() == 201
+    scene()
+  })
+}
+
+fn replace_with(old_name: Str, new_name: Str) -> Reply {
+  engineer().post("/routers/{old_name}/replace", json.object().put("with", new_name).finish())
+}
+
+// One field of each item in a reply's list.
+fn column(reply: Reply, list: Str, field: Str) -> List<Text> {
+  List.filled_by(reply.int_at("{list}.size"), i => reply.json_at("{list}.{i}.{field}"))
+}
+
+fn of_subnets(field: Str, campaign: Str = "move") -> List<Text> {
+  column(engineer().get("/campaigns/{campaign}/subnets"), "subnets", field)
+}
+
+fn fetched_ids(router: Str) -> List<Text> {
+  column(script().post("/routers/{router}/fetch", ""), "subnets", "id")
+}
+
+fn router_names() -> List<Text> {
+  column(engineer().get("/campaigns/move/routers"), "routers", "name")
+}
+
+fn oslo() -> Reply { engineer().get("/campaigns/move/sites/oslo") }
+
+test "the new router takes the old one's place on each of its subnets" {
+  with_three_subnets(() => {
+    reply = replace_with("r2", "r9")
+    expect reply.status() == 200 and reply.body == `{"name":"r9","subnets":2}`
+    expect of_subnets("routers") == [`["r1","r9"]`, `["r9"]`, `["r1"]`]
+    expect fetched_ids("r9") == [`"2a"`, `"2b"`]
+    expect refusal(replace_with("r2", "r9")) == "404 not_found"
+
+    // It never fetched, so it isn't given an empty answer.
+    expect refusal(script().post("/routers/r2/fetch", "")) == "404 not_found"
+  })
+}
+
+test "a site is ready again once the new router has fetched, whatever the old one does" {
+  with_three_subnets(() => {
+    fetch_all(["r1", "r2"])
+    for id in ["2a", "2b", "2c"] { expect set_status(id, "live").status() == 200 }
+    expect replace_with("r2", "r9").status() == 200
+    fetch_all(["r9"])
+    power_loss()
+    start([])
+    expect of_subnets("status") == [`"live"`, `"live"`, `"live"`]
+    expect oslo().json_at("ready") == "true"
+    expect oslo().text_at("promised_until") == "2027-04-02T00:00:00.000Z"
+    expect router_names() == [`"r1"`, `"r9"`]
+
+    expect fetched_ids("r2") == [] and oslo().json_at("ready") == "true"
+  })
+}
+
+test "the new router isn't current, or given an empty answer, by the old one's fetch" {
+  with_pair(() => {
+    fetch_all(["r1", "r2"])
+    expect replace_with("r2", "r9").status() == 200
+    expect of_subnets("waiting_for") == [`[{"router":"r9","state":"missing"}]`]
+    expect refusal(set_status("2a", "live")) == "409 routers_not_current"
+
+    scenes.set_routers(["r1"])
+    expect refusal(script().post("/routers/r9/fetch", "")) == "404 not_found"
+  })
+}
+
+test "a subnet that lists both routers just loses the old one" {
+  with_three_subnets(() => {
+    expect replace_with("r1", "r2").body == `{"name":"r2","subnets":2}`
+    expect of_subnets("routers") == [`["r2"]`, `["r2"]`, `["r2"]`]
+    expect fetched_ids("r2") == [`"2a"`, `"2b"`, `"2c"`]
+
+    scenes.set_routers(["r1", "r3", "r2"])
+    expect replace_with("r1", "r2").body == `{"name":"r2","subnets":1}`
+    expect of_subnets("routers") == [`["r3","r2"]`, `["r2"]`, `["r2"]`]
+  })
+}
+
+test "a router is replaced in every campaign" {
+  with_three_subnets(() => {
+    expect add_campaign("lab", "fd00:1::/48", "fd00:2::/48", "2027-03-06").status() == 201
+    site = `{"name":"bergen","cutover_date":"2027-04-20"}`
+    subnet = `{"id":"1","site":"bergen","routers":["r2","r3"]}`
+    expect engineer().post("/campaigns/lab/sites", site).status() == 201
+    expect engineer().post("/campaigns/lab/subnets", subnet).status() == 201
+    expect replace_with("r2", "r9").body == `{"name":"r9","subnets":3}`
+    expect of_subnets("routers", "lab") == [`["r9","r3"]`]
+  })
+}
+
+test "the new router's lifetimes go on from the old one's" {
+  with_three_subnets(() => {
+    expect move_cutover("oslo", "2027-03-11").status() == 200
+    fetch_all(["r2"])
+    expect move_cutover("oslo", "2027-04-10").status() == 200
+    expect replace_with("r2", "r9").status() == 200
+    expect fetch_days("r9") == [(7, 8), (7, 8)]
+  })
+}
+
+test "a subnet that had dropped the old router stops waiting for it, and doesn't get the new one" {
+  with_three_subnets(() => {
+    fetch_all(["r1", "r2"])
+    scenes.set_routers(["r1"])
+    expect replace_with("r2", "r9").body == `{"name":"r9","subnets":1}`
+    expect of_subnets("waiting_for") == ["[]", `[{"router":"r9","state":"missing"}]`, "[]"]
+  })
+}
+
+test "a refused replacement changes nothing" {
+  with_three_subnets(() => {
+    fetch_all(["r1", "r2"])
+    before = engineer().get("/campaigns/move/subnets").body
+    expect script().post("/routers/r2/replace", `{"with":"r9"}`).status() == 403
+    for body in ["\{}", `{"with":null}`, `{"with":"R9"}`, `{"with":"r2"}`] {
+      expect refusal(engineer().post("/routers/r2/replace", body)) == "400 bad_request"
+    }
+
+    expect refusal(replace_with("r7", "r7")) == "400 bad_request"
+    expect refusal(replace_with("R7", "R9")) == "400 bad_request"
+    for name in ["r7", "R7"] { expect refusal(replace_with(name, "r9")) == "404 not_found" }
+    expect engineer().get("/campaigns/move/subnets").body == before
+  })
+}
+
+test "the new router can end up with 4,096 subnets, and no more" {
+  set_time_limit(5m)
+  with_three_subnets(() => {
+    for n in 0..4_095 {
+      expect add_subnet((0x1000 + n).hex(4), "oslo", ["r9"]).status() == 201
+    }
+
+    fetch_all(["r2"])
+    before = engineer().get("/campaigns/move/subnets").body
+    expect refusal(replace_with("r2", "r9")) == "409 over_quota"
+    expect engineer().get("/campaigns/move/subnets").body == before
+
+    expect engineer().patch("/campaigns/move/subnets/2b", `{"routers":["r2","r9"]}`).status() == 200
+    expect refusal(replace_with("r2", "r9")) == "409 over_quota"
+    expect engineer().delete("/campaigns/move/subnets/1000").status() == 204
+    expect replace_with("r2", "r9").body == `{"name":"r9","subnets":2}`
+    expect script().post("/routers/r9/fetch", "").int_at("subnets.size") == 4_096
+  })
+}
