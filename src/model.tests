@@ -23,6 +23,7 @@ type Step =
   | reschedule(Place, Days)
   | move_start(Days)
   | fetch(is_r1: Bool)
+  | replace(is_r1: Bool)
   | pass(Days)
   | restart
 
@@ -41,6 +42,7 @@ data Model {
   sites: List<Site> = [Site { cutover: 31 }, Site { cutover: 9 }],
   subnets: List<Subnet?> = [none, none],
   answers: Map<Text, Answer> = Map(),
+  fetchers: Set<Text> = Set(),
 }
 
 fn Routers.names(self) -> List<Text> {
@@ -120,6 +122,20 @@ fn Model.move_start(edit self, start: Int) -> Int {
   200
 }
 
+// With only two routers, a subnet that listed the old one is left with just the new one.
+fn Model.replace(edit self, gone: Str, heir: Str) -> Int {
+  var status = 404
+  for edit entry in @subnets {
+    if edit entry is some(subnet) and subnet.routers.any(name => name == gone) {
+      subnet.routers = [heir]
+      status = 200
+    }
+  }
+
+  if status == 200 { _ = @answers.swap_remove(gone) }
+  status
+}
+
 fn advert(prefix: Str, preferred: Int, valid: Int) -> Text {
   lifetimes = json.object().put("preferred", preferred * 86_400).put("valid", valid * 86_400)
   json.object().put("prefix", prefix).object("lifetimes", lifetimes).finish()
@@ -148,8 +164,9 @@ fn Model.fetch_and_compare(edit self, router: Str) {
     answer.valid[Int(id)] = given.1
   }
 
-  if count > 0 or @answers.has(router) {
+  if count > 0 or @fetchers.has(router) {
     expect reply.int_at("subnets.size") == count
+    @fetchers.add(router)
     @answers[router] = answer
   } else {
     expect reply.status() == 404
@@ -182,6 +199,10 @@ fn Model.take_step(edit self, step: Step) {
       expect engineer().patch(path, body).status() == @move_start(@today + days)
     }
     :fetch(is_r1) => @fetch_and_compare(if is_r1 { "r1" } else { "r2" })
+    :replace(is_r1) => {
+      (gone, heir) = if is_r1 { ("r1", "r2") } else { ("r2", "r1") }
+      expect scenes.replace_with(gone, heir).status() == @replace(gone, heir)
+    }
     :pass(days) => {
       move_clock(day * days.abs())
       @today += days.abs()

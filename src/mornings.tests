@@ -1,5 +1,5 @@
 // Compares an engineer's morning check with a plain model, as routers are moved between the subnets
-// of two campaigns, fetch, stop fetching and are forgotten.
+// of two campaigns, fetch, stop fetching, and are forgotten or replaced.
 import json
 import server/scenarios { day, move_clock, power_loss, start }
 import ./scenes { add_campaign, engineer, script, with_server }
@@ -24,6 +24,7 @@ type Step =
   | fetch_all
   | advance(Net)
   | forget(Router)
+  | replace(Router, Router)
   | redo_late
   | next_day
   | restart
@@ -108,6 +109,23 @@ fn Model.forget(edit self, router: Router) {
   }
 }
 
+fn Model.replace(edit self, gone: Router, heir: Router) {
+  reply = scenes.replace_with(gone.name, heir.name)
+  count = @subnets.count(subnet => subnet.routers.has(gone))
+  if gone == heir or count == 0 {
+    expect reply.status() == if gone == heir { 400 } else { 404 }
+    return
+  }
+
+  expect reply.text_at("name") == heir.name and reply.int_at("subnets") == count
+  for edit subnet in @subnets {
+    at = subnet.routers.find(gone) else continue
+    if subnet.routers.has(heir) { _ = subnet.routers.remove(at) } else { subnet.routers[at] = heir }
+  }
+
+  @answers[Int(gone)] = none
+}
+
 fn Model.take_step(edit self, step: Step) {
   match step {
     :give(net, one, other) => @give(net, if one == other { [one] } else { [one, other] })
@@ -116,6 +134,7 @@ fn Model.take_step(edit self, step: Step) {
     :fetch_all => for router in Router.all { @fetch(router, true) }
     :advance(net) => @advance(net)
     :forget(router) => @forget(router)
+    :replace(gone, heir) => @replace(gone, heir)
     :redo_late => {
       expect engineer().delete("/campaigns/late").status() == 204
       enter("late", 2, "2027-06-01")

@@ -1,7 +1,8 @@
+import tasks
 import server/scenarios { Reply, power_loss, start }
 import ./scenes {
-  add_campaign, add_subnet, engineer, fetch_all, fetch_days, move_cutover, refusal, script,
-  set_status, with_pair,
+  add_campaign, add_subnet, engineer, fetch_all, fetch_days, move_cutover, refusal, replace_with,
+  script, set_status, with_pair,
 }
 
 with scenarios
@@ -13,10 +14,6 @@ fn with_three_subnets(scene: fn()) {
     expect add_subnet("2c", "oslo", ["r1"]).status() == 201
     scene()
   })
-}
-
-fn replace_with(old_name: Str, new_name: Str) -> Reply {
-  engineer().post("/routers/{old_name}/replace", json.object().put("with", new_name).finish())
 }
 
 // One field of each item in a reply's list.
@@ -156,5 +153,40 @@ test "the new router can end up with 4,096 subnets, and no more" {
     expect engineer().delete("/campaigns/move/subnets/1000").status() == 204
     expect replace_with("r2", "r9").body == `{"name":"r9","subnets":2}`
     expect script().post("/routers/r9/fetch", "").int_at("subnets.size") == 4_096
+  })
+}
+
+test "whatever fails, a router is replaced on all of its subnets or on none" {
+  with_three_subnets(() => {
+    fetch_all(["r1", "r2"])
+    reply = simulate(() => replace_with("r2", "r9"))
+    power_loss()
+    start([])
+    if reply.end is :status(200) or router_names().has(`"r9"`) {
+      expect of_subnets("routers") == [`["r1","r9"]`, `["r9"]`, `["r1"]`]
+      expect router_names() == [`"r1"`, `"r9"`]
+    } else {
+      expect of_subnets("routers") == [`["r1","r2"]`, `["r2"]`, `["r1"]`]
+      expect of_subnets("waiting_for") == ["[]", "[]", "[]"]
+    }
+  })
+}
+
+test "when two replacements race the old router's fetch, one wins and nothing waits for the old" {
+  with_three_subnets(() => {
+    fetch_all(["r2"])
+    (to_r8, to_r9, fetched) = simulate(only: [], () => {
+      tasks.all(
+        () => replace_with("r2", "r8").status(),
+        () => replace_with("r2", "r9").status(),
+        () => fetched_ids("r2"),
+      )
+    })
+
+    expect (to_r8, to_r9) is (200, 404) | (404, 200)
+    expect fetched == [] or fetched == [`"2a"`, `"2b"`]
+    winner = if to_r8 == 200 { `"r8"` } else { `"r9"` }
+    expect of_subnets("routers") == ["[\"r1\",{winner}]", "[{winner}]", `["r1"]`]
+    expect router_names() == [`"r1"`, winner]
   })
 }

@@ -95,6 +95,10 @@ pub fn set_routers(routers: List<Text>) {
   expect engineer().patch("/campaigns/move/subnets/2a", body).status() == 200
 }
 
+pub fn replace_with(old_name: Str, new_name: Str) -> Reply {
+  engineer().post("/routers/{old_name}/replace", json.object().put("with", new_name).finish())
+}
+
 pub fn move_clock_to(moment: Str) {
   wanted = time.parse(moment) else panic("that's a time")
   scenarios.move_clock(wanted - Moment.from_ms(scenarios.checkpoint().at))
