@@ -117,6 +117,15 @@ def check_two_sets_dropped():
         assert row["waiting_for"] == " ".join(sorted(cells)), row
 
 
+def check_replacement():
+    old, new, ids = "o" * 64, "n" * 64, SUBNETS[::16]
+    edits = [(f"{PATH}/subnets/{n:x}", {"routers": routers(n, 2)[:7] + [old]}) for n in ids]
+    send_all(200, "PATCH", edits)
+    send_all(200, "POST", [(f"/routers/{old}/fetch", None)], SCRIPT_TOKEN)
+    reply = timed(200, "POST", f"/routers/{old}/replace", {"with": new})
+    assert reply == {"name": new, "subnets": 4_096}
+
+
 with tempfile.TemporaryDirectory() as folder:
     tokens = {"ENGINEER_TOKENS": f"ann:{TOKEN}", "SCRIPT_TOKENS": f"cron:{SCRIPT_TOKEN}"}
     env = os.environ | tokens | {"PORT": str(PORT), "DATA": f"{folder}/data"}
@@ -129,6 +138,7 @@ with tempfile.TemporaryDirectory() as folder:
         fetch_all(1)
         hand_over(2)
         check_two_sets_dropped()
+        check_replacement()
         timed(204, "DELETE", f"/routers/{routers(0, 0)[0]}")
         timed(204, "DELETE", PATH)
     finally:

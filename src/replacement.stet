@@ -7,7 +7,10 @@ import ./state { database, Name, Routers, State }
 import ./subnets
 
 pub fn add_routes(edit router: http.Router<Text>) {
-  router.write("POST /routers/:name/replace", replace_router)
+  // A router with 4,096 subnets can take 0.35 s, which is over the default.
+  router.with(http.Options { cpu: 10s }, group => {
+    group.write("POST /routers/:name/replace", replace_router)
+  })
 }
 
 data Replacement { new_name: Name }

@@ -126,6 +126,21 @@ def check_routers():
     assert timed(409, "DELETE", f"/routers/{first}")["error"] == "has_subnets"
 
 
+def check_replacement():
+    """Replaces routers that have 4,096 subnets each, all of which are in their last answers."""
+    first, second, third, *others = routers(0)
+    new, full = "n" * 64, routers(SUBNETS_PER_ROUTER)[0]
+    assert timed(409, "POST", f"/routers/{second}/replace", {"with": full})["error"] == "over_quota"
+    for old in [second, third]:  # By the second time, every subnet lists both.
+        reply = timed(200, "POST", f"/routers/{old}/replace", {"with": new})
+        assert reply == {"name": new, "subnets": SUBNETS_PER_ROUTER}
+
+    answer = timed(200, "POST", f"/routers/{new}/fetch", token=SCRIPT_TOKEN)
+    assert len(answer["subnets"]) == SUBNETS_PER_ROUTER
+    last = call(200, "GET", f"/campaigns/big/subnets/{SUBNETS_PER_ROUTER - 1:x}")
+    assert last["routers"] == [first, new, *others] and last["waiting_for"] == []
+
+
 server = start()
 try:
     fill()
@@ -139,6 +154,7 @@ try:
     answer = timed(200, "POST", f"/routers/{routers(0)[0]}/fetch", token=SCRIPT_TOKEN)
     assert len(answer["subnets"]) == SUBNETS_PER_ROUTER
     check_routers()
+    check_replacement()
     assert timed(409, "DELETE", "/campaigns/big")["error"] == "in_use"
     server.terminate()
     assert server.wait(30) == 0
