@@ -3,7 +3,8 @@ import error
 import json { Json }
 import server/http { Request, Response, Staff }
 import server/verbs { Verbs }
-import ./state { database, Name, Routers, State }
+import ./prefix { SubnetId }
+import ./state { database, Name, Routers, State, Subnet }
 import ./subnets
 
 pub fn add_routes(edit router: http.Router<Text>) {
@@ -29,14 +30,57 @@ fn replace_router(caller: Staff<Text>, request: Request, name: Str, body: Replac
 
 // Gives the old router's subnets to the new one, forgets the old one, and returns how many it had.
 fn hand_over(edit state: State, old_name: Str, new_name: Name) -> Int {
+  claim succeeds
+    == (new_name != old_name and any key: (Text, SubnetId) {
+      (old state).subnets.row(key) is some(subnet) and subnet.lists(old_name)
+    })
+
+  // Each subnet gets its new list of routers, and is otherwise as it was.
+  claim every key: (Text, SubnetId) {
+    if succeeds {
+      is_handed_over((old state).subnets.row(key), state.subnets.row(key), old_name, new_name)
+    }
+  }
+
+  // Nothing is left that could give the old router a state on a subnet.
+  claim if succeeds {
+    state.last_answers.row(old_name) is none and every key: (Text, SubnetId) {
+      if state.subnets.row(key) is some(subnet) { not subnet.lists(old_name) }
+    }
+  }
+
+  // No other last answer changes, and nor does any campaign, site or record of a fetch.
+  claim every router: Text {
+    if router != old_name {
+      identical(state.last_answers.row(router), (old state).last_answers.row(router))
+    }
+  }
+
+  claim identical(state.campaigns, (old state).campaigns)
+    and identical(state.sites, (old state).sites)
+    and identical(state.fetched_from, (old state).fetched_from)
+
   if new_name == old_name { fail error.bad_request("A router can't replace itself.") }
   keys = state.subnets.all_with_key(it => it.router, old_name).keys()
   if keys.is_empty() { fail error.not_found("No subnet lists that router.") }
 
-  for key in keys {
-    _ = state.subnets.update(key, subnet => {
-      subnet.routers = substitute(subnet.routers, old_name, new_name)
-    })
+  for done, key in keys {
+    invariant every other: (Text, SubnetId) {
+      keys[..done].has(other) or state.subnets.row(other) == (old state).subnets.row(other)
+    }
+
+    invariant every i in 0..done {
+      is_handed_over(
+        (old state).subnets.row(keys[i]),
+        state.subnets.row(keys[i]),
+        old_name,
+        new_name,
+      )
+    }
+
+    subnet = placed_subnet(state, key)
+    routers = substitute(subnet.routers, old_name, new_name)
+    state.subnets.put(key, Subnet { ..subnet, routers })
   }
 
   // The new router doesn't inherit this, since it's only current by a fetch of its own.
@@ -44,7 +88,38 @@ fn hand_over(edit state: State, old_name: Str, new_name: Name) -> Int {
   keys.size
 }
 
+// The store only saves a subnet that has a place, and a proof doesn't assume that a stored one has.
+fn placed_subnet(state: State, key: (Text, SubnetId)) -> Subnet {
+  (campaign, id) = key
+  (some(plan), some(subnet)) = (state.campaigns.get(campaign), state.subnets.get(key))
+    else panic("an indexed subnet is stored, and has a campaign")
+  if not plan.has_room_for(id) or not state.sites.has((campaign, subnet.site)) {
+    panic("a stored subnet has a site, and its ID fits both prefixes")
+  }
+
+  subnet
+}
+
+spec fn is_handed_over(was: Subnet?, now: Subnet?, old_name: Str, new_name: Str) -> Bool {
+  (some(earlier), some(later)) = (was, now) else return was is none and now is none
+  if not earlier.lists(old_name) { return later == earlier }
+  later == Subnet { ..earlier, routers: later.routers }
+    and not later.lists(old_name)
+    and is_substituted(earlier.routers, later.routers, old_name, new_name)
+}
+
+// README.md's rule, written apart from the code so that a slip in one isn't in the other.
+spec fn is_substituted(was: Routers, now: Routers, old_name: Str, new_name: Str) -> Bool {
+  if any name in was { name == new_name } { return now == was.filter(name => name != old_name) }
+  now.size == was.size and every i in 0..was.size {
+    if was[i] == old_name { now[i] == new_name } else { now[i] == was[i] }
+  }
+}
+
 fn substitute(routers: Routers, old_name: Str, new_name: Name) -> Routers {
+  claim is_substituted(routers, result, old_name, new_name)
+  claim every name in result { name != old_name or name == new_name }
+
   if routers.has(new_name) { return routers.filter(name => name != old_name) }
   routers.map(name => if name == old_name { new_name } else { name })
 }
