@@ -70,7 +70,7 @@ on each subnet that lists it or is in that answer, which is the first of these t
 |-|-|-|
 | `dropped` | The subnet no longer lists it | Have it fetch. If it's gone for good, `DELETE /routers/:name` |
 | `missing` | It has no last answer, or that lacks the subnet | Have it fetch, and check the name that its script uses |
-| `overdue` | The answer's `use_until` has been reached | Mend its script, or take it off the subnet |
+| `overdue` | The answer's `use_until` has been reached | Mend its script, replace it, or take it off the subnet |
 | `behind` | The campaign has started but the answer lacks the new prefix, or the subnet is retired but the answer gave its old prefix a valid lifetime above 0 | Wait for its next fetch |
 | `current` | None of those | |
 
@@ -84,6 +84,32 @@ live or retired only while every router that it lists is current, and otherwise 
 **A fetch doesn't prove that the router applied its answer.** It doesn't even prove that the answer
 arrived, and any script's token can fetch under any router's name. Check what the router advertises
 before you rely on `current`.
+
+## Replacing a router
+
+When r2 dies or is swapped for r9, hand over all of its subnets, in every campaign, at once:
+
+    api /routers/r2/replace --json '{"with": "r9"}'
+
+```json
+{"name": "r9", "subnets": 1}
+```
+
+`subnets` is how many listed r2. Each now lists r9 in its place, or just loses r2 if it listed both.
+r9 keeps any subnets that it had. Statuses stay, and lifetimes go on from where they were.
+
+**Then have r9's script fetch.** r2's last answer doesn't count for r9, which is `missing` until it
+has its own. r2 is forgotten, so no subnet waits for it, and nothing shows whether it's still
+advertising. If it's still running, have it fetch too, or switch it off. It gets an empty answer, or
+404 if it never fetched from a campaign that still exists.
+
+A refusal changes nothing, and is the first of these that applies:
+
+| Reply | If |
+|-|-|
+| 400 `bad_request` | `with` is missing, isn't a valid name, or is the old router's |
+| 404 `not_found` | No subnet lists the old router |
+| 409 `over_quota` | The new router would have more than 4,096 subnets |
 
 ## Routes
 
@@ -99,6 +125,7 @@ before you rely on `current`.
 | `GET …/plan.csv` | The sheet, with today's lifetimes. Filter by `?site=` and `?status=` |
 | `GET …/routers` | Each has its `last_fetch`, and counts its subnets by state. `?site=` looks only at that site's subnets, and `?state=` then keeps routers with one in that state. Paged as subnets are |
 | `POST /routers/:name/fetch` | The only route that takes a script's token |
+| `POST /routers/:name/replace` | Gives all of its subnets to the router named in `with`, and forgets it |
 | `DELETE /routers/:name` | Forgets the last answer of a router that no subnet lists |
 | `GET /healthz` | Needs no token |
 
@@ -181,6 +208,15 @@ Proved of routers' states:
 - A site that's ready has no subnet that's staged or waiting. That every other site is ready is only
   tested, as are the order of names, and the list of routers with its counts, filters and pages.
 
+Proved of the function that makes a replacement:
+- Each subnet that listed the old router gets the new one in its place, or just loses the old one if
+  it listed both. Nothing else of any subnet changes, and nor does any site or campaign.
+- No subnet then lists the old router, and it has no last answer. No other router's last answer
+  changes, and nor does any record of a fetch.
+- It refuses just if the two names are the same, or no subnet lists the old one.
+- The route around it is only tested. That's reading the names, the quota, the reply, the order of
+  refusals, and that a refusal or a crash never leaves a replacement half done.
+
 Proved of every route, including any that's added later:
 - Every subnet has a site, and an ID that fits both prefixes. The check that today's routes make
   refuses an ID as too wide exactly when it doesn't fit.
@@ -232,4 +268,5 @@ src/mornings.tests for the morning check.
 test/largest.py runs a campaign of 65,536 subnets through the built server, and
 slow/most_routers.py one whose subnets have 8 routers of their own. At that size, the sheet, the
 list of sites and a page of routers each take up to 3 s. Deleting the campaign holds up other
-writes for 3 to 9 s, and moving the cutover of a site that has all of its subnets for up to 2 s.
+writes for 3 to 10 s, moving the cutover of a site that has all of its subnets for up to 2 s, and
+replacing a router that has 4,096 subnets for up to 0.4 s.
