@@ -186,34 +186,34 @@ Proved of each fetch:
   fails for a router that has a subnet, or is on record as having fetched from a campaign that
   exists. That the route refuses for no other reason is only tested.
 - The answer is empty only for a router with such a record. A fetch makes that record for its own
-  router and each campaign in its answer, and for no other. That a campaign doesn't inherit the
-  records of a deleted one with its name is only tested.
+  router and each campaign in its answer, and for no other. It's only tested that no other route
+  makes or removes one, and that a campaign doesn't inherit those of a deleted one with its name.
 - A subnet's /64 is the provider's prefix followed by its unchanged ID, and different IDs never
   share addresses. The answer has the old /64, and the new one from the start date and not before.
-- The old prefix's lifetimes are exactly those of the schedule above, and are cut further only to
-  the subnet's last answer, or to 0 if it's retired. The new prefix has the campaign's full ones.
-  Preferred is never longer than valid.
+- The old prefix's lifetimes are exactly those of the schedule above, except that they're never
+  longer than the last ones fetched for the subnet, and are 0 if it's retired. The new prefix has
+  the campaign's full ones. Preferred is never longer than valid.
 - The old prefix's valid lifetime ends by the cutover, even for a host that hears it at the end of
   the next day.
 - The old lifetimes in the answer are the ones that are saved, and the site's `promised_until`
   covers them.
 - A script's fetch replaces its own router's last answer with the date, the subnets, the new
   prefixes and the old valid lifetimes that it's sent. It changes no other router's, and an
-  engineer's fetch changes none.
+  engineer's fetch changes none. Telling a script's fetch from an engineer's is only tested.
 
-Proved of routers' states:
+Proved of the functions that work out routers' states:
 - A router's state on a subnet is the one in the table above, by its own last answer. So it's never
   current by an expired one.
 - A subnet is waiting for just the routers that have a state on it and aren't current.
 - A site that's ready has no subnet that's staged or waiting. That every other site is ready is only
-  tested, as are the order of names, and the list of routers with its counts, filters and pages.
+  tested.
 
 Proved of the function that makes a replacement:
 - Each subnet that listed the old router gets the new one in its place, or just loses the old one if
   it listed both. Nothing else of any subnet changes, and nor does any site or campaign.
 - No subnet then lists the old router, and it has no last answer. No other router's last answer
   changes, and nor does any record of a fetch.
-- It refuses just if the two names are the same, or no subnet lists the old one.
+- It refuses if the two names are the same or no subnet lists the old one, and for no other reason.
 - The route around it is only tested. That's reading the names, the quota, the reply, the order of
   refusals, and that a refusal or a crash never leaves a replacement half done.
 
@@ -223,11 +223,11 @@ Proved of every route, including any that's added later:
 - A subnet's saved lifetimes can't change without its site's `promised_until` covering them. No
   cutover or subnet can move so that a fetched lifetime outlasts the cutover.
 - While a campaign exists, neither its own lifetimes nor a subnet's last fetched ones go up.
-- No route outside src/routers.stet records a fetch, and no edit of a campaign loses those records.
-- No campaign is added with a valid lifetime of over 365 days, and no prefix is entered or corrected
-  to one that isn't wholly within 2000::/3 or fc00::/7.
+- No campaign is added with a valid lifetime over the limit. That the limit is 365 days is only
+  tested.
+- A prefix that's entered or corrected lies wholly within 2000::/3 or fc00::/7.
 - A campaign's old prefix never changes. Once it has started, nor do its new prefix, its start date
-  or its own lifetimes.
+  or its own lifetimes. An edit never makes it count as a new campaign that no router has fetched.
 - Every cutover is at least 3 days after its start date. Before that start, no subnet is retired or
   has its old prefix's preferred lifetime taken to 0.
 - No campaign is saved with prefixes that overlap each other or another campaign's, and prefixes
@@ -236,18 +236,19 @@ Proved of every route, including any that's added later:
   subnet begins as staged is only tested.
 - No subnet becomes live or retired unless each router that it lists has an unexpired last answer
   with its new prefix.
-- No engineer's request saves a last answer, and one that's saved has that day's date.
+- A last answer has the date on which it's saved.
 - A campaign that has started isn't deleted while a fetched subnet isn't retired, or a site's
-  `promised_until` is still to come. If it was fetched, deleting it puts its new prefix on record,
-  with the time that an answer from that day would run out.
-- Deleting a campaign before its start puts its old prefix on record, with the latest of its sites'
-  `promised_until`, if any has one.
-- Those records stay for good, and no cutover for any part of such a prefix can be set earlier.
+  `promised_until` is still to come.
+- Deleting a fetched campaign holds back later cutovers, for any part of a prefix. If it had
+  started, its new prefix can't be cut over before an answer from the day of the deletion would run
+  out. If it hadn't, its old prefix can't be cut over before its sites' latest `promised_until`.
 - A route needs an engineer, unless it's the fetch, which needs a token, or the health check.
 
 Where the proofs stop:
-- A fetch's proof ends at the answer that its handler returns, before that's written as JSON. It
-  doesn't rule out a panic, a limit or a failing disk.
+- None of them rules out that a request fails by a panic, a limit or a failing disk.
+- A fetch's proof ends at the answer that its handler returns, before that's written as JSON.
+- What an engineer is shown is only tested. That's every list, view and sheet, with its filters,
+  counts, order and pages, and includes whether it reports `ready` and `waiting_for` as worked out.
 - The rules on routes are about what's saved, and not what's sent. They'd also hold of a server that
   refused every edit.
 - What's said of every subnet and cutover is proved of an empty store, and kept by each change.
@@ -256,9 +257,8 @@ Where the proofs stop:
 Checked at run time: a new campaign's lifetimes have preferred above 0 and no longer than valid.
 The rules on what's saved are also checked at every change.
 
-Only tested: reading and printing prefixes, JSON, the sheet and engineers' other views, which token
-is an engineer's, when a router can be forgotten, the quotas, surviving crashes and races, and
-opening an earlier release's data.
+Also only tested: reading and printing prefixes, JSON, which token is an engineer's, when a router
+can be forgotten, the quotas, surviving crashes and races, and opening an earlier release's data.
 
 src/model.tests compares generated edits, fetches and restarts with a plain model, to test that a
 fair edit is accepted and is saved as it was asked for. src/successive.tests does the same for
