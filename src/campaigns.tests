@@ -2,7 +2,7 @@ import tasks
 import server/scenarios { anonymous, day, kill, move_clock, start }
 import ./scenes {
   add_campaign, add_site, add_subnet, engineer, fetch_days, move_cutover, refusal, set_status,
-  with_mistyped_plan, with_plan, with_server,
+  with_mistyped_plan, with_plan, with_server, with_two_subnets,
 }
 
 with scenarios
@@ -107,6 +107,33 @@ test "the new prefix and its start can change until it starts, if the plan still
       == "2001:db8:c:6a::/64"
     move_clock(day * 4)
     expect refusal(patch(`{"start_date":"2027-03-10"}`)) == "409 already_started"
+  })
+}
+
+fn fetch_r1() -> scenarios.Reply { scenes.script().post("/routers/r1/fetch", "") }
+
+test "a start date can't be corrected to before today, and trying changes nothing" {
+  correction = each(
+    `{"start_date":"2026-04-14"}`,
+    `{"start_date":"2027-02-28","new_prefix":"2001:db8:c::/48"}`,
+    `{"start_date":"2027-02-28","new_prefix":"2001:db8:a::/48"}`,
+  )
+  with_two_subnets(() => {
+    expect fetch_r1().status() == 200
+    expect refusal(patch(correction)) == "409 start_in_past"
+    campaign = engineer().get("/campaigns/move")
+    expect campaign.text_at("start_date") == "2027-03-31"
+    expect campaign.text_at("new_prefix") == "2001:db8:b::/48"
+    expect fetch_r1().json_at("subnets.0.advertise.new_prefix") == "null"
+  })
+}
+
+test "a start date can be corrected to today, and a new campaign's can be in the past" {
+  with_two_subnets(() => {
+    expect patch(`{"start_date":"2027-03-01"}`).status() == 200
+    expect fetch_r1().text_at("subnets.0.advertise.new_prefix.prefix") == "2001:db8:b:2a::/64"
+    expect refusal(patch(`{"start_date":"2027-02-28"}`)) == "409 already_started"
+    expect add_campaign("lab", "fd00:1::/48", "fd00:2::/48", "2027-02-19").status() == 201
   })
 }
 

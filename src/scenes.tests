@@ -90,6 +90,18 @@ pub fn with_pair(start_date: Str = "2027-03-01", scene: fn()) {
   })
 }
 
+// Begins with a campaign "move" that starts on 31 March. Its site "oslo" cuts over on 30 May, and
+// has subnets 2a on r1 and r2, and 2b on r2.
+pub fn with_two_subnets(scene: fn()) {
+  with_server(() => {
+    expect add_campaign("move", "2001:db8:a::/48", "2001:db8:b::/48", "2027-03-31").status() == 201
+    expect add_site("oslo", "2027-05-30").status() == 201
+    expect add_subnet("2a", "oslo", ["r1", "r2"]).status() == 201
+    expect add_subnet("2b", "oslo", ["r2"]).status() == 201
+    scene()
+  })
+}
+
 pub fn set_routers(routers: List<Text>) {
   body = json.object().put("routers", routers).finish()
   expect engineer().patch("/campaigns/move/subnets/2a", body).status() == 200
