@@ -117,7 +117,8 @@ fn Model.reschedule(edit self, site: Place, cutover: Int) -> Int {
 }
 
 fn Model.move_start(edit self, start: Int) -> Int {
-  if @today >= @start or @sites.any(site => site.cutover < start + 3) { return 409 }
+  if @today >= @start or start < @today { return 409 }
+  if @sites.any(site => site.cutover < start + 3) { return 409 }
   @start = start
   200
 }
@@ -214,8 +215,9 @@ fn Model.take_step(edit self, step: Step) {
   }
 }
 
-// Compares what engineers see of each site and subnet.
+// Compares what engineers see of the campaign, and of each site and subnet.
 fn Model.compare(self) {
+  expect engineer().get("/campaigns/move").text_at("start_date") == date(@start)
   for place in Place.all {
     promised = @sites[Int(place)].promised.map(until => "\"{date(until)}T00:00:00.000Z\"")
     expect engineer().get("/campaigns/move/sites/{place}").json_at("promised_until")

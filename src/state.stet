@@ -527,6 +527,15 @@ pub State is saved_state.Stored {
     )
     proved require kept_start_is_final
 
+    // A new campaign's may be in the past, for a move that's under way.
+    never_backdated = campaigns.all_changes(before.campaigns, (_, was, now) => {
+      (some(earlier), some(later)) = (was, now) else return true
+      later.start_date == earlier.start_date or later.start_date >= today
+    })
+
+    kept_never_backdated = tx.keeps_rule("a start date never moves into the past", never_backdated)
+    proved require kept_never_backdated
+
     // A deletion's record goes by these, so they have to be what hosts were told of the new prefix.
     same_lifetimes = campaigns.all_changes(before.campaigns, (_, was, now) => {
       (some(earlier), some(later)) = (was, now) else return true

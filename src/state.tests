@@ -101,11 +101,23 @@ test "a campaign's lifetimes never increase" {
 
 test "the new prefix and its start are final from the start date" {
   rule = "a campaign that has started keeps its new prefix and start date"
-  (other_prefix, other_start) = (net("2001:db8:c::/56"), date(each("2027-03-01", "2027-03-10")))
+  (other_prefix, other_start) = (net("2001:db8:c::/56"), date(each("2027-03-02", "2027-03-10")))
   expect change_campaign_on("2027-03-02", plan => { plan.new_prefix = other_prefix }) is none
   expect change_campaign_on("2027-03-02", plan => { plan.start_date = other_start }) is none
   expect change_campaign_on("2027-03-03", plan => { plan.new_prefix = other_prefix }) == rule
   expect change_campaign_on("2027-03-03", plan => { plan.start_date = other_start }) == rule
+}
+
+test "a start date never moves into the past, but a new campaign's may be there" {
+  rule = "a start date never moves into the past"
+  expect change_campaign(plan => { plan.start_date = date("2027-03-01") }) is none
+  expect change_campaign(plan => { plan.start_date = date("2027-02-28") }) == rule
+
+  under_way = refusal_of(example(), "2027-03-10", state => {
+    add_campaign(edit state, "next", "2001:db8:c::/48", "2001:db8:d::/48")
+  })
+
+  expect under_way is none
 }
 
 test "a campaign's lifetimes are final from the start date" {
