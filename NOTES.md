@@ -26,6 +26,7 @@ None.
     replacement changes nothing.
 14. A replacement changes no subnet's site, status, prefixes or lifetimes, and no site's cutover or
     `promised_until`.
+15. No correction puts a campaign's start date in the past, and a refused one changes nothing.
 
 ## Other rules
 - A cutover can't be set in the past, or less than 3 days after the start date.

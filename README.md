@@ -115,8 +115,8 @@ A refusal changes nothing, and is the first of these that applies:
 
 | Route | |
 |-|-|
-| `POST, GET /campaigns` | A new one may have full `lifetimes` of its own. They default to 7 and 30 days, and can be at most 365 (31,536,000 seconds) |
-| `GET, PATCH, DELETE /campaigns/:campaign` | `new_prefix` and `start_date` can change until it starts |
+| `POST, GET /campaigns` | A new one may have a past `start_date`, for a move that's under way. It may have full `lifetimes` of its own. They default to 7 and 30 days, and can be at most 365 (31,536,000 seconds) |
+| `GET, PATCH, DELETE /campaigns/:campaign` | `new_prefix` and `start_date` can change until it starts, and then get 409 `already_started`. Next, a `start_date` before today gets 409 `start_in_past` |
 | `POST, GET …/sites` | Each counts its staged, live and retired subnets, and says if it's `ready`. Filter by `?ready=true` or `false` |
 | `GET, PATCH, DELETE …/sites/:site` | `cutover_date` can change |
 | `POST, GET …/subnets` | Filter by `?site=` and `?status=`. Page by `?limit=`, and pass `next` as `?from=` |
@@ -228,6 +228,8 @@ Proved of every route, including any that's added later:
 - A prefix that's entered or corrected lies wholly within 2000::/3 or fc00::/7.
 - A campaign's old prefix never changes. Once it has started, nor do its new prefix, its start date
   or its own lifetimes. An edit never makes it count as a new campaign that no router has fetched.
+- A start date is never changed to one before today. That today is accepted, and that a refused
+  correction changes nothing, are only tested.
 - Every cutover is at least 3 days after its start date. Before that start, no subnet is retired or
   has its old prefix's preferred lifetime taken to 0.
 - No campaign is saved with prefixes that overlap each other or another campaign's, and prefixes

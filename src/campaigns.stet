@@ -93,9 +93,14 @@ Correction is Json { null_is_none = false }
 // A provider may deliver late, or deliver a different prefix than the one that was planned for.
 fn correct(caller: Staff<Text>, request: Request, campaign: Str, new: Correction) -> Response {
   database.write(request, caller, (state, tx) => {
-    was = state.campaign(campaign)
-    if was.has_started(time.date(tx.now)) {
+    (was, today) = (state.campaign(campaign), time.date(tx.now))
+    if was.has_started(today) {
       fail error.conflict("The new prefix has already started.", code: "already_started")
+    }
+
+    // A mistyped year would otherwise start the campaign at once, and for good.
+    if new.start_date is some(start_date) and start_date < today {
+      fail error.conflict("That date has passed.", code: "start_in_past")
     }
 
     plan = Campaign {

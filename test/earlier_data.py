@@ -4,6 +4,7 @@
 It has a campaign "odd", from fe80::/10 to ff02::/16 with a valid lifetime of 82 years, all of which
 would now be refused. That starts in 2900, and its subnet 2a at "oslo" was fetched by r1 and r2.
 """
+import datetime
 import http.client
 import json
 import os
@@ -33,7 +34,8 @@ try:
     call(200, "PATCH", "/campaigns/odd", {"start_date": "2901-01-01"})
     call(201, "POST", "/campaigns/odd/sites", {"name": "bergen", "cutover_date": "2999-01-01"})
 
-    call(200, "PATCH", "/campaigns/odd", {"start_date": "2027-01-01"})
+    today = datetime.datetime.now(datetime.timezone.utc).date()
+    call(200, "PATCH", "/campaigns/odd", {"start_date": str(today)})
     assert call(200, "POST", "/routers/r1/fetch")["subnets"][0]["advertise"] == {
         "old_prefix": {"prefix": "fe80:0:0:2a::/64", "lifetimes": full},
         "new_prefix": {"prefix": "ff02:0:0:2a::/64", "lifetimes": full},

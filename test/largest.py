@@ -16,7 +16,6 @@ from concurrent.futures import ThreadPoolExecutor
 SITES, SUBNETS, ROUTERS_PER_SUBNET, SUBNETS_PER_ROUTER = 10_000, 65_536, 8, 4_096
 TOKEN, SCRIPT_TOKEN = "an-engineer-0123456789", "a-script-0123456789"
 OLD, NEW = "2001:db8:a::/48", "2001:db8:c00::/40"
-TODAY = datetime.datetime.now(datetime.timezone.utc).date()
 local = threading.local()
 
 
@@ -57,7 +56,7 @@ def timed(status, method, path, body=None, token=TOKEN):
 
 
 def day(offset):
-    return str(TODAY + datetime.timedelta(offset))
+    return str(datetime.datetime.now(datetime.timezone.utc).date() + datetime.timedelta(offset))
 
 
 def site(number):
