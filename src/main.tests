@@ -116,6 +116,32 @@ test "however the plan is edited, no host holds the old prefix past its cutover"
   })
 }
 
+fn bearer(token: Str) -> scenarios.TestClient {
+  scenarios.anonymous().with_header("authorization", "Bearer {token}")
+}
+
+fn saved_files() -> Map<Text, List<u8>> { scenarios.main_host().edit_disk(disk => copy disk.files) }
+
+test "a token can't be both an engineer's and a script's, but a name can" {
+  (anns, crons) = ("change-me-0123456789", "change-me-9876543210")
+  scenes.with_two_subnets(() => {
+    kill()
+    before = saved_files()
+    refused =
+      scenarios.start_command("ENGINEER_TOKENS=ann:{anns} SCRIPT_TOKENS=cron:{crons},edge:{anns}")
+    expect refused.wait_for_exit(10s) == 2
+    output = refused.stdout() + refused.stderr()
+    expect output.contains("ENGINEER_TOKENS") and output.contains("SCRIPT_TOKENS")
+    expect not output.contains("change-me")
+    expect not before.is_empty() and saved_files() == before
+
+    start(["ENGINEER_TOKENS=ann:{anns}", "SCRIPT_TOKENS=ann:{crons}"])
+    expect bearer(anns).get("/campaigns/move").status() == 200
+    expect bearer(crons).post("/routers/r1/fetch", "").status() == 200
+    expect bearer(crons).get("/campaigns").status() == 403
+  })
+}
+
 // The searches call this with two names. The whole team shares both of the campaigns that it makes.
 fn set_up_team(name: Str) -> Customer {
   (ann, path, net) = (engineer(), "/campaigns/{name}", "2001:db8:{name[0].hex(2)}")
