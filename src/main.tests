@@ -142,6 +142,56 @@ test "a token can't be both an engineer's and a script's, but a name can" {
   })
 }
 
+// There are few of each, so that the two settings often share a name or a token.
+type Holder = ann | cron
+type Token = red | green | blue | white | black
+
+data Grant { holder: Holder, token: Token }
+
+// A setting is either name:token pairs or a JSON object, and can't have one token twice.
+data TokenList { first: Grant, more: Grant?, is_json: Bool }
+
+fn Token.secret(self) -> Text { "{self}-0123456789abcdef" }
+
+fn TokenList.grants(self) -> List<Grant> {
+  if @more is some(other) and other.token != @first.token { [@first, other] } else { [@first] }
+}
+
+fn TokenList.setting(self) -> Text {
+  if @is_json {
+    return json.encode(Map.of(@grants(), it => (it.token.secret(), "{it.holder}")))
+  }
+
+  @grants().map(it => "{it.holder}:{it.token.secret()}").join(",")
+}
+
+test "whatever the settings, a script's token can only fetch" (
+  engineers: TokenList,
+  scripts: TokenList,
+) {
+  settings = "ENGINEER_TOKENS='{engineers.setting()}' SCRIPT_TOKENS='{scripts.setting()}'"
+  is_shared = scripts.grants().any(one => engineers.grants().any(other => one.token == other.token))
+  with_plan(() => {
+    expect add_subnet("2a").status() == 201
+    kill()
+    exit_code = scenarios.start_command(settings).wait_for_exit(10s)
+    expect exit_code == if is_shared { some(2) } else { none }
+    if is_shared { return }
+
+    for grant in scripts.grants() {
+      client = bearer(grant.token.secret())
+      expect client.get("/campaigns").status() == 403
+      expect client.delete("/campaigns/move/subnets/2a").status() == 403
+      expect client.post("/routers/r1/fetch", "").status() == 200
+    }
+
+    for grant in engineers.grants() {
+      subnet = bearer(grant.token.secret()).get("/campaigns/move/subnets/2a")
+      expect subnet.json_at("waiting_for") == "[]"
+    }
+  })
+}
+
 // The searches call this with two names. The whole team shares both of the campaigns that it makes.
 fn set_up_team(name: Str) -> Customer {
   (ann, path, net) = (engineer(), "/campaigns/{name}", "2001:db8:{name[0].hex(2)}")
