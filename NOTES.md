@@ -13,7 +13,7 @@ None.
    That covers both prefixes, so a campaign's own lifetimes never go up either.
 6. The new prefix is advertised from its start date and not before, and the old one stays
    preferred until then. From that date, the new prefix, its lifetimes and the date can't change.
-7. Only engineers can see or change the plan. A script can only fetch.
+7. Only engineers can see or change the plan. A token that's given to scripts can only fetch.
 8. No two prefixes overlap, in one campaign or across campaigns, so no /64 is advertised twice.
 9. Deleting a campaign, at any stage, never lets a later one cut a prefix over while hosts may still
    hold it from our answers.

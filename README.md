@@ -9,7 +9,8 @@ its start date, and the old one with lifetimes that shrink as its site's cutover
     stet build
     ENGINEER_TOKENS=ann:[REDACTED] SCRIPT_TOKENS=cron:[REDACTED] tmp/main
 
-Both settings are comma-separated `name:token` pairs. It listens on `HOST` and `PORT`
+Both settings are comma-separated `name:token` pairs. A name can be in both, but if a token is, the
+service exits with an error before it opens its data. It listens on `HOST` and `PORT`
 (127.0.0.1:8080), and keeps its data in `DATA` (data/).
 
     api() { curl -s -H 'Authorization: Bearer [REDACTED]' "127.0.0.1:8080$@"; echo; }
@@ -259,8 +260,9 @@ Where the proofs stop:
 Checked at run time: a new campaign's lifetimes have preferred above 0 and no longer than valid.
 The rules on what's saved are also checked at every change.
 
-Also only tested: reading and printing prefixes, JSON, which token is an engineer's, when a router
-can be forgotten, the quotas, surviving crashes and races, and opening an earlier release's data.
+Also only tested: reading and printing prefixes, JSON, which token is an engineer's, that no token
+is a script's too, when a router can be forgotten, the quotas, surviving crashes and races, and
+opening an earlier release's data.
 
 src/model.tests compares generated edits, fetches and restarts with a plain model, to test that a
 fair edit is accepted and is saved as it was asked for. src/successive.tests does the same for

@@ -51,6 +51,10 @@ pub fn main() {
   port = settings.port("PORT") else 8080
   engineers = config.tokens_from_env("ENGINEER_TOKENS")
   scripts = config.tokens_from_env("SCRIPT_TOKENS")
+  if scripts.overlaps(engineers) {
+    fail config.invalid("SCRIPT_TOKENS", "it has a token that's also in ENGINEER_TOKENS")
+  }
+
   http_config = http.Config { max_body: 65_536, staff_role: engineer_role }
 
   // Check the settings first, since opening the data may upgrade it, and that can't be undone.
