@@ -63,6 +63,8 @@ None.
 - A saved campaign keeps lifetimes or prefixes that a new one would be refused, and its start date
   can still be corrected.
 - A filter that's sent empty, as in `?ready=`, filters nothing.
+- A list refuses the first query name that it doesn't take, ahead of a bad value or a missing
+  campaign.
 - Names have 1 to 64 lower-case letters, digits, dots, dashes or underscores, and begin with a letter
   or a digit.
 - There can be 100 campaigns, each with 10,000 sites and 65,536 subnets. A subnet can have 8 routers,

@@ -130,6 +130,9 @@ A refusal changes nothing, and is the first of these that applies:
 | `DELETE /routers/:name` | Forgets the last answer of a router that no subnet lists |
 | `GET /healthz` | Needs no token |
 
+The four lists and the sheet answer 400 `bad_request` to a query name that they don't take, even if
+its value is empty, and the message names it. Other routes ignore their queries.
+
 ## How lifetimes shrink
 
 A router may repeat an answer until `use_until`, which is the end of the next day. So the old

@@ -6,6 +6,7 @@ import server/http { Created, Reply, Request, Response, Staff }
 import server/verbs { Verbs }
 import ./lifetimes
 import ./prefix { Prefix, SubnetId }
+import ./queries
 import ./state { database, Campaign, FullLifetimes, Leftover, Name, State }
 import ./sites
 import ./subnets
@@ -40,6 +41,7 @@ fn view(name: Str, plan: Campaign) -> CampaignView {
 }
 
 fn list(_: Staff<Text>, request: Request) -> CampaignList {
+  queries.check_names(request, [])
   database.read(request, state => {
     CampaignList { campaigns: state.campaigns.all().map(row => view(row.key(), row.value())) }
   })

@@ -2,9 +2,10 @@
 import json { Json }
 import sorted { SortedMap }
 import time { Date }
-import server/http { Request, Staff }
+import server/http { Later, Request, Staff }
 import server/verbs { Verbs }
 import ./prefix { SubnetId }
+import ./queries
 import ./readiness { RouterState, Subject }
 import ./state { database, Name, State }
 import ./subnets { PageSize }
@@ -31,7 +32,8 @@ RouterView is Json { writes_null = true }
 data RouterPage { routers: List<RouterView>, next: Text? }
 RouterPage is Json { writes_null = true }
 
-fn list(_: Staff<Text>, request: Request, campaign: Str, wanted: Wanted) -> RouterPage {
+fn list(_: Staff<Text>, request: Request, campaign: Str, query: Later<Wanted>) -> RouterPage {
+  wanted = queries.read(request, query)
   today = time.date(Clock.now())
   database.read(request, state => {
     _ = state.campaign(campaign)

@@ -1,12 +1,13 @@
 // The plan as a CSV sheet, with a row for each subnet and today's lifetimes.
 import csv
 import time { Date }
-import server/http { Request, Response, Staff }
+import server/http { Later, Request, Response, Staff }
 import server/sheets
 import server/verbs { Verbs }
 import ./adverts
 import ./lifetimes { Lifetimes }
 import ./prefix { SubnetId }
+import ./queries
 import ./readiness { Subject }
 import ./state { database, Name, State, Status }
 
@@ -36,7 +37,8 @@ table Column             | format: csv.ColumnFormat {
 
 data Wanted is http.Query { site: Name?, status: Status? }
 
-fn download(_: Staff<Text>, request: Request, campaign: Str, wanted: Wanted) -> Response {
+fn download(_: Staff<Text>, request: Request, campaign: Str, query: Later<Wanted>) -> Response {
+  wanted = queries.read(request, query)
   today = time.date(Clock.now())
   database.read(request, state => {
     _ = state.campaign(campaign)

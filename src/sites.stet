@@ -2,9 +2,10 @@
 import error
 import json { Json }
 import time { Date }
-import server/http { Created, Reply, Request, Response, Staff }
+import server/http { Created, Later, Reply, Request, Response, Staff }
 import server/verbs { Verbs }
 import ./lifetimes { min_overlap_days }
+import ./queries
 import ./readiness
 import ./state { database, Campaign, Name, Site, State }
 
@@ -53,7 +54,8 @@ type TrueOrFalse = Text where it == "true" or it == "false", "must be true or fa
 
 data Wanted is http.Query { ready: TrueOrFalse? }
 
-fn list(_: Staff<Text>, request: Request, campaign: Str, wanted: Wanted) -> SiteList {
+fn list(_: Staff<Text>, request: Request, campaign: Str, query: Later<Wanted>) -> SiteList {
+  wanted = queries.read(request, query)
   today = time.date(Clock.now())
   database.read(request, state => {
     _ = state.campaign(campaign)

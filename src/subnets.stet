@@ -2,10 +2,11 @@
 import error
 import json { Json }
 import time { Date }
-import server/http { Created, Reply, Request, Response, Staff }
+import server/http { Created, Later, Reply, Request, Response, Staff }
 import server/verbs { Verbs }
 import ./adverts { Adverts }
 import ./prefix { Prefix, SubnetId }
+import ./queries
 import ./readiness { Subject, Waiting }
 import ./sites
 import ./state { database, Campaign, Name, Routers, State, Status, Subnet }
@@ -53,7 +54,8 @@ data Wanted is http.Query { site: Name?, status: Status?, from: Text = "", limit
 data SubnetPage { subnets: List<SubnetView>, next: Text? }
 SubnetPage is Json { writes_null = true }
 
-fn list(_: Staff<Text>, request: Request, campaign: Str, wanted: Wanted) -> SubnetPage {
+fn list(_: Staff<Text>, request: Request, campaign: Str, query: Later<Wanted>) -> SubnetPage {
+  wanted = queries.read(request, query)
   today = time.date(Clock.now())
   database.read(request, state => {
     _ = state.campaign(campaign)
