@@ -40,6 +40,27 @@ test "a subnet needs a site that exists, and routers that are listed once" {
   })
 }
 
+test "an ID can be given with one 0x, as the sheet shows it" {
+  scenes.with_two_subnets(() => {
+    for id in ["0x2a", "0X2A"] {
+      expect engineer().get("/campaigns/move/subnets/{id}").text_at("id") == "2a"
+    }
+
+    expect refusal(add_subnet("0x2a")) == "409 id_taken"
+    for id in ["0x10000", "0xffffffffffffffff"] {
+      expect refusal(add_subnet(id)) == "422 id_too_wide"
+    }
+
+    for id in ["0x", "0x0x2c"] { expect refusal(add_subnet(id)) == "400 bad_request" }
+
+    added = add_subnet("0x1e5")
+    expect added.status() == 201 and added.text_at("id") == "1e5"
+    expect added.text_at("old_prefix") == "2001:db8:a:1e5::/64"
+    expect engineer().get("/campaigns/move/plan.csv").body.contains(",oslo,0x1e5,")
+    expect engineer().delete("/campaigns/move/subnets/0x1e5").status() == 204
+  })
+}
+
 test "when two engineers enter one ID, however it's spelled, only one succeeds" {
   with_plan(() => {
     ids: List<Text> = ["2a", "02A"]
