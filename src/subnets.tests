@@ -61,6 +61,36 @@ test "an ID can be given with one 0x, as the sheet shows it" {
   })
 }
 
+// The ID of the campaign's only subnet, from each kind of reply that shows one.
+fn shown_ids(added: scenarios.Reply) -> List<Text> {
+  row = engineer().get("/campaigns/move/plan.csv").body.lines()[1].split(',').map(cell => copy cell)
+  [
+    added.text_at("id"),
+    engineer().get("/campaigns/move/subnets").text_at("subnets.0.id"),
+    scenes.script().post("/routers/r1/fetch", "").text_at("subnets.0.id"),
+    row[2],
+  ]
+}
+
+// No two routable prefixes both leave room for more than 60 bits.
+type IdWidth = Int where 0 <= it <= 60
+
+test "every ID that's shown is accepted back as the same subnet" (bits: u64, width: IdWidth) {
+  id = (bits & ((u64(1) << width) - 1)).hex(1)
+  with_server(() => {
+    expect add_campaign("move", "2000::/4", "3000::/4").status() == 201
+    expect add_site("oslo").status() == 201
+    for shown in shown_ids(add_subnet(id)) {
+      expect engineer().get("/campaigns/move/subnets/{shown}").text_at("id") == id
+      expect patch(shown, `{"site":"oslo"}`).text_at("id") == id
+      expect set_status(shown, "staged").text_at("id") == id
+      expect refusal(add_subnet(shown)) == "409 id_taken"
+      expect refusal(engineer().delete("/campaigns/move/subnets/{shown}"))
+        == "409 already_advertised"
+    }
+  })
+}
+
 test "when two engineers enter one ID, however it's spelled, only one succeeds" {
   with_plan(() => {
     ids: List<Text> = ["2a", "02A"]
