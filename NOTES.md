@@ -27,6 +27,7 @@ None.
 14. A replacement changes no subnet's site, status, prefixes or lifetimes, and no site's cutover or
     `promised_until`.
 15. No correction puts a campaign's start date in the past, and a refused one changes nothing.
+16. Every ID that the service shows, in a reply or the sheet, is accepted back as the same subnet.
 
 ## Other rules
 - A cutover can't be set in the past, or less than 3 days after the start date.

@@ -32,7 +32,8 @@ A router's script then runs this once a day:
 ```
 
 `new_prefix` is null before its start date. Subnet IDs are in hex, lifetimes in seconds and dates in
-UTC. A provider's prefix has to lie wholly within 2000::/3 or fc00::/7. A refusal has an `error`
+UTC. The sheet shows an ID as `0x2a`, and one leading `0x` or `0X` is accepted wherever an ID is
+given. A provider's prefix has to lie wholly within 2000::/3 or fc00::/7. A refusal has an `error`
 code and a `message`.
 
 ## What a script should do
@@ -263,9 +264,9 @@ Where the proofs stop:
 Checked at run time: a new campaign's lifetimes have preferred above 0 and no longer than valid.
 The rules on what's saved are also checked at every change.
 
-Also only tested: reading and printing prefixes, JSON, which token is an engineer's, that no token
-is a script's too, when a router can be forgotten, the quotas, surviving crashes and races, and
-opening an earlier release's data.
+Also only tested: reading and printing prefixes and IDs, JSON, queries, which token is an
+engineer's, that no engineer's token is a script's too, when a router can be forgotten, the quotas,
+surviving crashes and races, and opening an earlier release's data.
 
 src/model.tests compares generated edits, fetches and restarts with a plain model, to test that a
 fair edit is accepted and is saved as it was asked for. src/successive.tests does the same for

@@ -71,12 +71,14 @@ pub SubnetId is Shown {
 }
 
 pub SubnetId is FromText {
-  misfit = `must be 1 to 16 hex digits, such as "2a"`
+  misfit = `must be 1 to 16 hex digits, such as "2a" or "0x2a"`
 
+  // The sheet shows an ID with 0x before it.
   fn read(text: Str) -> SubnetId? {
-    if text.is_empty() or text.size > 16 { return none }
+    digits = text.strip_prefix("0x") else text.trim_prefix("0X")
+    if digits.is_empty() or digits.size > 16 { return none }
     var bits: u64 = 0
-    for byte in text.bytes { bits = (bits <<% 4) | u64(try byte.to_digit(16)) }
+    for byte in digits.bytes { bits = (bits <<% 4) | u64(try byte.to_digit(16)) }
     SubnetId { bits }
   }
 }

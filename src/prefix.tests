@@ -56,9 +56,18 @@ test "an ID that's one bit too wide is refused" {
   expect mapped("8000::/1", "8000000000000000") is none
 }
 
-expect SubnetId.read(each("", "0x2a", "-1", "+1", "g", " 1", "10000000000000000")) is none
+test "an ID is 1 to 16 hex digits, after at most one 0x" {
+  lead = each("", "0x", "0X")
+  for rest in ["", "-1", "+1", "g", " 1", "10000000000000000", "x2a", "00x2a"] {
+    expect SubnetId.read("{lead}{rest}") is none
+  }
 
-test "an ID reads back as it's printed" (id: SubnetId) { expect SubnetId.read("{id}") == id }
+  expect SubnetId.read(each("0x0x2a", "0x0X2a", "0X0x2a", "0X0X2a")) is none
+}
+
+test "an ID reads back as it's printed, with or without 0x" (id: SubnetId) {
+  for lead in ["", "0x", "0X"] { expect SubnetId.read("{lead}{id}") == id }
+}
 
 test "a prefix reads back as it's printed" (high: u64, length: Length) {
   first = U128 { high }.shr(128 - length).shl(128 - length)

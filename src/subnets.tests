@@ -36,7 +36,7 @@ test "a subnet needs a site that exists, and routers that are listed once" {
     expect add_subnet("1", routers: ["r1", "r1"]).text_at("field") == "routers"
     expect add_subnet("1", routers: List.filled_by(9, i => "r{i}")).text_at("field") == "routers"
     expect add_subnet("1", routers: ["r1; reload"]).status() == 400
-    expect add_subnet("0x1").text_at("field") == "id"
+    expect add_subnet("0xg").text_at("field") == "id"
   })
 }
 
