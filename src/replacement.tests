@@ -136,6 +136,25 @@ test "a refused replacement changes nothing" {
   })
 }
 
+fn replace_r2(body: Str) -> Reply { engineer().post("/routers/r2/replace", body) }
+
+test "a bad `with` is refused ahead of an unknown field" {
+  scenes.with_two_subnets(() => {
+    for body in [
+      `{"new_name":"r9"}`,
+      `{"name":"r9"}`,
+      `{"note":"x","with":"R9"}`,
+      `{"with":"r2","note":"x"}`,
+    ] {
+      reply = replace_r2(body)
+      expect refusal(reply) == "400 bad_request" and reply.text_at("message").starts_with("with: ")
+    }
+
+    expect refusal(replace_r2(`{"with":"r9","note":"x"}`)) == "400 unknown_name"
+    expect of_subnets("routers") == [`["r1","r2"]`, `["r2"]`]
+  })
+}
+
 test "the new router can end up with 4,096 subnets, and no more" {
   set_time_limit(5m)
   with_three_subnets(() => {
