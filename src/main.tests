@@ -192,6 +192,28 @@ test "whatever the settings, a script's token can only fetch" (
   })
 }
 
+test "every route that takes a body refuses a field that it doesn't know" {
+  (method, path, fields) = each(
+    (
+      "POST",
+      "/campaigns",
+      `"name":"lab","old_prefix":"fd01::/48","new_prefix":"fd02::/48","start_date":"2027-03-01"`,
+    ),
+    ("PATCH", "/campaigns/move", `"start_date":"2027-03-02"`),
+    ("POST", "/campaigns/move/sites", `"name":"rome","cutover_date":"2027-06-01"`),
+    ("PATCH", "/campaigns/move/sites/oslo", `"cutover_date":"2027-06-01"`),
+    ("POST", "/campaigns/move/subnets", `"id":"2c","site":"oslo","routers":[]`),
+    ("PATCH", "/campaigns/move/subnets/2a", `"site":"oslo"`),
+    ("PUT", "/campaigns/move/subnets/2a/status", `"status":"staged"`),
+    ("POST", "/routers/r2/replace", `"with":"r9"`),
+  )
+  scenes.with_two_subnets(() => {
+    reply = engineer().call(method, path, "\{{fields},\"note\":1}")
+    expect scenes.refusal(reply) == "400 unknown_name" and reply.text_at("field") == "note"
+    expect engineer().call(method, path, "\{{fields}}").status() is 200 | 201
+  })
+}
+
 // The searches call this with two names. The whole team shares both of the campaigns that it makes.
 fn set_up_team(name: Str) -> Customer {
   (ann, path, net) = (engineer(), "/campaigns/{name}", "2001:db8:{name[0].hex(2)}")

@@ -155,6 +155,55 @@ test "a bad `with` is refused ahead of an unknown field" {
   })
 }
 
+// What a body can have for `with`, as JSON. Only `fair` names a router that can replace r2.
+table With | json: Str {
+  fair     | `"r9"`
+  same     | `"r2"`
+  capital  | `"R9"`
+  empty    | `""`
+  null     | "null"
+  number   | "9"
+  list     | `["r9"]`
+}
+
+// Other fields, some of which are like `with`, have one inside, or can't be read as any type.
+table Other | json: Str {
+  note      | `"note":"x"`
+  new_name  | `"new_name":"r9"`
+  others    | `"others":{}`
+  capital   | `"With":"r9"`
+  nested    | `"router":{"with":"r9","with":null}`
+  huge      | `"count":1e999`
+  half_char | `"text":"\ud800"`
+}
+
+type Others = List<Other> where it.size <= 3
+
+test "a replacement gets the first refusal that applies, whatever its fields and their order" (
+  first: Others,
+  given: With?,
+  last: Others,
+  is_listed: Bool,
+) {
+  var fields = first.map(other => copy other.json)
+  if given is some(value) { fields.push("\"with\":{value.json}") }
+  fields += last.map(other => copy other.json)
+  with_pair(() => {
+    if not is_listed { scenes.set_routers(["r1"]) }
+    before = of_subnets("routers")
+    reply = replace_r2("\{{fields.join(",")}}")
+    if given is not some(:fair) {
+      expect refusal(reply) == "400 bad_request" and reply.text_at("message").starts_with("with: ")
+    } else if fields.size > 1 {
+      expect refusal(reply) == "400 unknown_name"
+    } else {
+      expect reply.status() == if is_listed { 200 } else { 404 }
+    }
+
+    expect (of_subnets("routers") == before) == (reply.status() != 200)
+  })
+}
+
 test "the new router can end up with 4,096 subnets, and no more" {
   set_time_limit(5m)
   with_three_subnets(() => {
