@@ -109,7 +109,8 @@ A refusal changes nothing, and is the first of these that applies:
 
 | Reply | If |
 |-|-|
-| 400 `bad_request` | `with` is missing, isn't a valid name, or is the old router's |
+| 400 `bad_request` | `with` is missing, isn't a valid name, or is the old router's, whatever other fields there are |
+| 400 `unknown_name` | The body has another field |
 | 404 `not_found` | No subnet lists the old router |
 | 409 `over_quota` | The new router would have more than 4,096 subnets |
 
@@ -133,6 +134,9 @@ A refusal changes nothing, and is the first of these that applies:
 
 The four lists and the sheet answer 400 `bad_request` to a query name that they don't take, even if
 its value is empty, and the message names it. Other routes ignore their queries.
+
+On every route that takes a body, a field that it doesn't know gets 400 `unknown_name`. A field with
+a bad value gets 400 `bad_request` instead if it comes earlier, and so does a bad `with` anywhere.
 
 ## How lifetimes shrink
 
@@ -218,7 +222,8 @@ Proved of the function that makes a replacement:
   it listed both. Nothing else of any subnet changes, and nor does any site or campaign.
 - No subnet then lists the old router, and it has no last answer. No other router's last answer
   changes, and nor does any record of a fetch.
-- It refuses if the two names are the same or no subnet lists the old one, and for no other reason.
+- It's never given the same name twice. It refuses if no subnet lists the old router, and for no
+  other reason.
 - The route around it is only tested. That's reading the names, the quota, the reply, the order of
   refusals, and that a refusal or a crash never leaves a replacement half done.
 

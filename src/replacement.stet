@@ -9,7 +9,7 @@ import ./subnets
 
 pub fn add_routes(edit router: http.Router<Text>) {
   // A router with 4,096 subnets can take 0.35 s, which is over the default.
-  router.with(http.Options { cpu: 10s }, group => {
+  router.with(http.Options { cpu: 10s, ignores_unknown_names: true }, group => {
     group.write("POST /routers/:name/replace", replace_router)
   })
 }
@@ -20,7 +20,18 @@ Replacement is Json { new_name as "with" }
 // `name` is the new router, and `subnets` is how many listed the old one.
 data Replaced is Json { name: Text, subnets: Int }
 
-fn replace_router(caller: Staff<Text>, request: Request, name: Str, body: Replacement) -> Response {
+fn replace_router(
+  caller: Staff<Text>,
+  request: Request,
+  name: Str,
+  body: Replacement,
+  raw: http.Body,
+) -> Response {
+  if body.new_name == name {
+    fail error.with_field(error.bad_request("a router can't replace itself"), "with")
+  }
+
+  refuse_unknown_fields(raw)
   database.write(request, caller, (state, _) => {
     count = hand_over(edit state, name, body.new_name)
     subnets.check_router_quotas(state, [body.new_name])
@@ -28,12 +39,20 @@ fn replace_router(caller: Staff<Text>, request: Request, name: Str, body: Replac
   })
 }
 
+// The route lets these through at first, since a fault in `with` has to be reported ahead of them.
+fn refuse_unknown_fields(raw: http.Body) {
+  _ = json.decode_strict<Replacement>(raw.bytes) catch e {
+    fail error.with_field(error.bad_request("isn't a known field", code: "unknown_name"), e.path)
+  }
+}
+
 // Gives the old router's subnets to the new one, forgets the old one, and returns how many it had.
 fn hand_over(edit state: State, old_name: Str, new_name: Name) -> Int {
-  claim succeeds
-    == (new_name != old_name and any key: (Text, SubnetId) {
-      (old state).subnets.row(key) is some(subnet) and subnet.lists(old_name)
-    })
+  proved require new_name != old_name
+
+  claim succeeds == any key: (Text, SubnetId) {
+    (old state).subnets.row(key) is some(subnet) and subnet.lists(old_name)
+  }
 
   // Each subnet gets its new list of routers, and is otherwise as it was.
   claim every key: (Text, SubnetId) {
@@ -60,7 +79,6 @@ fn hand_over(edit state: State, old_name: Str, new_name: Name) -> Int {
     and identical(state.sites, (old state).sites)
     and identical(state.fetched_from, (old state).fetched_from)
 
-  if new_name == old_name { fail error.bad_request("A router can't replace itself.") }
   keys = state.subnets.all_with_key(it => it.router, old_name).keys()
   if keys.is_empty() { fail error.not_found("No subnet lists that router.") }
 
