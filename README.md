@@ -119,7 +119,7 @@ A refusal changes nothing, and is the first of these that applies:
 | Route | |
 |-|-|
 | `POST, GET /campaigns` | A new one may have a past `start_date`, for a move that's under way. It may have full `lifetimes` of its own. They default to 7 and 30 days, and can be at most 365 (31,536,000 seconds) |
-| `GET, PATCH, DELETE /campaigns/:campaign` | `new_prefix` and `start_date` can change until it starts, and then get 409 `already_started`. Next, a `start_date` before today gets 409 `start_in_past` |
+| `GET, PATCH, DELETE /campaigns/:campaign` | `new_prefix` and `start_date` can change until it starts. After that a correction gets 409 `already_started`, and before it, one to a date before today gets 409 `start_in_past` |
 | `POST, GET …/sites` | Each counts its staged, live and retired subnets, and says if it's `ready`. Filter by `?ready=true` or `false` |
 | `GET, PATCH, DELETE …/sites/:site` | `cutover_date` can change |
 | `POST, GET …/subnets` | Filter by `?site=` and `?status=`. Page by `?limit=`, and pass `next` as `?from=` |
@@ -167,7 +167,8 @@ campaign's sites.
 - **The clock is trusted.** If it's set back to before a start date, the campaign counts as not
   started. The new prefix is then left out, so a retired subnet has no prefix, and the campaign can
   be edited or deleted as if hosts had never heard of that prefix. One fetch with the clock past a
-  cutover withdraws the old prefix for good.
+  cutover withdraws the old prefix for good. A router that fetched while the clock was ahead doesn't
+  become overdue until that answer's `use_until`, unless it fetches again.
 - **A move that has started can't be called off.** Its cutovers can be postponed, but deleting it
   takes retiring its fetched subnets, which withdraws the old prefix.
 - **A subnet in a later campaign is a new subnet,** whose lifetimes start afresh. So a /64's
@@ -181,6 +182,16 @@ campaign's sites.
 - **Engineers set the statuses.** Staged is planned, live is working on the new prefix, and retired
   is done with the old one, which is then advertised with lifetimes of 0. A status stays as it was
   set, whatever routers do later.
+- **A subnet with no routers can go live and be retired,** as one with static addresses must. Its
+  site can then be ready, though nothing was told to advertise either prefix there.
+- **`/healthz` can say `ok` while a full disk or full memory stops fetches,** so watch those too.
+  Give the largest campaign 2 GB of memory, as with `STET_MEMORY=2G`, which is enough to delete it
+  too. It takes up to about 600 MB once all of its routers have fetched, and 900 MB while it's being
+  deleted, but the service starts refusing work well below its limit, so 1 GB is too little. Dropped
+  routers and other campaigns take more.
+- **A spreadsheet may read a name such as `mar1` as a date.** If you have such names, import the
+  sheet's `site` and `routers` columns as text.
+- **A `from` that isn't a page's `next` can give the first page,** and no error.
 - **Dropped routers have no quota.** If they make a sheet too large for a request's 1 GiB of memory,
   it gets 507. Ask for it by site, or forget the routers that are gone.
 
@@ -279,7 +290,7 @@ cutovers in a series of campaigns, src/handovers.tests for which routers get an 
 src/mornings.tests for the morning check.
 
 test/largest.py runs a campaign of 65,536 subnets through the built server, and
-slow/most_routers.py one whose subnets have 8 routers of their own. At that size, the sheet, the
-list of sites and a page of routers each take up to 3 s. Deleting the campaign holds up other
-writes for 3 to 10 s, moving the cutover of a site that has all of its subnets for up to 2 s, and
-replacing a router that has 4,096 subnets for up to 0.4 s.
+slow/most_routers.py one whose subnets have 8 routers of their own, both in 2 GB. At that size, the
+sheet, the list of sites and a page of routers each take up to 3 s. Deleting the campaign holds up
+other writes for 3 to 11 s, moving the cutover of a site that has all of its subnets for up to 2 s,
+and replacing a router that has 4,096 subnets for up to 0.4 s.

@@ -129,6 +129,7 @@ def check_replacement():
 with tempfile.TemporaryDirectory() as folder:
     tokens = {"ENGINEER_TOKENS": f"ann:{TOKEN}", "SCRIPT_TOKENS": f"cron:{SCRIPT_TOKEN}"}
     env = os.environ | tokens | {"PORT": str(PORT), "DATA": f"{folder}/data"}
+    env["STET_MEMORY"] = "2G"  # README.md says that this is enough.
     server = subprocess.Popen([PROGRAM], env=env, stdout=subprocess.PIPE, stderr=subprocess.DEVNULL)
     try:
         assert server.stdout.readline(), "the server didn't start"

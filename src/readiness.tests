@@ -77,6 +77,19 @@ test "it's also behind if the start is brought forward to the day that it fetche
   })
 }
 
+test "a router that fetched while the clock was ahead isn't overdue until that answer runs out" {
+  with_pair(() => {
+    scenes.move_clock_to("2027-03-20T09:00:00Z")
+    fetch_all(["r1"])
+    scenes.move_clock_to("2027-03-01T09:00:00Z")
+    fetch_all(["r2"])
+    scenes.move_clock_to("2027-03-21T23:59:00Z")
+    expect waiting() == "r2:overdue"
+    scenes.move_clock_to("2027-03-22T00:00:00Z")
+    expect waiting() == "r1:overdue r2:overdue"
+  })
+}
+
 test "a router is behind on a retired subnet until it's told to withdraw the old prefix" {
   with_pair(() => {
     fetch_all(["r1", "r2"])

@@ -20,6 +20,7 @@ local = threading.local()
 
 
 def start():
+    os.environ["STET_MEMORY"] = "2G"  # README.md says that this is enough.
     tokens = {"ENGINEER_TOKENS": f"ann:{TOKEN}", "SCRIPT_TOKENS": f"cron:{SCRIPT_TOKEN}"}
     with open("server.log", "a") as log:
         child = subprocess.Popen(
