@@ -1,7 +1,7 @@
 # Reviews
 
-The owner has settled the questions below. A start date in the past, a token in both settings and the
-refusal of a replacement without `with` are fixed, and everything else stays as it is.
+The owner has settled the questions below. A start date in the past, a token in both settings and
+the refusal of a replacement without `with` are fixed, and everything else stays as it is.
 
 ## 2027-01-07, at 4d6d7b1
 
