@@ -1,8 +1,8 @@
 import tasks
 import server/scenarios { anonymous, day, kill, move_clock, start }
 import ./scenes {
-  add_campaign, add_site, add_subnet, engineer, fetch_days, move_cutover, refusal, set_status,
-  with_mistyped_plan, with_plan, with_server, with_two_subnets,
+  add_campaign, add_site, add_subnet, engineer, fetch_days, fetch_for, move_cutover, refusal,
+  set_routers, set_status, with_mistyped_plan, with_plan, with_server, with_two_subnets,
 }
 
 with scenarios
@@ -110,8 +110,6 @@ test "the new prefix and its start can change until it starts, if the plan still
   })
 }
 
-fn fetch_r1() -> scenarios.Reply { scenes.script().post("/routers/r1/fetch", "") }
-
 test "a start date can't be corrected to before today, and trying changes nothing" {
   correction = each(
     `{"start_date":"2026-04-14"}`,
@@ -119,19 +117,19 @@ test "a start date can't be corrected to before today, and trying changes nothin
     `{"start_date":"2027-02-28","new_prefix":"2001:db8:a::/48"}`,
   )
   with_two_subnets(() => {
-    expect fetch_r1().status() == 200
+    expect fetch_for("r1").status() == 200
     expect refusal(patch(correction)) == "409 start_in_past"
     campaign = engineer().get("/campaigns/move")
     expect campaign.text_at("start_date") == "2027-03-31"
     expect campaign.text_at("new_prefix") == "2001:db8:b::/48"
-    expect fetch_r1().json_at("subnets.0.advertise.new_prefix") == "null"
+    expect fetch_for("r1").json_at("subnets.0.advertise.new_prefix") == "null"
   })
 }
 
 test "a start date can be corrected to today, and a new campaign's can be in the past" {
   with_two_subnets(() => {
     expect patch(`{"start_date":"2027-03-01"}`).status() == 200
-    expect fetch_r1().text_at("subnets.0.advertise.new_prefix.prefix") == "2001:db8:b:2a::/64"
+    expect fetch_for("r1").text_at("subnets.0.advertise.new_prefix.prefix") == "2001:db8:b:2a::/64"
     expect refusal(patch(`{"start_date":"2027-02-28"}`)) == "409 already_started"
     expect add_campaign("lab", "fd00:1::/48", "fd00:2::/48", "2027-02-19").status() == 201
   })
@@ -241,10 +239,7 @@ test "when a fetch races a deletion, either it's refused or the next cutover wai
   with_plan(() => {
     expect add_subnet("1").status() == 201
     (fetched, deleted) = simulate(only: [], () => {
-      tasks.all(
-        () => scenes.script().post("/routers/r1/fetch", "").status(),
-        () => engineer().delete("/campaigns/move").status(),
-      )
+      tasks.all(() => fetch_for("r1").status(), () => engineer().delete("/campaigns/move").status())
     })
 
     expect deleted == 204 and add_campaign().status() == 201
@@ -277,8 +272,8 @@ test "a started campaign's lifetimes can't be shortened to let the next one cut 
     expect add_site("oslo", "2027-04-10").status() == 201
       and add_subnet("2a", routers: []).status() == 201
     for status in ["live", "retired"] { expect set_status("2a", status).status() == 200 }
-    scenes.set_routers(["r1"])
-    answer = scenes.script().post("/routers/r1/fetch", "")
+    set_routers("2a", ["r1"])
+    answer = fetch_for("r1")
     expect answer.int_at("subnets.0.advertise.new_prefix.lifetimes.valid") == 2_592_000
     expect patch(`{"lifetimes":{"preferred":86400,"valid":86400}}`).status() == 400
 

@@ -1,8 +1,9 @@
 // Hands subnets from router to router, in campaigns that come and go. A router with no subnet has
 // to be told so if it may be advertising one, and an empty answer mustn't wipe any other.
-import json
 import server/scenarios { power_loss, start }
-import ./scenes { add_campaign, engineer, script, with_server }
+import ./scenes {
+  add_campaign, add_site, add_subnet, engineer, fetch_for, set_routers, with_server,
+}
 
 with scenarios
 
@@ -23,23 +24,21 @@ data Plan { routers: List<Router> = [], fetched_by: List<Router> = [] }
 type Model { plans: List<Plan> = [Plan {}, Plan {}] }
 
 fn enter(campaign: Campaign) {
-  (name, path) = (campaign.name, "/campaigns/{campaign}")
+  name = campaign.name
   expect add_campaign(name, "2001:db8:{name}0::/48", "2001:db8:{name}1::/48").status() == 201
-  site = engineer().post("{path}/sites", `{"name":"oslo","cutover_date":"2027-04-01"}`)
-  subnet = engineer().post("{path}/subnets", `{"id":"1","site":"oslo","routers":[]}`)
-  expect site.status() == 201 and subnet.status() == 201
+  expect add_site("oslo", campaign: name).status() == 201
+  expect add_subnet("1", routers: [], campaign: name).status() == 201
 }
 
 fn Model.give(edit self, campaign: Campaign, routers: List<Router>) {
-  body = json.object().put("routers", routers.map(router => copy router.name)).finish()
-  expect engineer().patch("/campaigns/{campaign}/subnets/1", body).status() == 200
+  set_routers("1", routers.map(router => copy router.name), campaign.name)
   @plans[Int(campaign)].routers = routers
 }
 
 fn Model.count_subnets(self, router: Router) -> Int { @plans.count(it => it.routers.has(router)) }
 
 fn Model.fetch(edit self, router: Router) {
-  (reply, count) = (script().post("/routers/{router}/fetch", ""), @count_subnets(router))
+  (reply, count) = (fetch_for(router.name), @count_subnets(router))
   if count > 0 or @plans.any(plan => plan.fetched_by.has(router)) {
     expect reply.status() == 200 and reply.int_at("subnets.size") == count
   } else {

@@ -6,7 +6,9 @@ import server/fakes
 import server/request_search
 import server/scenarios { checkpoint, day, kill, move_clock, power_loss, start }
 import ./scenes {
-  add_site, add_subnet, engineer, move_cutover, script, set_status, with_plan, with_server,
+  add_campaign, add_site, add_subnet, date, engineer, fetch_as, fetch_for, move_cutover, refusal,
+  replace_with, script, script_token, set_routers, set_status, with_plan, with_server,
+  with_two_subnets,
 }
 
 with scenarios
@@ -19,7 +21,7 @@ fn now() -> Int { checkpoint().at / 1000 }
 // Plays a router's script over a bare connection, and checks what its hosts then hear.
 fn Hosts.hear_from(edit self, router: Str) {
   request = "POST /routers/{router}/fetch HTTP/1.1\r\nhost: localhost\r\nconnection: close\r\n"
-    + "authorization: Bearer {scenes.script_token}\r\ncontent-length: 0\r\n\r\n"
+    + "authorization: Bearer {script_token}\r\ncontent-length: 0\r\n\r\n"
   (reply, _) = fakes.send_request(8090, request, false, 0)
   answer = json.parse(reply.cut_text("\r\n\r\n").1 else panic("there was no reply"))
   advertise = answer.at("subnets").item(0).at("advertise")
@@ -124,7 +126,7 @@ fn saved_files() -> Map<Text, List<u8>> { scenarios.main_host().edit_disk(disk =
 
 test "a token can't be both an engineer's and a script's, but a name can" {
   (anns, crons) = ("change-me-0123456789", "change-me-9876543210")
-  scenes.with_two_subnets(() => {
+  with_two_subnets(() => {
     kill()
     before = saved_files()
     refused =
@@ -137,7 +139,7 @@ test "a token can't be both an engineer's and a script's, but a name can" {
 
     start(["ENGINEER_TOKENS=ann:{anns}", "SCRIPT_TOKENS=ann:{crons}"])
     expect bearer(anns).get("/campaigns/move").status() == 200
-    expect bearer(crons).post("/routers/r1/fetch", "").status() == 200
+    expect fetch_as(bearer(crons), "r1").status() == 200
     expect bearer(crons).get("/campaigns").status() == 403
   })
 }
@@ -182,7 +184,7 @@ test "whatever the settings, a script's token can only fetch" (
       client = bearer(grant.token.secret())
       expect client.get("/campaigns").status() == 403
       expect client.delete("/campaigns/move/subnets/2a").status() == 403
-      expect client.post("/routers/r1/fetch", "").status() == 200
+      expect fetch_as(client, "r1").status() == 200
     }
 
     for grant in engineers.grants() {
@@ -207,9 +209,9 @@ test "every route that takes a body refuses a field that it doesn't know" {
     ("PUT", "/campaigns/move/subnets/2a/status", `"status":"staged"`),
     ("POST", "/routers/r2/replace", `"with":"r9"`),
   )
-  scenes.with_two_subnets(() => {
+  with_two_subnets(() => {
     reply = engineer().call(method, path, "\{{fields},\"note\":1}")
-    expect scenes.refusal(reply) == "400 unknown_name" and reply.text_at("field") == "note"
+    expect refusal(reply) == "400 unknown_name" and reply.text_at("field") == "note"
     expect engineer().call(method, path, "\{{fields}}").status() is 200 | 201
   })
 }
@@ -217,26 +219,26 @@ test "every route that takes a body refuses a field that it doesn't know" {
 // The searches call this with two names. The whole team shares both of the campaigns that it makes.
 fn set_up_team(name: Str) -> Customer {
   (ann, path, net) = (engineer(), "/campaigns/{name}", "2001:db8:{name[0].hex(2)}")
-  _ = scenes.add_campaign(name, "{net}0a::/48", "{net}0b::/56")
-  _ = ann.post("{path}/sites", `{"name":"oslo","cutover_date":"2027-04-01"}`)
-  _ = ann.post("{path}/sites", `{"name":"bergen","cutover_date":"2027-03-15"}`)
-  _ = ann.post("{path}/subnets", `{"id":"1","site":"oslo","routers":["r1"]}`)
-  _ = ann.post("{path}/subnets", `{"id":"2","site":"oslo","routers":["r2"]}`)
-  _ = script().post("/routers/r1/fetch", "")
-  _ = ann.patch("{path}/sites/oslo", `{"cutover_date":"2027-05-01"}`)
+  _ = add_campaign(name, "{net}0a::/48", "{net}0b::/56")
+  _ = add_site("oslo", "2027-04-01", name)
+  _ = add_site("bergen", "2027-03-15", name)
+  _ = add_subnet("1", "oslo", ["r1"], name)
+  _ = add_subnet("2", "oslo", ["r2"], name)
+  _ = fetch_for("r1")
+  _ = move_cutover("oslo", "2027-05-01", name)
   _ = ann.patch("{path}/subnets/2", `{"site":"bergen"}`)
-  _ = ann.post("{path}/sites", `{"name":"spare","cutover_date":"2027-04-01"}`)
+  _ = add_site("spare", "2027-04-01", name)
   _ = ann.delete("{path}/sites/spare")
   _ = ann.patch(path, `{"start_date":"2027-03-01"}`)
-  _ = script().post("/routers/r1/fetch", "")
-  _ = ann.patch("{path}/subnets/2", `{"routers":[]}`)
-  _ = ann.put("{path}/subnets/1/status", `{"status":"live"}`)
-  _ = ann.put("{path}/subnets/2/status", `{"status":"live"}`)
-  _ = ann.put("{path}/subnets/2/status", `{"status":"retired"}`)
-  _ = ann.patch("{path}/subnets/2", `{"routers":["gone"]}`)
-  _ = script().post("/routers/gone/fetch", "")
-  _ = ann.patch("{path}/subnets/2", `{"routers":["dead"]}`)
-  _ = ann.post("/routers/dead/replace", `{"with":"r2"}`)
+  _ = fetch_for("r1")
+  set_routers("2", [], name)
+  _ = set_status("1", "live", name)
+  _ = set_status("2", "live", name)
+  _ = set_status("2", "retired", name)
+  set_routers("2", ["gone"], name)
+  _ = fetch_for("gone")
+  set_routers("2", ["dead"], name)
+  _ = replace_with("dead", "r2")
   Customer {
     people: [engineer(), script()],
     refused: [(script(), "/* except /routers/:name/fetch /healthz")],

@@ -2,9 +2,11 @@
 // no code with it. A server that refused every edit would keep all of the proved rules, so this
 // expects the exact status of each request, and the exact lifetimes in each reply.
 import json
-import time
 import server/scenarios { day, move_clock, power_loss, start }
-import ./scenes { add_site, add_subnet, engineer, move_cutover, script, set_status, with_plan }
+import ./scenes {
+  add_site, add_subnet, date, engineer, fetch_for, move_cutover, replace_with, set_status,
+  with_plan,
+}
 
 with scenarios
 
@@ -47,10 +49,6 @@ data Model {
 
 fn Routers.names(self) -> List<Text> {
   if self is :both { ["r1", "r2"] } else { [copy @name] }
-}
-
-fn date(days: Int) -> Text {
-  "{time.Date.parse("2027-03-01")?.plus_days(days) else panic("that's a date")}"
 }
 
 fn Model.lifetimes(self, subnet: Subnet) -> (Int, Int) {
@@ -150,7 +148,7 @@ fn Model.adverts(self, id: Id, subnet: Subnet) -> Text {
 }
 
 fn Model.fetch_and_compare(edit self, router: Str) {
-  reply = script().post("/routers/{router}/fetch", "")
+  reply = fetch_for(router)
   var count = 0, answer = Answer { day: @today, has_new_prefix: @today >= @start }
   for id in Id.all {
     subnet = @subnets[Int(id)] else continue
@@ -202,7 +200,7 @@ fn Model.take_step(edit self, step: Step) {
     :fetch(is_r1) => @fetch_and_compare(if is_r1 { "r1" } else { "r2" })
     :replace(is_r1) => {
       (gone, heir) = if is_r1 { ("r1", "r2") } else { ("r2", "r1") }
-      expect scenes.replace_with(gone, heir).status() == @replace(gone, heir)
+      expect replace_with(gone, heir).status() == @replace(gone, heir)
     }
     :pass(days) => {
       move_clock(day * days.abs())

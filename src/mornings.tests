@@ -1,8 +1,10 @@
 // Compares an engineer's morning check with a plain model, as routers are moved between the subnets
 // of two campaigns, fetch, stop fetching, and are forgotten or replaced.
-import json
 import server/scenarios { day, move_clock, power_loss, start }
-import ./scenes { add_campaign, engineer, script, with_server }
+import ./scenes {
+  add_campaign, add_site, add_subnet, engineer, fetch_as, refusal, replace_with, script,
+  set_routers, set_status, with_server,
+}
 
 with scenarios
 
@@ -61,24 +63,19 @@ fn enter(campaign: Str, block: Int, start_date: Str) {
   (from, to) = ("2001:db8:{block}a::/48", "2001:db8:{block}b::/48")
   expect add_campaign(campaign, from, to, start_date).status() == 201
   for net in Net.all.filter(net => net.campaign == campaign) {
-    site = json.object().put("name", net.site).put("cutover_date", "2027-12-01").finish()
-    expect engineer().post("/campaigns/{campaign}/sites", site).status() == 201
-    subnet = json.object().put("id", net.name).put("site", net.site).put("routers", List<Text>())
-    expect engineer().post("/campaigns/{campaign}/subnets", subnet.finish()).status() == 201
+    expect add_site(net.site, "2027-12-01", campaign).status() == 201
+    expect add_subnet(net.name, net.site, [], campaign).status() == 201
   }
 }
 
-fn Net.path(self) -> Text { "/campaigns/{@campaign}/subnets/{self}" }
-
 fn Model.give(edit self, net: Net, routers: List<Router>) {
-  body = json.object().put("routers", routers.map(router => copy router.name)).finish()
-  expect engineer().patch(net.path(), body).status() == 200
+  set_routers(net.name, routers.map(router => copy router.name), net.campaign)
   @subnets[Int(net)].routers = routers
 }
 
 // src/handovers.tests says which fetches get 200.
 fn Model.fetch(edit self, router: Router, by_script: Bool) {
-  reply = (if by_script { script() } else { engineer() }).post("/routers/{router}/fetch", "")
+  reply = fetch_as(if by_script { script() } else { engineer() }, router.name)
   if reply.status() != 200 or not by_script { return }
   nets = Net.all.filter(net => @subnets[Int(net)].routers.has(router))
   retired = nets.filter(net => @subnets[Int(net)].status is :retired)
@@ -88,14 +85,14 @@ fn Model.fetch(edit self, router: Router, by_script: Bool) {
 fn Model.advance(edit self, net: Net) {
   subnet = copy @subnets[Int(net)]
   status: Status = if subnet.status is :staged { :live } else { :retired }
-  reply = engineer().put("{net.path()}/status", json.object().put("status", status.name).finish())
+  reply = set_status(net.name, status.name, net.campaign)
   if net.campaign == "late" or @today < 1 {
-    expect scenes.refusal(reply) == "409 not_started"
+    expect refusal(reply) == "409 not_started"
   } else if status == subnet.status or subnet.routers.all(it => @state(net, it) == :current) {
     expect reply.status() == 200
     @subnets[Int(net)].status = status
   } else {
-    expect scenes.refusal(reply) == "409 routers_not_current"
+    expect refusal(reply) == "409 routers_not_current"
   }
 }
 
@@ -110,7 +107,7 @@ fn Model.forget(edit self, router: Router) {
 }
 
 fn Model.replace(edit self, gone: Router, heir: Router) {
-  reply = scenes.replace_with(gone.name, heir.name)
+  reply = replace_with(gone.name, heir.name)
   count = @subnets.count(subnet => subnet.routers.has(gone))
   if gone == heir or count == 0 {
     expect reply.status() == if gone == heir { 400 } else { 404 }

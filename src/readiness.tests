@@ -1,5 +1,8 @@
 import server/scenarios { day, move_clock, power_loss, start }
-import ./scenes { engineer, fetch_all, set_routers, set_status, with_pair }
+import ./scenes {
+  add_pair, engineer, fetch_all, fetch_as, fetch_days, move_clock_to, refusal, script, set_routers,
+  set_status, with_pair,
+}
 
 with scenarios
 
@@ -23,7 +26,7 @@ fn promised_until() -> Text {
 
 test "a subnet waits for each router's own script" {
   with_pair(() => {
-    expect engineer().post("/routers/r2/fetch", "").status() == 200
+    expect fetch_as(engineer(), "r2").status() == 200
     expect promised_until() == "2027-04-02T00:00:00.000Z"
     expect waiting() == "r1:missing r2:missing"
 
@@ -46,11 +49,11 @@ test "a router is overdue from its answer's use_until, even after a restart" {
     start([])
     move_clock(day)
     fetch_all(["r1"])
-    expect engineer().post("/routers/r2/fetch", "").status() == 200
+    expect fetch_as(engineer(), "r2").status() == 200
 
-    scenes.move_clock_to("2027-03-02T23:59:59Z")
+    move_clock_to("2027-03-02T23:59:59Z")
     expect waiting() == "" and oslo_is_ready()
-    scenes.move_clock_to("2027-03-03T00:00:00Z")
+    move_clock_to("2027-03-03T00:00:00Z")
     expect waiting() == "r2:overdue" and not oslo_is_ready()
     expect engineer().get("/campaigns/move/subnets/2a").text_at("status") == "live"
   })
@@ -60,7 +63,7 @@ test "a router that fetched before the start is behind from then on" {
   with_pair(start_date: "2027-03-02", () => {
     fetch_all(["r1", "r2"])
     expect waiting() == ""
-    scenes.move_clock_to("2027-03-02T00:00:00Z")
+    move_clock_to("2027-03-02T00:00:00Z")
     expect waiting() == "r1:behind r2:behind"
     fetch_all(["r1", "r2"])
     expect waiting() == ""
@@ -79,13 +82,13 @@ test "it's also behind if the start is brought forward to the day that it fetche
 
 test "a router that fetched while the clock was ahead isn't overdue until that answer runs out" {
   with_pair(() => {
-    scenes.move_clock_to("2027-03-20T09:00:00Z")
+    move_clock_to("2027-03-20T09:00:00Z")
     fetch_all(["r1"])
-    scenes.move_clock_to("2027-03-01T09:00:00Z")
+    move_clock_to("2027-03-01T09:00:00Z")
     fetch_all(["r2"])
-    scenes.move_clock_to("2027-03-21T23:59:00Z")
+    move_clock_to("2027-03-21T23:59:00Z")
     expect waiting() == "r2:overdue"
-    scenes.move_clock_to("2027-03-22T00:00:00Z")
+    move_clock_to("2027-03-22T00:00:00Z")
     expect waiting() == "r1:overdue r2:overdue"
   })
 }
@@ -106,11 +109,11 @@ test "a router that's taken off a subnet is dropped until it fetches again" {
   with_pair(() => {
     fetch_all(["r1", "r2"])
     expect set_status("2a", "live").status() == 200
-    set_routers(["r3", "r1"])
+    set_routers("2a", ["r3", "r1"])
     expect waiting() == "r2:dropped r3:missing"
     fetch_all(["r3"])
     expect waiting() == "r2:dropped" and not oslo_is_ready()
-    expect scenes.fetch_days("r2") == []
+    expect fetch_days("r2") == []
     expect waiting() == "" and oslo_is_ready()
   })
 }
@@ -118,16 +121,16 @@ test "a router that's taken off a subnet is dropped until it fetches again" {
 test "a dropped router that's gone for good can be forgotten, which changes nothing else" {
   with_pair(() => {
     fetch_all(["r1", "r2"])
-    expect scenes.refusal(engineer().delete("/routers/r2")) == "409 has_subnets"
-    set_routers(["r1"])
+    expect refusal(engineer().delete("/routers/r2")) == "409 has_subnets"
+    set_routers("2a", ["r1"])
     expect set_status("2a", "live").status() == 200
     expect waiting() == "r2:dropped" and not oslo_is_ready()
 
-    expect scenes.script().delete("/routers/r2").status() == 403
+    expect script().delete("/routers/r2").status() == 403
     for status in [204, 404] { expect engineer().delete("/routers/r2").status() == status }
     expect waiting() == "" and oslo_is_ready()
     expect promised_until() == "2027-04-02T00:00:00.000Z"
-    expect scenes.fetch_days("r2") == []
+    expect fetch_days("r2") == []
   })
 }
 
@@ -135,9 +138,9 @@ test "a deleted campaign's subnet isn't a later campaign's" {
   with_pair(start_date: "2027-03-26", () => {
     fetch_all(["r1", "r2"])
     expect engineer().delete("/campaigns/move").status() == 204
-    scenes.add_pair("2027-03-26")
+    add_pair("2027-03-26")
     expect waiting() == "r1:missing r2:missing"
-    set_routers(["r1"])
+    set_routers("2a", ["r1"])
     expect waiting() == "r1:missing"
   })
 }

@@ -1,8 +1,8 @@
 import tasks
 import server/scenarios { Reply, power_loss, start }
 import ./scenes {
-  add_campaign, add_subnet, engineer, fetch_all, fetch_days, move_cutover, refusal, replace_with,
-  script, set_status, with_pair,
+  add_campaign, add_site, add_subnet, column, engineer, fetch_all, fetch_days, fetch_for, listed,
+  move_cutover, refusal, replace_with, script, set_routers, set_status, with_pair, with_two_subnets,
 }
 
 with scenarios
@@ -16,22 +16,7 @@ fn with_three_subnets(scene: fn()) {
   })
 }
 
-// One field of each item in a reply's list.
-fn column(reply: Reply, list: Str, field: Str) -> List<Text> {
-  List.filled_by(reply.int_at("{list}.size"), i => reply.json_at("{list}.{i}.{field}"))
-}
-
-fn of_subnets(field: Str, campaign: Str = "move") -> List<Text> {
-  column(engineer().get("/campaigns/{campaign}/subnets"), "subnets", field)
-}
-
-fn fetched_ids(router: Str) -> List<Text> {
-  column(script().post("/routers/{router}/fetch", ""), "subnets", "id")
-}
-
-fn router_names() -> List<Text> {
-  column(engineer().get("/campaigns/move/routers"), "routers", "name")
-}
+fn fetched_ids(router: Str) -> List<Text> { column(fetch_for(router), "subnets", "id") }
 
 fn oslo() -> Reply { engineer().get("/campaigns/move/sites/oslo") }
 
@@ -39,12 +24,12 @@ test "the new router takes the old one's place on each of its subnets" {
   with_three_subnets(() => {
     reply = replace_with("r2", "r9")
     expect reply.status() == 200 and reply.body == `{"name":"r9","subnets":2}`
-    expect of_subnets("routers") == [`["r1","r9"]`, `["r9"]`, `["r1"]`]
-    expect fetched_ids("r9") == [`"2a"`, `"2b"`]
+    expect listed("subnets", "routers") == [`["r1","r9"]`, `["r9"]`, `["r1"]`]
+    expect fetched_ids("r9") == ["2a", "2b"]
     expect refusal(replace_with("r2", "r9")) == "404 not_found"
 
     // It never fetched, so it isn't given an empty answer.
-    expect refusal(script().post("/routers/r2/fetch", "")) == "404 not_found"
+    expect refusal(fetch_for("r2")) == "404 not_found"
   })
 }
 
@@ -56,10 +41,10 @@ test "a site is ready again once the new router has fetched, whatever the old on
     fetch_all(["r9"])
     power_loss()
     start([])
-    expect of_subnets("status") == [`"live"`, `"live"`, `"live"`]
+    expect listed("subnets", "status") == ["live", "live", "live"]
     expect oslo().json_at("ready") == "true"
     expect oslo().text_at("promised_until") == "2027-04-02T00:00:00.000Z"
-    expect router_names() == [`"r1"`, `"r9"`]
+    expect listed("routers", "name") == ["r1", "r9"]
 
     expect fetched_ids("r2") == [] and oslo().json_at("ready") == "true"
   })
@@ -69,35 +54,33 @@ test "the new router isn't current, or given an empty answer, by the old one's f
   with_pair(() => {
     fetch_all(["r1", "r2"])
     expect replace_with("r2", "r9").status() == 200
-    expect of_subnets("waiting_for") == [`[{"router":"r9","state":"missing"}]`]
+    expect listed("subnets", "waiting_for") == [`[{"router":"r9","state":"missing"}]`]
     expect refusal(set_status("2a", "live")) == "409 routers_not_current"
 
-    scenes.set_routers(["r1"])
-    expect refusal(script().post("/routers/r9/fetch", "")) == "404 not_found"
+    set_routers("2a", ["r1"])
+    expect refusal(fetch_for("r9")) == "404 not_found"
   })
 }
 
 test "a subnet that lists both routers just loses the old one" {
   with_three_subnets(() => {
     expect replace_with("r1", "r2").body == `{"name":"r2","subnets":2}`
-    expect of_subnets("routers") == [`["r2"]`, `["r2"]`, `["r2"]`]
-    expect fetched_ids("r2") == [`"2a"`, `"2b"`, `"2c"`]
+    expect listed("subnets", "routers") == [`["r2"]`, `["r2"]`, `["r2"]`]
+    expect fetched_ids("r2") == ["2a", "2b", "2c"]
 
-    scenes.set_routers(["r1", "r3", "r2"])
+    set_routers("2a", ["r1", "r3", "r2"])
     expect replace_with("r1", "r2").body == `{"name":"r2","subnets":1}`
-    expect of_subnets("routers") == [`["r3","r2"]`, `["r2"]`, `["r2"]`]
+    expect listed("subnets", "routers") == [`["r3","r2"]`, `["r2"]`, `["r2"]`]
   })
 }
 
 test "a router is replaced in every campaign" {
   with_three_subnets(() => {
     expect add_campaign("lab", "fd00:1::/48", "fd00:2::/48", "2027-03-06").status() == 201
-    site = `{"name":"bergen","cutover_date":"2027-04-20"}`
-    subnet = `{"id":"1","site":"bergen","routers":["r2","r3"]}`
-    expect engineer().post("/campaigns/lab/sites", site).status() == 201
-    expect engineer().post("/campaigns/lab/subnets", subnet).status() == 201
+    expect add_site("bergen", "2027-04-20", "lab").status() == 201
+    expect add_subnet("1", "bergen", ["r2", "r3"], "lab").status() == 201
     expect replace_with("r2", "r9").body == `{"name":"r9","subnets":3}`
-    expect of_subnets("routers", "lab") == [`["r9","r3"]`]
+    expect listed("subnets", "routers", campaign: "lab") == [`["r9","r3"]`]
   })
 }
 
@@ -114,9 +97,9 @@ test "the new router's lifetimes go on from the old one's" {
 test "a subnet that had dropped the old router stops waiting for it, and doesn't get the new one" {
   with_three_subnets(() => {
     fetch_all(["r1", "r2"])
-    scenes.set_routers(["r1"])
+    set_routers("2a", ["r1"])
     expect replace_with("r2", "r9").body == `{"name":"r9","subnets":1}`
-    expect of_subnets("waiting_for") == ["[]", `[{"router":"r9","state":"missing"}]`, "[]"]
+    expect listed("subnets", "waiting_for") == ["[]", `[{"router":"r9","state":"missing"}]`, "[]"]
   })
 }
 
@@ -139,7 +122,7 @@ test "a refused replacement changes nothing" {
 fn replace_r2(body: Str) -> Reply { engineer().post("/routers/r2/replace", body) }
 
 test "a bad `with` is refused ahead of an unknown field" {
-  scenes.with_two_subnets(() => {
+  with_two_subnets(() => {
     for body in [
       `{"new_name":"r9"}`,
       `{"name":"r9"}`,
@@ -151,7 +134,7 @@ test "a bad `with` is refused ahead of an unknown field" {
     }
 
     expect refusal(replace_r2(`{"with":"r9","note":"x"}`)) == "400 unknown_name"
-    expect of_subnets("routers") == [`["r1","r2"]`, `["r2"]`]
+    expect listed("subnets", "routers") == [`["r1","r2"]`, `["r2"]`]
   })
 }
 
@@ -189,8 +172,8 @@ test "a replacement gets the first refusal that applies, whatever its fields and
   if given is some(value) { fields.push("\"with\":{value.json}") }
   fields += last.map(other => copy other.json)
   with_pair(() => {
-    if not is_listed { scenes.set_routers(["r1"]) }
-    before = of_subnets("routers")
+    if not is_listed { set_routers("2a", ["r1"]) }
+    before = listed("subnets", "routers")
     reply = replace_r2("\{{fields.join(",")}}")
     if given is not some(:fair) {
       expect refusal(reply) == "400 bad_request" and reply.text_at("message").starts_with("with: ")
@@ -200,7 +183,7 @@ test "a replacement gets the first refusal that applies, whatever its fields and
       expect reply.status() == if is_listed { 200 } else { 404 }
     }
 
-    expect (of_subnets("routers") == before) == (reply.status() != 200)
+    expect (listed("subnets", "routers") == before) == (reply.status() != 200)
   })
 }
 
@@ -216,11 +199,11 @@ test "the new router can end up with 4,096 subnets, and no more" {
     expect refusal(replace_with("r2", "r9")) == "409 over_quota"
     expect engineer().get("/campaigns/move/subnets").body == before
 
-    expect engineer().patch("/campaigns/move/subnets/2b", `{"routers":["r2","r9"]}`).status() == 200
+    set_routers("2b", ["r2", "r9"])
     expect refusal(replace_with("r2", "r9")) == "409 over_quota"
     expect engineer().delete("/campaigns/move/subnets/1000").status() == 204
     expect replace_with("r2", "r9").body == `{"name":"r9","subnets":2}`
-    expect script().post("/routers/r9/fetch", "").int_at("subnets.size") == 4_096
+    expect fetch_for("r9").int_at("subnets.size") == 4_096
   })
 }
 
@@ -230,12 +213,12 @@ test "whatever fails, a router is replaced on all of its subnets or on none" {
     reply = simulate(() => replace_with("r2", "r9"))
     power_loss()
     start([])
-    if reply.end is :status(200) or router_names().has(`"r9"`) {
-      expect of_subnets("routers") == [`["r1","r9"]`, `["r9"]`, `["r1"]`]
-      expect router_names() == [`"r1"`, `"r9"`]
+    if reply.end is :status(200) or listed("routers", "name").has("r9") {
+      expect listed("subnets", "routers") == [`["r1","r9"]`, `["r9"]`, `["r1"]`]
+      expect listed("routers", "name") == ["r1", "r9"]
     } else {
-      expect of_subnets("routers") == [`["r1","r2"]`, `["r2"]`, `["r1"]`]
-      expect of_subnets("waiting_for") == ["[]", "[]", "[]"]
+      expect listed("subnets", "routers") == [`["r1","r2"]`, `["r2"]`, `["r1"]`]
+      expect listed("subnets", "waiting_for") == ["[]", "[]", "[]"]
     }
   })
 }
@@ -252,9 +235,9 @@ test "when two replacements race the old router's fetch, one wins and nothing wa
     })
 
     expect (to_r8, to_r9) is (200, 404) | (404, 200)
-    expect fetched == [] or fetched == [`"2a"`, `"2b"`]
-    winner = if to_r8 == 200 { `"r8"` } else { `"r9"` }
-    expect of_subnets("routers") == ["[\"r1\",{winner}]", "[{winner}]", `["r1"]`]
-    expect router_names() == [`"r1"`, winner]
+    expect fetched == [] or fetched == ["2a", "2b"]
+    winner = if to_r8 == 200 { "r8" } else { "r9" }
+    expect listed("subnets", "routers") == ["[\"r1\",\"{winner}\"]", "[\"{winner}\"]", `["r1"]`]
+    expect listed("routers", "name") == ["r1", winner]
   })
 }

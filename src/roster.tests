@@ -1,20 +1,18 @@
 import server/scenarios { day, move_clock, power_loss, start }
 import ./scenes {
-  add_site, add_subnet, engineer, fetch_all, refusal, set_routers, set_status, with_pair,
+  add_pair, add_site, add_subnet, engineer, fetch_all, listed, move_clock_to, refusal, script,
+  set_routers, set_status, with_pair,
 }
 
 with scenarios
 
-fn listed(query: Str = "") -> scenarios.Reply { engineer().get("/campaigns/move/routers?{query}") }
-
-fn names(query: Str = "") -> List<Text> {
-  page = listed(query)
-  List.filled_by(page.int_at("routers.size"), i => page.text_at("routers.{i}.name"))
+fn get_routers(query: Str = "") -> scenarios.Reply {
+  engineer().get("/campaigns/move/routers?{query}")
 }
 
 // Each router's date and the counts that aren't 0, as in "r2 null 1 missing".
 fn summary(query: Str = "") -> List<Text> {
-  page = listed(query)
+  page = get_routers(query)
   List.filled_by(page.int_at("routers.size"), i => {
     date = page.json_at("routers.{i}.last_fetch")
     var line = "{page.text_at("routers.{i}.name")} {date.trim_chars("\"")}"
@@ -35,8 +33,8 @@ test "the morning check finds the router that stopped fetching" {
     start([])
     move_clock(day)
     fetch_all(["r1"])
-    scenes.move_clock_to("2027-03-03T00:00:00Z")
-    expect listed("state=overdue").body
+    move_clock_to("2027-03-03T00:00:00Z")
+    expect get_routers("state=overdue").body
       == `{"routers":[{"name":"r2","last_fetch":"2027-03-01","subnets":`
         + `{"current":0,"behind":0,"overdue":1,"missing":0,"dropped":0}}],"next":null}`
   })
@@ -53,22 +51,22 @@ test "routers are counted by site, and then kept by state" {
     expect summary("site=bergen") == ["r1 2027-03-01 1 missing"]
     expect summary("site=oslo&state=missing") == ["r2 null 1 missing"]
 
-    expect names("limit=1") == ["r1"]
-    expect names("from={listed("limit=1").text_at("next")}") == ["r2"]
-    expect refusal(listed("state=late")) == "400 bad_request"
-    expect refusal(listed("site=nowhere")) == "404 not_found"
+    expect listed("routers", "name", "limit=1") == ["r1"]
+    expect listed("routers", "name", "from={get_routers("limit=1").text_at("next")}") == ["r2"]
+    expect refusal(get_routers("state=late")) == "400 bad_request"
+    expect refusal(get_routers("site=nowhere")) == "404 not_found"
     expect refusal(engineer().get("/campaigns/other/routers")) == "404 not_found"
-    expect scenes.script().get("/campaigns/move/routers").status() == 403
+    expect script().get("/campaigns/move/routers").status() == 403
   })
 }
 
 test "a dropped router is listed until it fetches again" {
   with_pair(() => {
     fetch_all(["r1", "r2"])
-    set_routers(["r3", "r1"])
+    set_routers("2a", ["r3", "r1"])
     expect summary() == ["r1 2027-03-01 1 current", "r2 2027-03-01 1 dropped", "r3 null 1 missing"]
     fetch_all(["r3", "r2"])
-    expect names() == ["r1", "r3"]
+    expect listed("routers", "name") == ["r1", "r3"]
   })
 }
 
@@ -76,7 +74,7 @@ test "a router keeps its last fetch when its campaign is deleted and entered aga
   with_pair(start_date: "2027-03-26", () => {
     fetch_all(["r1", "r2"])
     expect engineer().delete("/campaigns/move").status() == 204
-    scenes.add_pair("2027-03-26")
+    add_pair("2027-03-26")
     expect summary() == ["r1 2027-03-01 1 missing", "r2 2027-03-01 1 missing"]
   })
 }
@@ -88,10 +86,11 @@ test "the pages have each router once, in name order, whatever order the subnets
     expect add_subnet("ff", routers: ["z", "9", "a"]).status() == 201
     var seen = List<Text>(), query = "limit={limit}"
     loop {
-      expect not names(query).is_empty() and names(query).size == min(limit, 6 - seen.size)
-      seen += names(query)
-      if listed(query).json_at("next") == "null" { break }
-      query = "limit={limit}&from={listed(query).text_at("next")}"
+      names = listed("routers", "name", query)
+      expect not names.is_empty() and names.size == min(limit, 6 - seen.size)
+      seen += names
+      if get_routers(query).json_at("next") == "null" { break }
+      query = "limit={limit}&from={get_routers(query).text_at("next")}"
     }
 
     expect seen == ["9", "a", "r1", "r10", "r2", "z"]
@@ -100,7 +99,12 @@ test "the pages have each router once, in name order, whatever order the subnets
 
 test "limits and strange cursors are treated as they are for subnets" {
   with_pair(() => {
-    for limit in [0, 1_001] { expect refusal(listed("limit={limit}")) == "400 bad_request" }
-    for cursor in ["", "zzz", "other~r1"] { expect names("from={cursor}") == ["r1", "r2"] }
+    for limit in [0, 1_001] {
+      expect refusal(get_routers("limit={limit}")) == "400 bad_request"
+    }
+
+    for cursor in ["", "zzz", "other~r1"] {
+      expect listed("routers", "name", "from={cursor}") == ["r1", "r2"]
+    }
   })
 }

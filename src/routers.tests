@@ -1,6 +1,7 @@
 import server/scenarios { anonymous, day, kill, move_clock, power_loss, start }
 import ./scenes {
-  add_site, add_subnet, engineer, fetch_days, refusal, script, with_mistyped_plan, with_plan,
+  add_campaign, add_site, add_subnet, engineer, fetch_as, fetch_days, fetch_for, refusal, script,
+  set_routers, with_mistyped_plan, with_plan,
 }
 
 with scenarios
@@ -9,7 +10,7 @@ test "a router gets the old prefix, and the new one from its start date" {
   with_plan(() => {
     expect add_subnet("2a").status() == 201
     move_clock(day + 14h + 59m)
-    eve = script().post("/routers/r1/fetch", "")
+    eve = fetch_for("r1")
     expect eve.text_at("date") == "2027-03-02"
     expect eve.text_at("use_until") == "2027-03-04T00:00:00.000Z"
     expect eve.json_at("subnets.0.advertise.new_prefix") == "null"
@@ -17,7 +18,7 @@ test "a router gets the old prefix, and the new one from its start date" {
       == `{"prefix":"2001:db8:a:2a::/64","lifetimes":{"preferred":604800,"valid":2419200}}`
 
     move_clock(1m)
-    expect script().post("/routers/r1/fetch", "").json_at("subnets.0.advertise.new_prefix")
+    expect fetch_for("r1").json_at("subnets.0.advertise.new_prefix")
       == `{"prefix":"2001:db8:b:12a::/64","lifetimes":{"preferred":604800,"valid":2592000}}`
   })
 }
@@ -29,7 +30,7 @@ test "a router gets only its own subnets, each by its own site's cutover" {
     expect add_subnet("2", "bergen", ["r2"]).status() == 201
     expect fetch_days("r1") == [(7, 29)]
     expect fetch_days("r2") == [(7, 29), (6, 7)]
-    expect refusal(script().post("/routers/r3/fetch", "")) == "404 not_found"
+    expect refusal(fetch_for("r3")) == "404 not_found"
   })
 }
 
@@ -49,7 +50,7 @@ test "whatever fails, an answer that was sent is remembered" {
   with_plan(() => {
     expect add_subnet("1").status() == 201
     move_clock(day * 24)
-    reply = simulate(() => script().post("/routers/r1/fetch", ""))
+    reply = simulate(() => fetch_for("r1"))
     kill()
     move_clock(day * -10)
     start([])
@@ -61,9 +62,9 @@ test "a script that repeats an idempotency key still gets today's answer" {
   with_plan(() => {
     expect add_subnet("1").status() == 201
     client = script().with_header("idempotency-key", "daily")
-    expect client.post("/routers/r1/fetch", "").text_at("date") == "2027-03-01"
+    expect fetch_as(client, "r1").text_at("date") == "2027-03-01"
     move_clock(16h)
-    expect client.post("/routers/r1/fetch", "").text_at("date") == "2027-03-02"
+    expect fetch_as(client, "r1").text_at("date") == "2027-03-02"
   })
 }
 
@@ -71,20 +72,14 @@ test "a script can fetch but can't see the plan, and a stranger can do neither" 
   with_plan(() => {
     expect add_subnet("1").status() == 201
     expect script().get("/campaigns").status() == 403
-    expect anonymous().post("/routers/r1/fetch", "").status() == 401
-    expect engineer().post("/routers/r1/fetch", "").status() == 200
+    expect fetch_as(anonymous(), "r1").status() == 401
+    expect fetch_as(engineer(), "r1").status() == 200
   })
-}
-
-fn fetch_for(router: Str) -> scenarios.Reply { script().post("/routers/{router}/fetch", "") }
-
-fn hand_to_r3() {
-  expect engineer().patch("/campaigns/move/subnets/2a", `{"routers":["r3"]}`).status() == 200
 }
 
 test "a router that has fetched gets an empty list once it has no subnet, until the campaign goes" {
   with_mistyped_plan(() => {
-    hand_to_r3()
+    set_routers("2a", ["r3"])
     power_loss()
     start([])
     reply = fetch_for("r1")
@@ -96,7 +91,7 @@ test "a router that has fetched gets an empty list once it has no subnet, until 
     expect refusal(fetch_for("r1")) == "404 not_found"
 
     // Another campaign of the same name isn't the one that it fetched.
-    expect scenes.add_campaign().status() == 201
+    expect add_campaign().status() == 201
     expect refusal(fetch_for("r1")) == "404 not_found"
   })
 }
@@ -107,7 +102,7 @@ test "a router's last answer can be forgotten once no subnet lists it" {
   with_mistyped_plan(() => {
     expect refusal(delete_router("r1")) == "409 has_subnets"
       and refusal(delete_router("r2")) == "409 has_subnets"
-    hand_to_r3()
+    set_routers("2a", ["r3"])
     power_loss()
     start([])
     expect script().delete("/routers/r1").status() == 403
@@ -121,9 +116,9 @@ test "a router's last answer can be forgotten once no subnet lists it" {
 
 test "neither an engineer's fetch nor a refused one is a last answer" {
   with_mistyped_plan(() => {
-    expect engineer().post("/routers/r2/fetch", "").status() == 200
+    expect fetch_as(engineer(), "r2").status() == 200
     expect fetch_for("r4").status() == 404
-    hand_to_r3()
+    set_routers("2a", ["r3"])
     for router in ["r2", "r4"] { expect refusal(delete_router(router)) == "404 not_found" }
   })
 }

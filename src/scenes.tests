@@ -33,24 +33,34 @@ pub fn add_campaign(
   engineer().post("/campaigns", body.put("start_date", start_date).finish())
 }
 
-pub fn add_site(name: Str, cutover_date: Str = "2027-04-01") -> Reply {
+pub fn add_site(name: Str, cutover_date: Str = "2027-04-01", campaign: Str = "move") -> Reply {
   body = json.object().put("name", name).put("cutover_date", cutover_date)
-  engineer().post("/campaigns/move/sites", body.finish())
+  engineer().post("/campaigns/{campaign}/sites", body.finish())
 }
 
-pub fn move_cutover(site: Str, cutover_date: Str) -> Reply {
+pub fn move_cutover(site: Str, cutover_date: Str, campaign: Str = "move") -> Reply {
   body = json.object().put("cutover_date", cutover_date)
-  engineer().patch("/campaigns/move/sites/{site}", body.finish())
+  engineer().patch("/campaigns/{campaign}/sites/{site}", body.finish())
 }
 
-pub fn add_subnet(id: Str, site: Str = "oslo", routers: List<Text> = ["r1"]) -> Reply {
+pub fn add_subnet(
+  id: Str,
+  site: Str = "oslo",
+  routers: List<Text> = ["r1"],
+  campaign: Str = "move",
+) -> Reply {
   body = json.object().put("id", id).put("site", site).put("routers", routers)
-  engineer().post("/campaigns/move/subnets", body.finish())
+  engineer().post("/campaigns/{campaign}/subnets", body.finish())
 }
 
-pub fn set_status(id: Str, status: Str) -> Reply {
-  engineer()
-    .put("/campaigns/move/subnets/{id}/status", json.object().put("status", status).finish())
+pub fn set_status(id: Str, status: Str, campaign: Str = "move") -> Reply {
+  body = json.object().put("status", status)
+  engineer().put("/campaigns/{campaign}/subnets/{id}/status", body.finish())
+}
+
+pub fn set_routers(id: Str, routers: List<Text>, campaign: Str = "move") {
+  body = json.object().put("routers", routers)
+  expect engineer().patch("/campaigns/{campaign}/subnets/{id}", body.finish()).status() == 200
 }
 
 // Begins with the campaign "move", which starts on 3 March, and its site "oslo", which cuts over on
@@ -102,13 +112,13 @@ pub fn with_two_subnets(scene: fn()) {
   })
 }
 
-pub fn set_routers(routers: List<Text>) {
-  body = json.object().put("routers", routers).finish()
-  expect engineer().patch("/campaigns/move/subnets/2a", body).status() == 200
-}
-
 pub fn replace_with(old_name: Str, new_name: Str) -> Reply {
   engineer().post("/routers/{old_name}/replace", json.object().put("with", new_name).finish())
+}
+
+// The date that's this many days after the scene's first.
+pub fn date(days: Int) -> Text {
+  "{time.Date.parse("2027-03-01")?.plus_days(days) else panic("that's a date")}"
 }
 
 pub fn move_clock_to(moment: Str) {
@@ -116,16 +126,21 @@ pub fn move_clock_to(moment: Str) {
   scenarios.move_clock(wanted - Moment.from_ms(scenarios.checkpoint().at))
 }
 
+pub fn fetch_as(client: TestClient, router: Str) -> Reply {
+  client.post("/routers/{router}/fetch", "")
+}
+
+// Fetches as the router's script does.
+pub fn fetch_for(router: Str) -> Reply { fetch_as(script(), router) }
+
 pub fn fetch_all(routers: List<Text>) {
-  for router in routers {
-    expect script().post("/routers/{router}/fetch", "").status() == 200
-  }
+  for router in routers { expect fetch_for(router).status() == 200 }
 }
 
 // Fetches, and returns each subnet's old lifetimes as (preferred, valid), which have to be whole
 // days.
 pub fn fetch_days(router: Str = "r1") -> List<(Int, Int)> {
-  reply = script().post("/routers/{router}/fetch", "")
+  reply = fetch_for(router)
   var days = List<(Int, Int)>()
   for i in 0..reply.int_at("subnets.size") {
     path = "subnets.{i}.advertise.old_prefix.lifetimes"
@@ -135,6 +150,16 @@ pub fn fetch_days(router: Str = "r1") -> List<(Int, Int)> {
   }
 
   days
+}
+
+// One field of each item in a reply's list. A field that isn't a string is given as JSON.
+pub fn column(reply: Reply, list: Str, field: Str) -> List<Text> {
+  List.filled_by(reply.int_at("{list}.size"), i => reply.text_at("{list}.{i}.{field}"))
+}
+
+// That column of a campaign's "sites", "subnets" or "routers".
+pub fn listed(list: Str, field: Str, query: Str = "", campaign: Str = "move") -> List<Text> {
+  column(engineer().get("/campaigns/{campaign}/{list}?{query}"), list, field)
 }
 
 // A refusal's status and code, as in "409 name_taken".

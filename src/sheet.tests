@@ -54,12 +54,12 @@ test "the last column has the routers that a subnet is waiting for" {
     expect last_cell() == "r2:missing"
     fetch_all(["r2"])
     expect last_cell() == ""
-    set_routers(["r3", "r1"])
+    set_routers("2a", ["r3", "r1"])
     expect last_cell() == "r2:dropped r3:missing"
 
     // A name that a spreadsheet could take for a number is written as it is.
     for name in ["1", "1e5", "3-4"] {
-      set_routers(["r1", "r2", name])
+      set_routers("2a", ["r1", "r2", name])
       expect last_cell() == "{name}:missing"
     }
   })

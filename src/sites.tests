@@ -1,8 +1,8 @@
 import tasks
 import server/scenarios { day, kill, move_clock, start }
 import ./scenes {
-  add_campaign, add_site, add_subnet, engineer, fetch_all, fetch_days, move_cutover, refusal,
-  set_status, with_pair, with_plan, with_server,
+  add_campaign, add_site, add_subnet, engineer, fetch_all, fetch_days, listed, move_cutover,
+  refusal, set_status, with_pair, with_plan, with_server,
 }
 
 with scenarios
@@ -84,27 +84,27 @@ test "when a fetch races an earlier cutover, either the move is refused or the a
   })
 }
 
-fn listed_names(query: Str) -> List<Text> {
-  list = engineer().get("/campaigns/move/sites?{query}")
-  List.filled_by(list.int_at("sites.size"), i => list.text_at("sites.{i}.name"))
-}
-
 test "a site is ready once none of its subnets is staged or waiting, and the list can filter by that" {
   with_pair(() => {
     expect add_site("empty").json_at("ready") == "true"
     expect add_subnet("2b", "oslo", ["r3"]).status() == 201
     fetch_all(["r1", "r2", "r3"])
     for id in ["2a", "2b"] {
-      expect listed_names("ready=false") == ["oslo"] and listed_names("ready=true") == ["empty"]
+      expect listed("sites", "name", "ready=false") == ["oslo"]
+        and listed("sites", "name", "ready=true") == ["empty"]
       expect set_status(id, "live").status() == 200
     }
 
-    expect listed_names("ready=false") == [] and listed_names("ready=true") == ["empty", "oslo"]
+    expect listed("sites", "name", "ready=false") == []
+      and listed("sites", "name", "ready=true") == ["empty", "oslo"]
     expect move_cutover("oslo", "2027-04-11").json_at("ready") == "true"
 
     expect set_status("2b", "retired").status() == 200
-    expect listed_names("ready=false") == ["oslo"] and listed_names("") == ["empty", "oslo"]
-    expect listed_names("ready=") == ["empty", "oslo"]  // As with the other lists' filters.
+    expect listed("sites", "name", "ready=false") == ["oslo"]
+      and listed("sites", "name") == ["empty", "oslo"]
+
+    // As with the other lists' filters.
+    expect listed("sites", "name", "ready=") == ["empty", "oslo"]
     expect move_cutover("oslo", "2027-04-12").json_at("ready") == "false"
   })
 }

@@ -1,8 +1,9 @@
 import tasks
 import server/scenarios { day, kill, move_clock, start }
 import ./scenes {
-  add_campaign, add_site, add_subnet, engineer, fetch_all, fetch_days, refusal, set_routers,
-  set_status, with_pair, with_plan, with_server,
+  add_campaign, add_site, add_subnet, engineer, fetch_all, fetch_as, fetch_days, fetch_for, listed,
+  move_clock_to, move_cutover, refusal, set_routers, set_status, with_pair, with_plan, with_server,
+  with_two_subnets,
 }
 
 with scenarios
@@ -41,7 +42,7 @@ test "a subnet needs a site that exists, and routers that are listed once" {
 }
 
 test "an ID can be given with one 0x, as the sheet shows it" {
-  scenes.with_two_subnets(() => {
+  with_two_subnets(() => {
     for id in ["0x2a", "0X2A"] {
       expect engineer().get("/campaigns/move/subnets/{id}").text_at("id") == "2a"
     }
@@ -67,7 +68,7 @@ fn shown_ids(added: scenarios.Reply) -> List<Text> {
   [
     added.text_at("id"),
     engineer().get("/campaigns/move/subnets").text_at("subnets.0.id"),
-    scenes.script().post("/routers/r1/fetch", "").text_at("subnets.0.id"),
+    fetch_for("r1").text_at("subnets.0.id"),
     row[2],
   ]
 }
@@ -142,7 +143,7 @@ fn holding_up(status: Str) -> Text {
 
 test "a subnet goes live only once each of its routers' scripts has fetched" {
   with_pair(() => {
-    expect engineer().post("/routers/r2/fetch", "").status() == 200
+    expect fetch_as(engineer(), "r2").status() == 200
     expect holding_up("live") == "r1, r2"
     expect refusal(set_status("2a", "retired")) == "409 bad_status_change"
     fetch_all(["r1"])
@@ -156,7 +157,7 @@ test "an answer from before the start doesn't let a subnet go live" {
   with_pair(start_date: "2027-03-02", () => {
     expect refusal(set_status("2a", "live")) == "409 not_started"
     fetch_all(["r1", "r2"])
-    scenes.move_clock_to("2027-03-02T00:00:00Z")
+    move_clock_to("2027-03-02T00:00:00Z")
     expect holding_up("live") == "r1, r2"
     fetch_all(["r1", "r2"])
     expect set_status("2a", "live").status() == 200
@@ -169,23 +170,23 @@ test "an overdue router stops a retirement, but not a repeat or a step back" {
     expect set_status("2a", "live").status() == 200
     move_clock(day)
     fetch_all(["r1"])
-    scenes.move_clock_to("2027-03-03T00:00:00Z")
+    move_clock_to("2027-03-03T00:00:00Z")
     expect holding_up("retired") == "r2"
     for status in ["live", "staged"] { expect set_status("2a", status).status() == 200 }
     expect holding_up("live") == "r2"
 
-    set_routers(["r1"])
+    set_routers("2a", ["r1"])
     for status in ["live", "retired"] { expect set_status("2a", status).status() == 200 }
   })
 }
 
 test "a subnet with no routers passes, and keeps its status when it's given some" {
   with_pair(() => {
-    set_routers([])
+    set_routers("2a", [])
     expect set_status("2a", "live").status() == 200
 
     longest = List.filled_by(8, i => "{i}".repeat(64))
-    set_routers(longest.reversed())
+    set_routers("2a", longest.reversed())
     expect engineer().get("/campaigns/move/subnets/2a").text_at("status") == "live"
     expect holding_up("retired") == longest.join(", ")
   })
@@ -221,11 +222,6 @@ test "when going live races a fetch and a new router, it succeeds only before th
   })
 }
 
-fn listed_ids(query: Str) -> List<Text> {
-  page = engineer().get("/campaigns/move/subnets?{query}")
-  List.filled_by(page.int_at("subnets.size"), i => page.text_at("subnets.{i}.id"))
-}
-
 test "engineers can list and count subnets by site and status" {
   with_plan(() => {
     expect add_site("bergen").status() == 201 and add_subnet("9", "bergen").status() == 201
@@ -234,9 +230,9 @@ test "engineers can list and count subnets by site and status" {
     fetch_all(["r1"])
     expect set_status("2", "live").status() == 200
 
-    expect listed_ids("status=staged") == ["1", "3", "9"]
-    expect listed_ids("status=staged&site=oslo") == ["1", "3"]
-    expect listed_ids("status=retired") == []
+    expect listed("subnets", "id", "status=staged") == ["1", "3", "9"]
+    expect listed("subnets", "id", "status=staged&site=oslo") == ["1", "3"]
+    expect listed("subnets", "id", "status=retired") == []
     expect engineer().get("/campaigns/move/subnets?site=rome").status() == 404
     expect engineer().get("/campaigns/move/sites/oslo").json_at("subnets")
       == `{"staged":2,"live":1,"retired":0}`
@@ -260,7 +256,7 @@ test "a subnet's new router carries on from the old one's lifetimes" {
   with_plan(() => {
     expect add_subnet("1").status() == 201
     expect fetch_days("r1") == [(7, 29)]
-    expect scenes.move_cutover("oslo", "2027-12-01").status() == 200
+    expect move_cutover("oslo", "2027-12-01").status() == 200
     expect patch("1", `{"routers":["r2"]}`).text_at("site") == "oslo"
     expect fetch_days("r2") == [(7, 29)]
     expect fetch_days("r1") == []
@@ -278,7 +274,7 @@ test "a fetched subnet moves only to a site whose cutover its lifetimes don't ou
     expect refusal(patch("1", `{"site":"rome"}`)) == "404 not_found"
     expect refusal(patch("1", `{"site":"early"}`)) == "409 already_advertised"
     expect patch("1", `{"site":"late"}`).status() == 200
-    expect refusal(scenes.move_cutover("late", "2027-03-31")) == "409 already_advertised"
+    expect refusal(move_cutover("late", "2027-03-31")) == "409 already_advertised"
     expect fetch_days() == [(7, 29)]
   })
 }
@@ -293,7 +289,7 @@ test "a subnet can be deleted until it's fetched, and a site once it's empty" {
     expect refusal(engineer().delete("/campaigns/move/sites/bergen")) == "409 has_subnets"
     expect engineer().delete("/campaigns/move/subnets/2").status() == 204
     expect engineer().delete("/campaigns/move/sites/bergen").status() == 204
-    expect listed_ids("") == ["1"]
+    expect listed("subnets", "id") == ["1"]
     expect engineer().get("/campaigns/move/sites").int_at("sites.size") == 1
   })
 }

@@ -1,9 +1,10 @@
 // Renumbers one network again and again, deleting each campaign to make way for the next. Its hosts
 // know nothing of campaigns, and hold each /64 for as long as any answer told them to.
 import json
-import time
 import server/scenarios { day, move_clock, power_loss, start }
-import ./scenes { add_site, add_subnet, engineer, move_cutover, script, set_status, with_server }
+import ./scenes {
+  add_site, add_subnet, date, engineer, fetch_for, move_cutover, set_status, with_server,
+}
 
 with scenarios
 
@@ -35,12 +36,8 @@ type Moves = List<Move> where it.size <= 4
 // Times are hours since 1 March began, and dates are days since then.
 type Network { today: Int = 0, held_until: Map<Text, Int> = Map() }
 
-fn date(days: Int) -> Text {
-  "{time.Date.parse("2027-03-01")?.plus_days(days) else panic("that's a date")}"
-}
-
 fn Network.fetch(edit self) {
-  reply = script().post("/routers/r1/fetch", "")
+  reply = fetch_for("r1")
   for which in ["old_prefix", "new_prefix"] {
     advert = "subnets.0.advertise.{which}"
     if reply.json_at(advert) == "null" { continue }
