@@ -2,7 +2,8 @@ import tasks
 import server/scenarios { anonymous, day, kill, move_clock, start }
 import ./scenes {
   add_campaign, add_site, add_subnet, engineer, fetch_days, fetch_for, move_cutover, refusal,
-  set_routers, set_status, with_mistyped_plan, with_plan, with_server, with_two_subnets,
+  set_routers, set_status, unstarted_with_empty_site, unstarted_with_fetched_subnet,
+  unstarted_with_two_subnets, with_server,
 }
 
 with scenarios
@@ -48,7 +49,7 @@ test "no two prefixes overlap, in one campaign or across them" {
 }
 
 test "when two engineers take one prefix at once, only one gets it" {
-  with_plan(() => {
+  unstarted_with_empty_site(() => {
     (added, corrected) = simulate(only: [], () => {
       tasks.all(
         () => add_campaign("next", "2001:db8:c::/48", "2001:db8:d::/48").status(),
@@ -95,7 +96,7 @@ test "a new campaign's valid lifetime is at most a year" {
 fn patch(body: Str) -> scenarios.Reply { engineer().patch("/campaigns/move", body) }
 
 test "the new prefix and its start can change until it starts, if the plan still fits" {
-  with_plan(() => {
+  unstarted_with_empty_site(() => {
     expect add_subnet("2a").status() == 201
     expect refusal(patch(`{"new_prefix":"2001:db8:c::/59"}`)) == "422 id_too_wide"
     expect refusal(patch(`{"new_prefix":"2001:db8:a::/56"}`)) == "409 prefixes_overlap"
@@ -116,7 +117,7 @@ test "a start date can't be corrected to before today, and trying changes nothin
     `{"start_date":"2027-02-28","new_prefix":"2001:db8:c::/48"}`,
     `{"start_date":"2027-02-28","new_prefix":"2001:db8:a::/48"}`,
   )
-  with_two_subnets(() => {
+  unstarted_with_two_subnets(() => {
     expect fetch_for("r1").status() == 200
     expect refusal(patch(correction)) == "409 start_in_past"
     campaign = engineer().get("/campaigns/move")
@@ -127,7 +128,7 @@ test "a start date can't be corrected to before today, and trying changes nothin
 }
 
 test "a start date can be corrected to today, and a new campaign's can be in the past" {
-  with_two_subnets(() => {
+  unstarted_with_two_subnets(() => {
     expect patch(`{"start_date":"2027-03-01"}`).status() == 200
     expect fetch_for("r1").text_at("subnets.0.advertise.new_prefix.prefix") == "2001:db8:b:2a::/64"
     expect refusal(patch(`{"start_date":"2027-02-28"}`)) == "409 already_started"
@@ -136,7 +137,7 @@ test "a start date can be corrected to today, and a new campaign's can be in the
 }
 
 test "a campaign that was never fetched can be deleted, with its sites and subnets" {
-  with_plan(() => {
+  unstarted_with_empty_site(() => {
     expect add_subnet("1").status() == 201
     expect engineer().delete("/campaigns/move").status() == 204
     expect add_campaign().status() == 201
@@ -147,7 +148,7 @@ test "a campaign that was never fetched can be deleted, with its sites and subne
 
 test "a fetched campaign can be deleted once it's both retired and expired" {
   is_retired_first = each(true, false)
-  with_plan(() => {
+  unstarted_with_empty_site(() => {
     expect add_subnet("1").status() == 201 and fetch_days() == [(7, 29)]
     move_clock(day * 2)
     expect fetch_days() == [(7, 27)] and set_status("1", "live").status() == 200
@@ -166,7 +167,7 @@ test "a fetched campaign can be deleted once it's both retired and expired" {
 }
 
 test "the next campaign's cutover waits for what a deleted one advertised of its new prefix" {
-  with_plan(() => {
+  unstarted_with_empty_site(() => {
     expect add_subnet("1").status() == 201
     move_clock(day * 31)
 
@@ -195,14 +196,14 @@ fn replace_campaign(from: Str, to: Str) {
 
 test "a fetched campaign can be deleted before it starts, and its new prefix holds nothing back" {
   (from, to) = each(("2001:db8:a::/48", "2001:db8:b::/48"), ("2001:db8:b::/48", "2001:db8:c::/48"))
-  with_mistyped_plan(() => {
+  unstarted_with_fetched_subnet(() => {
     replace_campaign(from, to)
     expect add_site("oslo", "2027-03-04").status() == 201
   })
 }
 
 test "a campaign that's deleted before it starts holds back cutovers of its old prefix" {
-  with_mistyped_plan(() => {
+  unstarted_with_fetched_subnet(() => {
     replace_campaign("2001:db8:aa:100::/56", "2001:db8:b::/48")
     expect refusal(add_site("oslo", "2027-04-01")) == "409 already_advertised"
     expect add_site("oslo", "2027-04-02").status() == 201
@@ -212,7 +213,7 @@ test "a campaign that's deleted before it starts holds back cutovers of its old 
 
 test "it holds them back for the latest of its sites' promises" {
   latest = each("bergen", "rome")  // These come before and after "oslo".
-  with_mistyped_plan(() => {
+  unstarted_with_fetched_subnet(() => {
     for site in ["bergen", "rome"] { expect add_site(site, "2027-07-24").status() == 201 }
     expect add_subnet("1", latest, ["r3"]).status() == 201
     move_clock(day * 2)
@@ -227,7 +228,7 @@ test "it holds them back for the latest of its sites' promises" {
 
 test "a fetched campaign can be called off until its start date begins" {
   is_late = each(false, true)
-  with_mistyped_plan(() => {
+  unstarted_with_fetched_subnet(() => {
     move_clock(day * 24 + 14h + 59m)
     if is_late { move_clock(1m) }
     reply = engineer().delete("/campaigns/move")
@@ -236,7 +237,7 @@ test "a fetched campaign can be called off until its start date begins" {
 }
 
 test "when a fetch races a deletion, either it's refused or the next cutover waits for it" {
-  with_plan(() => {
+  unstarted_with_empty_site(() => {
     expect add_subnet("1").status() == 201
     (fetched, deleted) = simulate(only: [], () => {
       tasks.all(() => fetch_for("r1").status(), () => engineer().delete("/campaigns/move").status())

@@ -7,8 +7,8 @@ import server/request_search
 import server/scenarios { checkpoint, day, kill, move_clock, power_loss, start }
 import ./scenes {
   add_campaign, add_site, add_subnet, date, engineer, fetch_as, fetch_for, move_cutover, refusal,
-  replace_with, script, script_token, set_routers, set_status, with_plan, with_server,
-  with_two_subnets,
+  replace_with, script, script_token, set_routers, set_status, unstarted_with_empty_site,
+  unstarted_with_two_subnets, with_server,
 }
 
 with scenarios
@@ -51,7 +51,7 @@ fn Hosts.expect_done_by_cutover(self) {
 }
 
 test "a router fetches every day through its cutover, with a restart between fetches" {
-  with_plan(() => {
+  unstarted_with_empty_site(() => {
     expect add_subnet("2a").status() == 201
     var hosts = Hosts {}
     for date in 1..=33 {
@@ -107,7 +107,7 @@ fn take_step(edit hosts: Hosts, step: Step) {
 
 test "however the plan is edited, no host holds the old prefix past its cutover" (steps: Steps) {
   set_time_limit(5m)
-  with_plan(() => {
+  unstarted_with_empty_site(() => {
     expect add_site("bergen", "2027-03-15").status() == 201
     expect add_subnet("2a", "oslo", ["r1", "r2"]).status() == 201
     var hosts = Hosts {}
@@ -126,7 +126,7 @@ fn saved_files() -> Map<Text, List<u8>> { scenarios.main_host().edit_disk(disk =
 
 test "a token can't be both an engineer's and a script's, but a name can" {
   (anns, crons) = ("change-me-0123456789", "change-me-9876543210")
-  with_two_subnets(() => {
+  unstarted_with_two_subnets(() => {
     kill()
     before = saved_files()
     refused =
@@ -173,7 +173,7 @@ test "whatever the settings, a script's token can only fetch" (
 ) {
   settings = "ENGINEER_TOKENS='{engineers.setting()}' SCRIPT_TOKENS='{scripts.setting()}'"
   is_shared = scripts.grants().any(one => engineers.grants().any(other => one.token == other.token))
-  with_plan(() => {
+  unstarted_with_empty_site(() => {
     expect add_subnet("2a").status() == 201
     kill()
     exit_code = scenarios.start_command(settings).wait_for_exit(10s)
@@ -209,7 +209,7 @@ test "every route that takes a body refuses a field that it doesn't know" {
     ("PUT", "/campaigns/move/subnets/2a/status", `"status":"staged"`),
     ("POST", "/routers/r2/replace", `"with":"r9"`),
   )
-  with_two_subnets(() => {
+  unstarted_with_two_subnets(() => {
     reply = engineer().call(method, path, "\{{fields},\"note\":1}")
     expect refusal(reply) == "400 unknown_name" and reply.text_at("field") == "note"
     expect engineer().call(method, path, "\{{fields}}").status() is 200 | 201

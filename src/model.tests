@@ -5,7 +5,7 @@ import json
 import server/scenarios { day, move_clock, power_loss, start }
 import ./scenes {
   add_site, add_subnet, date, engineer, fetch_for, move_cutover, replace_with, set_status,
-  with_plan,
+  unstarted_with_empty_site,
 }
 
 with scenarios
@@ -247,7 +247,7 @@ fn Model.compare(self) {
 
 test "the server agrees with a plain model" (steps: Steps) {
   set_time_limit(5m)
-  with_plan(() => {
+  unstarted_with_empty_site(() => {
     expect add_site("bergen", date(9)).status() == 201
     var model = Model {}
     for step in [Step.add(:a, :oslo, :both)] + steps + [:fetch(true), :fetch(false)] {

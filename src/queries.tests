@@ -1,5 +1,5 @@
 import server/scenarios { Reply }
-import ./scenes { engineer, refusal, script, with_two_subnets }
+import ./scenes { engineer, refusal, script, unstarted_with_two_subnets }
 
 with scenarios
 
@@ -14,7 +14,7 @@ test "a list refuses a query name that it doesn't take, and names it" {
     ("/campaigns/move/plan.csv?sight=oslo", "sight"),
     ("/campaigns?name=lab", "name"),
   )
-  with_two_subnets(() => {
+  unstarted_with_two_subnets(() => {
     reply = engineer().get(target)
     expect refusal(reply) == "400 bad_request" and reply.text_at("message").starts_with("{name}: ")
     expect script().get(target).status() == 403
@@ -22,7 +22,7 @@ test "a list refuses a query name that it doesn't take, and names it" {
 }
 
 test "a list takes its own names, and other routes ignore their queries" {
-  with_two_subnets(() => {
+  unstarted_with_two_subnets(() => {
     staged = "subnets?site=oslo&status=staged&limit=1"
     first = get(staged)
     expect first.text_at("subnets.0.id") == "2a"
@@ -81,7 +81,7 @@ fn pair(name: Name, value: Value) -> Text {
 // This finds the routes itself, so it fails for a new list until `names_taken` has it.
 test "every list refuses just the names that it doesn't take" (query: Query) {
   sent = query.map(((name, value)) => pair(name, value)).join("&")
-  with_two_subnets(() => {
+  unstarted_with_two_subnets(() => {
     for (method, route) in scenarios.served_routes() {
       if method != "GET" { continue }
       path = route.replace(":campaign", "move").replace(":site", "oslo").replace(":id", "2a")

@@ -1,7 +1,7 @@
 import server/scenarios { day, move_clock, power_loss, start }
 import ./scenes {
-  add_pair, engineer, fetch_all, fetch_as, fetch_days, move_clock_to, refusal, script, set_routers,
-  set_status, with_pair,
+  add_one_subnet_plan, engineer, fetch_all, fetch_as, fetch_days, move_clock_to, refusal, script,
+  set_routers, set_status, started_with_one_subnet, unstarted_with_one_subnet,
 }
 
 with scenarios
@@ -25,7 +25,7 @@ fn promised_until() -> Text {
 }
 
 test "a subnet waits for each router's own script" {
-  with_pair(() => {
+  started_with_one_subnet(() => {
     expect fetch_as(engineer(), "r2").status() == 200
     expect promised_until() == "2027-04-02T00:00:00.000Z"
     expect waiting() == "r1:missing r2:missing"
@@ -42,7 +42,7 @@ test "a subnet waits for each router's own script" {
 }
 
 test "a router is overdue from its answer's use_until, even after a restart" {
-  with_pair(() => {
+  started_with_one_subnet(() => {
     fetch_all(["r1", "r2"])
     expect set_status("2a", "live").status() == 200
     power_loss()
@@ -60,7 +60,7 @@ test "a router is overdue from its answer's use_until, even after a restart" {
 }
 
 test "a router that fetched before the start is behind from then on" {
-  with_pair(start_date: "2027-03-02", () => {
+  unstarted_with_one_subnet(start_date: "2027-03-02", () => {
     fetch_all(["r1", "r2"])
     expect waiting() == ""
     move_clock_to("2027-03-02T00:00:00Z")
@@ -71,7 +71,7 @@ test "a router that fetched before the start is behind from then on" {
 }
 
 test "it's also behind if the start is brought forward to the day that it fetched" {
-  with_pair(start_date: "2027-03-26", () => {
+  unstarted_with_one_subnet(start_date: "2027-03-26", () => {
     fetch_all(["r1", "r2"])
     expect engineer().patch("/campaigns/move", `{"start_date":"2027-03-01"}`).status() == 200
     expect waiting() == "r1:behind r2:behind"
@@ -81,7 +81,7 @@ test "it's also behind if the start is brought forward to the day that it fetche
 }
 
 test "a router that fetched while the clock was ahead isn't overdue until that answer runs out" {
-  with_pair(() => {
+  started_with_one_subnet(() => {
     move_clock_to("2027-03-20T09:00:00Z")
     fetch_all(["r1"])
     move_clock_to("2027-03-01T09:00:00Z")
@@ -94,7 +94,7 @@ test "a router that fetched while the clock was ahead isn't overdue until that a
 }
 
 test "a router is behind on a retired subnet until it's told to withdraw the old prefix" {
-  with_pair(() => {
+  started_with_one_subnet(() => {
     fetch_all(["r1", "r2"])
     for status in ["live", "retired"] { expect set_status("2a", status).status() == 200 }
     expect waiting() == "r1:behind r2:behind" and not oslo_is_ready()
@@ -106,7 +106,7 @@ test "a router is behind on a retired subnet until it's told to withdraw the old
 }
 
 test "a router that's taken off a subnet is dropped until it fetches again" {
-  with_pair(() => {
+  started_with_one_subnet(() => {
     fetch_all(["r1", "r2"])
     expect set_status("2a", "live").status() == 200
     set_routers("2a", ["r3", "r1"])
@@ -119,7 +119,7 @@ test "a router that's taken off a subnet is dropped until it fetches again" {
 }
 
 test "a dropped router that's gone for good can be forgotten, which changes nothing else" {
-  with_pair(() => {
+  started_with_one_subnet(() => {
     fetch_all(["r1", "r2"])
     expect refusal(engineer().delete("/routers/r2")) == "409 has_subnets"
     set_routers("2a", ["r1"])
@@ -135,10 +135,10 @@ test "a dropped router that's gone for good can be forgotten, which changes noth
 }
 
 test "a deleted campaign's subnet isn't a later campaign's" {
-  with_pair(start_date: "2027-03-26", () => {
+  unstarted_with_one_subnet(start_date: "2027-03-26", () => {
     fetch_all(["r1", "r2"])
     expect engineer().delete("/campaigns/move").status() == 204
-    add_pair("2027-03-26")
+    add_one_subnet_plan("2027-03-26")
     expect waiting() == "r1:missing r2:missing"
     set_routers("2a", ["r1"])
     expect waiting() == "r1:missing"

@@ -2,26 +2,18 @@ import tasks
 import server/scenarios { Reply, power_loss, start }
 import ./scenes {
   add_campaign, add_site, add_subnet, column, engineer, fetch_all, fetch_days, fetch_for, listed,
-  move_cutover, refusal, replace_with, script, set_routers, set_status, with_pair, with_two_subnets,
+  move_cutover, refusal, replace_with, script, set_routers, set_status, started_with_one_subnet,
+  started_with_three_subnets, unstarted_with_two_subnets,
 }
 
 with scenarios
-
-// Begins with subnets 2a on r1 and r2, 2b on r2, and 2c on r1.
-fn with_three_subnets(scene: fn()) {
-  with_pair(() => {
-    expect add_subnet("2b", "oslo", ["r2"]).status() == 201
-    expect add_subnet("2c", "oslo", ["r1"]).status() == 201
-    scene()
-  })
-}
 
 fn fetched_ids(router: Str) -> List<Text> { column(fetch_for(router), "subnets", "id") }
 
 fn oslo() -> Reply { engineer().get("/campaigns/move/sites/oslo") }
 
 test "the new router takes the old one's place on each of its subnets" {
-  with_three_subnets(() => {
+  started_with_three_subnets(() => {
     reply = replace_with("r2", "r9")
     expect reply.status() == 200 and reply.body == `{"name":"r9","subnets":2}`
     expect listed("subnets", "routers") == [`["r1","r9"]`, `["r9"]`, `["r1"]`]
@@ -34,7 +26,7 @@ test "the new router takes the old one's place on each of its subnets" {
 }
 
 test "a site is ready again once the new router has fetched, whatever the old one does" {
-  with_three_subnets(() => {
+  started_with_three_subnets(() => {
     fetch_all(["r1", "r2"])
     for id in ["2a", "2b", "2c"] { expect set_status(id, "live").status() == 200 }
     expect replace_with("r2", "r9").status() == 200
@@ -51,7 +43,7 @@ test "a site is ready again once the new router has fetched, whatever the old on
 }
 
 test "the new router isn't current, or given an empty answer, by the old one's fetch" {
-  with_pair(() => {
+  started_with_one_subnet(() => {
     fetch_all(["r1", "r2"])
     expect replace_with("r2", "r9").status() == 200
     expect listed("subnets", "waiting_for") == [`[{"router":"r9","state":"missing"}]`]
@@ -63,7 +55,7 @@ test "the new router isn't current, or given an empty answer, by the old one's f
 }
 
 test "a subnet that lists both routers just loses the old one" {
-  with_three_subnets(() => {
+  started_with_three_subnets(() => {
     expect replace_with("r1", "r2").body == `{"name":"r2","subnets":2}`
     expect listed("subnets", "routers") == [`["r2"]`, `["r2"]`, `["r2"]`]
     expect fetched_ids("r2") == ["2a", "2b", "2c"]
@@ -75,7 +67,7 @@ test "a subnet that lists both routers just loses the old one" {
 }
 
 test "a router is replaced in every campaign" {
-  with_three_subnets(() => {
+  started_with_three_subnets(() => {
     expect add_campaign("lab", "fd00:1::/48", "fd00:2::/48", "2027-03-06").status() == 201
     expect add_site("bergen", "2027-04-20", "lab").status() == 201
     expect add_subnet("1", "bergen", ["r2", "r3"], "lab").status() == 201
@@ -85,7 +77,7 @@ test "a router is replaced in every campaign" {
 }
 
 test "the new router's lifetimes go on from the old one's" {
-  with_three_subnets(() => {
+  started_with_three_subnets(() => {
     expect move_cutover("oslo", "2027-03-11").status() == 200
     fetch_all(["r2"])
     expect move_cutover("oslo", "2027-04-10").status() == 200
@@ -95,7 +87,7 @@ test "the new router's lifetimes go on from the old one's" {
 }
 
 test "a subnet that had dropped the old router stops waiting for it, and doesn't get the new one" {
-  with_three_subnets(() => {
+  started_with_three_subnets(() => {
     fetch_all(["r1", "r2"])
     set_routers("2a", ["r1"])
     expect replace_with("r2", "r9").body == `{"name":"r9","subnets":1}`
@@ -104,7 +96,7 @@ test "a subnet that had dropped the old router stops waiting for it, and doesn't
 }
 
 test "a refused replacement changes nothing" {
-  with_three_subnets(() => {
+  started_with_three_subnets(() => {
     fetch_all(["r1", "r2"])
     before = engineer().get("/campaigns/move/subnets").body
     expect script().post("/routers/r2/replace", `{"with":"r9"}`).status() == 403
@@ -122,7 +114,7 @@ test "a refused replacement changes nothing" {
 fn replace_r2(body: Str) -> Reply { engineer().post("/routers/r2/replace", body) }
 
 test "a bad `with` is refused ahead of an unknown field" {
-  with_two_subnets(() => {
+  unstarted_with_two_subnets(() => {
     for body in [
       `{"new_name":"r9"}`,
       `{"name":"r9"}`,
@@ -171,7 +163,7 @@ test "a replacement gets the first refusal that applies, whatever its fields and
   var fields = first.map(other => copy other.json)
   if given is some(value) { fields.push("\"with\":{value.json}") }
   fields += last.map(other => copy other.json)
-  with_pair(() => {
+  started_with_one_subnet(() => {
     if not is_listed { set_routers("2a", ["r1"]) }
     before = listed("subnets", "routers")
     reply = replace_r2("\{{fields.join(",")}}")
@@ -189,7 +181,7 @@ test "a replacement gets the first refusal that applies, whatever its fields and
 
 test "the new router can end up with 4,096 subnets, and no more" {
   set_time_limit(5m)
-  with_three_subnets(() => {
+  started_with_three_subnets(() => {
     for n in 0..4_095 {
       expect add_subnet((0x1000 + n).hex(4), "oslo", ["r9"]).status() == 201
     }
@@ -208,7 +200,7 @@ test "the new router can end up with 4,096 subnets, and no more" {
 }
 
 test "whatever fails, a router is replaced on all of its subnets or on none" {
-  with_three_subnets(() => {
+  started_with_three_subnets(() => {
     fetch_all(["r1", "r2"])
     reply = simulate(() => replace_with("r2", "r9"))
     power_loss()
@@ -224,7 +216,7 @@ test "whatever fails, a router is replaced on all of its subnets or on none" {
 }
 
 test "when two replacements race the old router's fetch, one wins and nothing waits for the old" {
-  with_three_subnets(() => {
+  started_with_three_subnets(() => {
     fetch_all(["r2"])
     (to_r8, to_r9, fetched) = simulate(only: [], () => {
       tasks.all(

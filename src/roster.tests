@@ -1,7 +1,7 @@
 import server/scenarios { day, move_clock, power_loss, start }
 import ./scenes {
-  add_pair, add_site, add_subnet, engineer, fetch_all, listed, move_clock_to, refusal, script,
-  set_routers, set_status, with_pair,
+  add_one_subnet_plan, add_site, add_subnet, engineer, fetch_all, listed, move_clock_to, refusal,
+  script, set_routers, set_status, started_with_one_subnet, unstarted_with_one_subnet,
 }
 
 with scenarios
@@ -26,7 +26,7 @@ fn summary(query: Str = "") -> List<Text> {
 }
 
 test "the morning check finds the router that stopped fetching" {
-  with_pair(() => {
+  started_with_one_subnet(() => {
     fetch_all(["r1", "r2"])
     expect set_status("2a", "live").status() == 200
     power_loss()
@@ -41,7 +41,7 @@ test "the morning check finds the router that stopped fetching" {
 }
 
 test "routers are counted by site, and then kept by state" {
-  with_pair(() => {
+  started_with_one_subnet(() => {
     fetch_all(["r1"])
     expect add_site("bergen", "2027-04-20").status() == 201
     expect add_subnet("2b", "bergen", ["r1"]).status() == 201
@@ -61,7 +61,7 @@ test "routers are counted by site, and then kept by state" {
 }
 
 test "a dropped router is listed until it fetches again" {
-  with_pair(() => {
+  started_with_one_subnet(() => {
     fetch_all(["r1", "r2"])
     set_routers("2a", ["r3", "r1"])
     expect summary() == ["r1 2027-03-01 1 current", "r2 2027-03-01 1 dropped", "r3 null 1 missing"]
@@ -71,17 +71,17 @@ test "a dropped router is listed until it fetches again" {
 }
 
 test "a router keeps its last fetch when its campaign is deleted and entered again" {
-  with_pair(start_date: "2027-03-26", () => {
+  unstarted_with_one_subnet(start_date: "2027-03-26", () => {
     fetch_all(["r1", "r2"])
     expect engineer().delete("/campaigns/move").status() == 204
-    add_pair("2027-03-26")
+    add_one_subnet_plan("2027-03-26")
     expect summary() == ["r1 2027-03-01 1 missing", "r2 2027-03-01 1 missing"]
   })
 }
 
 test "the pages have each router once, in name order, whatever order the subnets have them in" {
   limit = each(1, 2, 3, 6, 7)
-  with_pair(() => {
+  started_with_one_subnet(() => {
     expect add_subnet("1", routers: ["z", "r2", "r10"]).status() == 201
     expect add_subnet("ff", routers: ["z", "9", "a"]).status() == 201
     var seen = List<Text>(), query = "limit={limit}"
@@ -98,7 +98,7 @@ test "the pages have each router once, in name order, whatever order the subnets
 }
 
 test "limits and strange cursors are treated as they are for subnets" {
-  with_pair(() => {
+  started_with_one_subnet(() => {
     for limit in [0, 1_001] {
       expect refusal(get_routers("limit={limit}")) == "400 bad_request"
     }

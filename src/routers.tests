@@ -1,13 +1,13 @@
 import server/scenarios { anonymous, day, kill, move_clock, power_loss, start }
 import ./scenes {
   add_campaign, add_site, add_subnet, engineer, fetch_as, fetch_days, fetch_for, refusal, script,
-  set_routers, with_mistyped_plan, with_plan,
+  set_routers, unstarted_with_empty_site, unstarted_with_fetched_subnet,
 }
 
 with scenarios
 
 test "a router gets the old prefix, and the new one from its start date" {
-  with_plan(() => {
+  unstarted_with_empty_site(() => {
     expect add_subnet("2a").status() == 201
     move_clock(day + 14h + 59m)
     eve = fetch_for("r1")
@@ -24,7 +24,7 @@ test "a router gets the old prefix, and the new one from its start date" {
 }
 
 test "a router gets only its own subnets, each by its own site's cutover" {
-  with_plan(() => {
+  unstarted_with_empty_site(() => {
     expect add_site("bergen", "2027-03-10").status() == 201
     expect add_subnet("1", "oslo", ["r1", "r2"]).status() == 201
     expect add_subnet("2", "bergen", ["r2"]).status() == 201
@@ -35,7 +35,7 @@ test "a router gets only its own subnets, each by its own site's cutover" {
 }
 
 test "lifetimes don't go up when the power fails and the clock is set back" {
-  with_plan(() => {
+  unstarted_with_empty_site(() => {
     expect add_subnet("1", "oslo", ["r1", "r2"]).status() == 201
     move_clock(day * 24)
     expect fetch_days("r1") == [(4, 5)]
@@ -47,7 +47,7 @@ test "lifetimes don't go up when the power fails and the clock is set back" {
 }
 
 test "whatever fails, an answer that was sent is remembered" {
-  with_plan(() => {
+  unstarted_with_empty_site(() => {
     expect add_subnet("1").status() == 201
     move_clock(day * 24)
     reply = simulate(() => fetch_for("r1"))
@@ -59,7 +59,7 @@ test "whatever fails, an answer that was sent is remembered" {
 }
 
 test "a script that repeats an idempotency key still gets today's answer" {
-  with_plan(() => {
+  unstarted_with_empty_site(() => {
     expect add_subnet("1").status() == 201
     client = script().with_header("idempotency-key", "daily")
     expect fetch_as(client, "r1").text_at("date") == "2027-03-01"
@@ -69,7 +69,7 @@ test "a script that repeats an idempotency key still gets today's answer" {
 }
 
 test "a script can fetch but can't see the plan, and a stranger can do neither" {
-  with_plan(() => {
+  unstarted_with_empty_site(() => {
     expect add_subnet("1").status() == 201
     expect script().get("/campaigns").status() == 403
     expect fetch_as(anonymous(), "r1").status() == 401
@@ -78,7 +78,7 @@ test "a script can fetch but can't see the plan, and a stranger can do neither" 
 }
 
 test "a router that has fetched gets an empty list once it has no subnet, until the campaign goes" {
-  with_mistyped_plan(() => {
+  unstarted_with_fetched_subnet(() => {
     set_routers("2a", ["r3"])
     power_loss()
     start([])
@@ -99,7 +99,7 @@ test "a router that has fetched gets an empty list once it has no subnet, until 
 fn delete_router(router: Str) -> scenarios.Reply { engineer().delete("/routers/{router}") }
 
 test "a router's last answer can be forgotten once no subnet lists it" {
-  with_mistyped_plan(() => {
+  unstarted_with_fetched_subnet(() => {
     expect refusal(delete_router("r1")) == "409 has_subnets"
       and refusal(delete_router("r2")) == "409 has_subnets"
     set_routers("2a", ["r3"])
@@ -115,7 +115,7 @@ test "a router's last answer can be forgotten once no subnet lists it" {
 }
 
 test "neither an engineer's fetch nor a refused one is a last answer" {
-  with_mistyped_plan(() => {
+  unstarted_with_fetched_subnet(() => {
     expect fetch_as(engineer(), "r2").status() == 200
     expect fetch_for("r4").status() == 404
     set_routers("2a", ["r3"])

@@ -63,55 +63,6 @@ pub fn set_routers(id: Str, routers: List<Text>, campaign: Str = "move") {
   expect engineer().patch("/campaigns/{campaign}/subnets/{id}", body.finish()).status() == 200
 }
 
-// Begins with the campaign "move", which starts on 3 March, and its site "oslo", which cuts over on
-// 1 April.
-pub fn with_plan(scene: fn()) {
-  with_server(() => {
-    expect add_campaign().status() == 201 and add_site("oslo").status() == 201
-    scene()
-  })
-}
-
-// Begins with a campaign "move" whose old prefix should have been 2001:db8:a::/48. It starts on 26
-// March. Of its subnet's two routers r1 has fetched, so hosts may hold the old prefix until 2
-// April.
-pub fn with_mistyped_plan(scene: fn()) {
-  with_server(() => {
-    expect add_campaign("move", "2001:db8:aa::/48", "2001:db8:b::/48", "2027-03-26").status() == 201
-    expect add_site("oslo", "2027-07-24").status() == 201
-    expect add_subnet("2a", "oslo", ["r1", "r2"]).status() == 201
-    expect fetch_days("r1") == [(7, 30)]
-    scene()
-  })
-}
-
-// Enters a campaign "move", its site "oslo", which cuts over on 10 April, and subnet 2a there on
-// routers r1 and r2.
-pub fn add_pair(start_date: Str) {
-  expect add_campaign("move", "2001:db8:a::/48", "2001:db8:b::/48", start_date).status() == 201
-  expect add_site("oslo", "2027-04-10").status() == 201
-  expect add_subnet("2a", "oslo", ["r1", "r2"]).status() == 201
-}
-
-pub fn with_pair(start_date: Str = "2027-03-01", scene: fn()) {
-  with_server(() => {
-    add_pair(start_date)
-    scene()
-  })
-}
-
-// Begins with a campaign "move" that starts on 31 March. Its site "oslo" cuts over on 30 May, and
-// has subnets 2a on r1 and r2, and 2b on r2.
-pub fn with_two_subnets(scene: fn()) {
-  with_server(() => {
-    expect add_campaign("move", "2001:db8:a::/48", "2001:db8:b::/48", "2027-03-31").status() == 201
-    expect add_site("oslo", "2027-05-30").status() == 201
-    expect add_subnet("2a", "oslo", ["r1", "r2"]).status() == 201
-    expect add_subnet("2b", "oslo", ["r2"]).status() == 201
-    scene()
-  })
-}
-
 pub fn replace_with(old_name: Str, new_name: Str) -> Reply {
   engineer().post("/routers/{old_name}/replace", json.object().put("with", new_name).finish())
 }
@@ -164,3 +115,69 @@ pub fn listed(list: Str, field: Str, query: Str = "", campaign: Str = "move") ->
 
 // A refusal's status and code, as in "409 name_taken".
 pub fn refusal(reply: Reply) -> Text { "{reply.status()} {reply.text_at("error")}" }
+
+// Each of the openings below enters a campaign "move" with a site "oslo", and then plays the scene.
+// Its name says whether the campaign has started, and what the site has.
+
+// It starts on 3 March, and the site cuts over on 1 April.
+pub fn unstarted_with_empty_site(scene: fn()) {
+  with_server(() => {
+    expect add_campaign().status() == 201 and add_site("oslo").status() == 201
+    scene()
+  })
+}
+
+// It starts on 26 March, and its old prefix should have been 2001:db8:a::/48. Subnet 2a is on r1
+// and r2. Only r1 has fetched, so hosts may hold the old prefix until 2 April.
+pub fn unstarted_with_fetched_subnet(scene: fn()) {
+  with_server(() => {
+    expect add_campaign("move", "2001:db8:aa::/48", "2001:db8:b::/48", "2027-03-26").status() == 201
+    expect add_site("oslo", "2027-07-24").status() == 201
+    expect add_subnet("2a", "oslo", ["r1", "r2"]).status() == 201
+    expect fetch_days("r1") == [(7, 30)]
+    scene()
+  })
+}
+
+// It starts on 31 March, and the site cuts over on 30 May. Subnet 2a is on r1 and r2, and 2b on r2.
+pub fn unstarted_with_two_subnets(scene: fn()) {
+  with_server(() => {
+    expect add_campaign("move", "2001:db8:a::/48", "2001:db8:b::/48", "2027-03-31").status() == 201
+    expect add_site("oslo", "2027-05-30").status() == 201
+    expect add_subnet("2a", "oslo", ["r1", "r2"]).status() == 201
+    expect add_subnet("2b", "oslo", ["r2"]).status() == 201
+    scene()
+  })
+}
+
+// The site cuts over on 10 April, and subnet 2a is on r1 and r2.
+pub fn add_one_subnet_plan(start_date: Str) {
+  expect add_campaign("move", "2001:db8:a::/48", "2001:db8:b::/48", start_date).status() == 201
+  expect add_site("oslo", "2027-04-10").status() == 201
+  expect add_subnet("2a", "oslo", ["r1", "r2"]).status() == 201
+}
+
+// It's that plan, with a start date after today.
+pub fn unstarted_with_one_subnet(start_date: Str, scene: fn()) {
+  with_server(() => {
+    add_one_subnet_plan(start_date)
+    scene()
+  })
+}
+
+// It's that plan, and it starts today.
+pub fn started_with_one_subnet(scene: fn()) {
+  with_server(() => {
+    add_one_subnet_plan(date(0))
+    scene()
+  })
+}
+
+// It's the same, with two more subnets: 2b on r2, and 2c on r1.
+pub fn started_with_three_subnets(scene: fn()) {
+  started_with_one_subnet(() => {
+    expect add_subnet("2b", "oslo", ["r2"]).status() == 201
+    expect add_subnet("2c", "oslo", ["r1"]).status() == 201
+    scene()
+  })
+}

@@ -1,6 +1,7 @@
 import server/scenarios { day, move_clock }
 import ./scenes {
-  add_site, add_subnet, engineer, fetch_all, set_routers, set_status, with_pair, with_plan,
+  add_site, add_subnet, engineer, fetch_all, set_routers, set_status, started_with_one_subnet,
+  unstarted_with_empty_site,
 }
 
 with scenarios
@@ -12,7 +13,7 @@ fn lines(query: Str = "") -> List<Text> {
 }
 
 test "the sheet has each subnet's prefixes, dates and lifetimes for the day" {
-  with_plan(() => {
+  unstarted_with_empty_site(() => {
     expect add_subnet("2a", "oslo", ["r1", "r2"]).status() == 201
     expect lines() == [
       "date,site,subnet_id,status,routers,old_prefix,cutover_date,old_preferred_lifetime,"
@@ -30,7 +31,7 @@ test "the sheet has each subnet's prefixes, dates and lifetimes for the day" {
 }
 
 test "the sheet can have just one site's staged subnets" {
-  with_plan(() => {
+  unstarted_with_empty_site(() => {
     expect add_site("bergen").status() == 201 and add_subnet("9", "bergen").status() == 201
     for id in ["1", "2"] { expect add_subnet(id).status() == 201 }
     move_clock(day * 2)
@@ -49,7 +50,7 @@ fn last_cell() -> Text {
 }
 
 test "the last column has the routers that a subnet is waiting for" {
-  with_pair(() => {
+  started_with_one_subnet(() => {
     fetch_all(["r1"])
     expect last_cell() == "r2:missing"
     fetch_all(["r2"])

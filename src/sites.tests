@@ -2,7 +2,7 @@ import tasks
 import server/scenarios { day, kill, move_clock, start }
 import ./scenes {
   add_campaign, add_site, add_subnet, engineer, fetch_all, fetch_days, listed, move_cutover,
-  refusal, set_status, with_pair, with_plan, with_server,
+  refusal, set_status, started_with_one_subnet, unstarted_with_empty_site, with_server,
 }
 
 with scenarios
@@ -35,7 +35,7 @@ test "a cutover can't be in the past, or leave a day with no preferred prefix" {
 }
 
 test "with the earliest cutover, the old prefix is preferred until the day that the new one starts" {
-  with_plan(() => {
+  unstarted_with_empty_site(() => {
     expect move_cutover("oslo", "2027-03-06").status() == 200 and add_subnet("1").status() == 201
     move_clock(day)
     expect fetch_days() == [(1, 2)]
@@ -45,7 +45,7 @@ test "with the earliest cutover, the old prefix is preferred until the day that 
 }
 
 test "a postponed cutover holds lifetimes where they were, until it's near again" {
-  with_plan(() => {
+  unstarted_with_empty_site(() => {
     expect add_subnet("1").status() == 201
     move_clock(day * 24)
     expect fetch_days() == [(4, 5)]
@@ -59,7 +59,7 @@ test "a postponed cutover holds lifetimes where they were, until it's near again
 }
 
 test "a cutover comes forward only as far as the fetched lifetimes allow" {
-  with_plan(() => {
+  unstarted_with_empty_site(() => {
     expect add_subnet("1").status() == 201
     expect refusal(move_cutover("oslo", "2027-03-05")) == "409 cutover_too_near_start"
     expect move_cutover("oslo", "2027-03-06").status() == 200  // Nothing has been fetched yet.
@@ -74,7 +74,7 @@ test "a cutover comes forward only as far as the fetched lifetimes allow" {
 }
 
 test "when a fetch races an earlier cutover, either the move is refused or the answer obeys it" {
-  with_plan(() => {
+  unstarted_with_empty_site(() => {
     expect add_subnet("1").status() == 201
     (moved, days) = simulate(only: [], () => {
       tasks.all(() => move_cutover("oslo", "2027-03-10").status(), () => fetch_days())
@@ -85,7 +85,7 @@ test "when a fetch races an earlier cutover, either the move is refused or the a
 }
 
 test "a site is ready once none of its subnets is staged or waiting, and the list can filter by that" {
-  with_pair(() => {
+  started_with_one_subnet(() => {
     expect add_site("empty").json_at("ready") == "true"
     expect add_subnet("2b", "oslo", ["r3"]).status() == 201
     fetch_all(["r1", "r2", "r3"])
@@ -111,7 +111,7 @@ test "a site is ready once none of its subnets is staged or waiting, and the lis
 
 test "ready is true or false" {
   bad = each("maybe", "1", "0", "yes", "on", "off", "TRUE", "null")
-  with_pair(() => {
+  started_with_one_subnet(() => {
     expect refusal(engineer().get("/campaigns/move/sites?ready={bad}")) == "400 bad_request"
   })
 }

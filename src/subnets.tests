@@ -2,14 +2,14 @@ import tasks
 import server/scenarios { day, kill, move_clock, start }
 import ./scenes {
   add_campaign, add_site, add_subnet, engineer, fetch_all, fetch_as, fetch_days, fetch_for, listed,
-  move_clock_to, move_cutover, refusal, set_routers, set_status, with_pair, with_plan, with_server,
-  with_two_subnets,
+  move_clock_to, move_cutover, refusal, set_routers, set_status, started_with_one_subnet,
+  unstarted_with_empty_site, unstarted_with_one_subnet, unstarted_with_two_subnets, with_server,
 }
 
 with scenarios
 
 test "a subnet has the same ID under both prefixes" {
-  with_plan(() => {
+  unstarted_with_empty_site(() => {
     expect add_subnet("002A").status() == 201
     kill()
     start([])
@@ -32,7 +32,7 @@ test "an ID that's too wide for either prefix is refused" {
 }
 
 test "a subnet needs a site that exists, and routers that are listed once" {
-  with_plan(() => {
+  unstarted_with_empty_site(() => {
     expect refusal(add_subnet("1", "rome")) == "404 not_found"
     expect add_subnet("1", routers: ["r1", "r1"]).text_at("field") == "routers"
     expect add_subnet("1", routers: List.filled_by(9, i => "r{i}")).text_at("field") == "routers"
@@ -42,7 +42,7 @@ test "a subnet needs a site that exists, and routers that are listed once" {
 }
 
 test "an ID can be given with one 0x, as the sheet shows it" {
-  with_two_subnets(() => {
+  unstarted_with_two_subnets(() => {
     for id in ["0x2a", "0X2A"] {
       expect engineer().get("/campaigns/move/subnets/{id}").text_at("id") == "2a"
     }
@@ -93,7 +93,7 @@ test "every ID that's shown is accepted back as the same subnet" (bits: u64, wid
 }
 
 test "when two engineers enter one ID, however it's spelled, only one succeeds" {
-  with_plan(() => {
+  unstarted_with_empty_site(() => {
     ids: List<Text> = ["2a", "02A"]
     statuses = simulate(only: [], () => tasks.map_index(2, i => add_subnet(ids[i]).status()))
     expect statuses.has(201) and statuses.has(409)
@@ -101,7 +101,7 @@ test "when two engineers enter one ID, however it's spelled, only one succeeds" 
 }
 
 test "subnets are listed in pages, in the order of their IDs" {
-  with_plan(() => {
+  unstarted_with_empty_site(() => {
     for id in ["10", "2", "a"] { expect add_subnet(id).status() == 201 }
     first = engineer().get("/campaigns/move/subnets?limit=2")
     expect first.text_at("subnets.0.id") == "2" and first.text_at("subnets.1.id") == "a"
@@ -111,7 +111,7 @@ test "subnets are listed in pages, in the order of their IDs" {
 }
 
 test "a subnet goes live once the new prefix has started, and retiring it is final" {
-  with_plan(() => {
+  unstarted_with_empty_site(() => {
     expect add_subnet("1").text_at("status") == "staged"
     expect refusal(set_status("1", "live")) == "409 not_started"
     move_clock(day * 2)
@@ -142,7 +142,7 @@ fn holding_up(status: Str) -> Text {
 }
 
 test "a subnet goes live only once each of its routers' scripts has fetched" {
-  with_pair(() => {
+  started_with_one_subnet(() => {
     expect fetch_as(engineer(), "r2").status() == 200
     expect holding_up("live") == "r1, r2"
     expect refusal(set_status("2a", "retired")) == "409 bad_status_change"
@@ -154,7 +154,7 @@ test "a subnet goes live only once each of its routers' scripts has fetched" {
 }
 
 test "an answer from before the start doesn't let a subnet go live" {
-  with_pair(start_date: "2027-03-02", () => {
+  unstarted_with_one_subnet(start_date: "2027-03-02", () => {
     expect refusal(set_status("2a", "live")) == "409 not_started"
     fetch_all(["r1", "r2"])
     move_clock_to("2027-03-02T00:00:00Z")
@@ -165,7 +165,7 @@ test "an answer from before the start doesn't let a subnet go live" {
 }
 
 test "an overdue router stops a retirement, but not a repeat or a step back" {
-  with_pair(() => {
+  started_with_one_subnet(() => {
     fetch_all(["r1", "r2"])
     expect set_status("2a", "live").status() == 200
     move_clock(day)
@@ -181,7 +181,7 @@ test "an overdue router stops a retirement, but not a repeat or a step back" {
 }
 
 test "a subnet with no routers passes, and keeps its status when it's given some" {
-  with_pair(() => {
+  started_with_one_subnet(() => {
     set_routers("2a", [])
     expect set_status("2a", "live").status() == 200
 
@@ -193,7 +193,7 @@ test "a subnet with no routers passes, and keeps its status when it's given some
 }
 
 test "a request that was refused for its routers can be repeated with the same idempotency key" {
-  with_pair(() => {
+  started_with_one_subnet(() => {
     client = engineer().with_header("idempotency-key", "go-live")
     (path, body) = ("/campaigns/move/subnets/2a/status", `{"status":"live"}`)
     expect refusal(client.put(path, body)) == "409 routers_not_current"
@@ -203,7 +203,7 @@ test "a request that was refused for its routers can be repeated with the same i
 }
 
 test "when going live races a fetch and a new router, it succeeds only before that's listed" {
-  with_pair(() => {
+  started_with_one_subnet(() => {
     fetch_all(["r1"])
     (live, _, edited) = simulate(only: [], () => {
       tasks.all(
@@ -223,7 +223,7 @@ test "when going live races a fetch and a new router, it succeeds only before th
 }
 
 test "engineers can list and count subnets by site and status" {
-  with_plan(() => {
+  unstarted_with_empty_site(() => {
     expect add_site("bergen").status() == 201 and add_subnet("9", "bergen").status() == 201
     for id in ["1", "2", "3"] { expect add_subnet(id).status() == 201 }
     move_clock(day * 2)
@@ -240,7 +240,7 @@ test "engineers can list and count subnets by site and status" {
 }
 
 test "looking at a subnet's lifetimes doesn't count as advertising them" {
-  with_plan(() => {
+  unstarted_with_empty_site(() => {
     expect add_subnet("1").status() == 201
     subnet = engineer().get("/campaigns/move/subnets/1")
     expect subnet.int_at("advertise.old_prefix.lifetimes.valid") == 29 * 86_400
@@ -253,7 +253,7 @@ fn patch(id: Str, body: Str) -> scenarios.Reply {
 }
 
 test "a subnet's new router carries on from the old one's lifetimes" {
-  with_plan(() => {
+  unstarted_with_empty_site(() => {
     expect add_subnet("1").status() == 201
     expect fetch_days("r1") == [(7, 29)]
     expect move_cutover("oslo", "2027-12-01").status() == 200
@@ -264,7 +264,7 @@ test "a subnet's new router carries on from the old one's lifetimes" {
 }
 
 test "a fetched subnet moves only to a site whose cutover its lifetimes don't outlast" {
-  with_plan(() => {
+  unstarted_with_empty_site(() => {
     expect add_site("early", "2027-03-31").status() == 201
     expect add_site("late", "2027-12-01").status() == 201
     expect add_subnet("1").status() == 201 and add_subnet("2", routers: ["r2"]).status() == 201
@@ -280,7 +280,7 @@ test "a fetched subnet moves only to a site whose cutover its lifetimes don't ou
 }
 
 test "a subnet can be deleted until it's fetched, and a site once it's empty" {
-  with_plan(() => {
+  unstarted_with_empty_site(() => {
     expect add_site("bergen").status() == 201
     expect add_subnet("1").status() == 201 and add_subnet("2", "bergen", ["r2"]).status() == 201
     expect fetch_days("r1").size == 1
