@@ -3,30 +3,24 @@
 
 It takes a few minutes, so the gate leaves it out. After `stet build`:
 
-    slow/most_routers.py tmp/main 8090
+    PROGRAM=tmp/main PORT=8090 slow/most_routers.py
 """
 import csv
-import datetime
 import hashlib
-import http.client
 import io
 import json
 import os
+import pathlib
 import socket
-import subprocess
 import sys
 import tempfile
-import time
 
-PROGRAM, PORT = sys.argv[1], int(sys.argv[2])
-TOKEN, SCRIPT_TOKEN = "an-engineer-0123456789", "a-script-0123456789"
+sys.path.append(str(pathlib.Path(__file__).resolve().parent.parent / "test"))
+from harness import SCRIPT_TOKEN, TOKEN, day, running_server, timed
+
 SUBNETS, CONNECTIONS = range(65_536), 64
 NAME = "n" * 64
 PATH = f"/campaigns/{NAME}"
-
-
-def day(offset):
-    return str(datetime.datetime.now(datetime.timezone.utc).date() + datetime.timedelta(offset))
 
 
 def routers(subnet, generation):
@@ -34,21 +28,10 @@ def routers(subnet, generation):
     return [hashlib.sha256(f"{subnet} {generation} {i}".encode()).hexdigest() for i in range(8)]
 
 
-def timed(status, method, path, body=None):
-    connection = http.client.HTTPConnection("127.0.0.1", PORT, timeout=60)
-    headers = {"authorization": f"Bearer {TOKEN}", "content-type": "application/json"}
-    began = time.monotonic()
-    connection.request(method, path, json.dumps(body) if body else None, headers)
-    reply = connection.getresponse()
-    text = reply.read().decode("utf-8-sig")
-    print(f"{time.monotonic() - began:6.2f} s  {method} {path.replace(NAME, 'n')[:50]}")
-    assert reply.status == status, (method, path, reply.status, text[:300])
-    return json.loads(text) if "json" in reply.getheader("content-type", "") else text
-
-
 def send_all(status, method, requests, token=TOKEN):
     """Sends each (path, body) on a bare socket, which is several times as fast as http.client."""
-    files = [socket.create_connection(("127.0.0.1", PORT), 60).makefile("rwb") for _ in range(CONNECTIONS)]
+    address = ("127.0.0.1", int(os.environ["PORT"]))
+    files = [socket.create_connection(address, 60).makefile("rwb") for _ in range(CONNECTIONS)]
     for first in range(0, len(requests), CONNECTIONS):
         batch = list(zip(files, requests[first : first + CONNECTIONS]))
         for file, (path, body) in batch:
@@ -126,22 +109,13 @@ def check_replacement():
     assert reply == {"name": new, "subnets": 4_096}
 
 
-with tempfile.TemporaryDirectory() as folder:
-    tokens = {"ENGINEER_TOKENS": f"ann:{TOKEN}", "SCRIPT_TOKENS": f"cron:{SCRIPT_TOKEN}"}
-    env = os.environ | tokens | {"PORT": str(PORT), "DATA": f"{folder}/data"}
-    env["STET_MEMORY"] = "2G"  # README.md says that this is enough.
-    server = subprocess.Popen([PROGRAM], env=env, stdout=subprocess.PIPE, stderr=subprocess.DEVNULL)
-    try:
-        assert server.stdout.readline(), "the server didn't start"
-        fill()
-        check_ready()
-        hand_over(1)
-        fetch_all(1)
-        hand_over(2)
-        check_two_sets_dropped()
-        check_replacement()
-        timed(204, "DELETE", f"/routers/{routers(0, 0)[0]}")
-        timed(204, "DELETE", PATH)
-    finally:
-        server.kill()
-        server.wait()
+with tempfile.TemporaryDirectory() as folder, running_server(f"{folder}/data"):
+    fill()
+    check_ready()
+    hand_over(1)
+    fetch_all(1)
+    hand_over(2)
+    check_two_sets_dropped()
+    check_replacement()
+    timed(204, "DELETE", f"/routers/{routers(0, 0)[0]}")
+    timed(204, "DELETE", PATH)

@@ -1,63 +1,20 @@
 #!/usr/bin/env python3
 """Runs the largest campaign that the quotas allow through each route of the built server."""
 import csv
-import datetime
-import http.client
 import io
 import ipaddress
-import json
 import multiprocessing
-import os
 import subprocess
-import threading
-import time
 from concurrent.futures import ThreadPoolExecutor
 
+from harness import SCRIPT_TOKEN, call, day, running_server, timed
+
 SITES, SUBNETS, ROUTERS_PER_SUBNET, SUBNETS_PER_ROUTER = 10_000, 65_536, 8, 4_096
-TOKEN, SCRIPT_TOKEN = "an-engineer-0123456789", "a-script-0123456789"
 OLD, NEW = "2001:db8:a::/48", "2001:db8:c00::/40"
-local = threading.local()
 
 
-def start():
-    os.environ["STET_MEMORY"] = "2G"  # README.md says that this is enough.
-    tokens = {"ENGINEER_TOKENS": f"ann:{TOKEN}", "SCRIPT_TOKENS": f"cron:{SCRIPT_TOKEN}"}
-    with open("server.log", "a") as log:
-        child = subprocess.Popen(
-            [os.environ["PROGRAM"]], env=os.environ | tokens, stdout=subprocess.PIPE, stderr=log
-        )
-    assert child.stdout.readline(), "the server didn't start"
-    return child
-
-
-def keep_copy(server, folder):
-    server.kill()
-    server.wait()
+def keep_copy(folder):
     subprocess.run(["cp", "-a", "data", folder], check=True)
-    return start()
-
-
-def call(status, method, path, body=None, token=TOKEN):
-    if not hasattr(local, "connection"):
-        local.connection = http.client.HTTPConnection("127.0.0.1", os.environ["PORT"], timeout=60)
-    headers = {"authorization": f"Bearer {token}", "content-type": "application/json"}
-    local.connection.request(method, path, json.dumps(body).encode() if body else None, headers)
-    reply = local.connection.getresponse()
-    text = reply.read().decode("utf-8-sig")
-    assert reply.status == status, (method, path, reply.status, text[:300])
-    return json.loads(text) if "json" in reply.getheader("content-type", "") else text
-
-
-def timed(status, method, path, body=None, token=TOKEN):
-    vars(local).pop("connection", None)  # It may have been idle for too long.
-    began = time.monotonic()
-    reply = call(status, method, path, body, token)
-    print(f"{time.monotonic() - began:6.2f} s  {method} {path[:50]}")
-    return reply
-
-
-def day(offset):
-    return str(datetime.datetime.now(datetime.timezone.utc).date() + datetime.timedelta(offset))
 
 
 def site(number):
@@ -141,16 +98,18 @@ def check_replacement():
     assert last["routers"] == [first, new, *others] and last["waiting_for"] == []
 
 
-server = start()
-try:
+with running_server():
     fill()
     check_quotas()
-    server = keep_copy(server, "unstarted")
+
+keep_copy("unstarted")
+with running_server():
     timed(200, "PATCH", "/campaigns/big", {"new_prefix": NEW, "start_date": day(0)})
     check_reads()
 
-    # A started campaign that was fetched can't be deleted, so keep a copy from before the fetch.
-    server = keep_copy(server, "unfetched")
+# A started campaign that was fetched can't be deleted, so keep a copy from before the fetch.
+keep_copy("unfetched")
+with running_server() as server:
     answer = timed(200, "POST", f"/routers/{routers(0)[0]}/fetch", token=SCRIPT_TOKEN)
     assert len(answer["subnets"]) == SUBNETS_PER_ROUTER
     check_routers()
@@ -159,18 +118,11 @@ try:
     server.terminate()
     assert server.wait(30) == 0
 
-    os.environ["DATA"] = "unfetched"
-    server = start()
+with running_server("unfetched"):
     timed(204, "DELETE", "/campaigns/big")
-    server.kill()
-    server.wait()
 
-    os.environ["DATA"] = "unstarted"
-    server = start()
+with running_server("unstarted"):
     timed(200, "POST", f"/routers/{routers(0)[0]}/fetch", token=SCRIPT_TOKEN)
     timed(204, "DELETE", "/campaigns/big")
     timed(404, "POST", f"/routers/{routers(0)[0]}/fetch")
     timed(204, "DELETE", f"/routers/{routers(0)[0]}")
-finally:
-    server.kill()
-    server.wait()
