@@ -283,3 +283,26 @@ test "a started campaign's lifetimes can't be shortened to let the next one cut 
     expect add_site("oslo", "2027-04-02").status() == 201
   })
 }
+
+fn add_numbered(n: Int) -> scenarios.Reply {
+  add_campaign("c{n}", "fd00:{n}:a::/48", "fd00:{n}:b::/48")
+}
+
+test "there can be 100 campaigns, and a name that's taken is refused ahead of that quota" {
+  unstarted_with_two_subnets(() => {
+    for n in 1..=99 { expect add_numbered(n).status() == 201 }
+    expect refusal(add_numbered(100)) == "409 over_quota"
+    expect refusal(add_numbered(1)) == "409 name_taken"
+    expect engineer().delete("/campaigns/c1").status() == 204
+    expect add_numbered(100).status() == 201
+  })
+}
+
+test "an empty correction changes nothing, and a null one is refused" {
+  unstarted_with_two_subnets(() => {
+    before = engineer().get("/campaigns/move").body
+    expect patch("\{}").status() == 200
+    expect refusal(patch(`{"start_date":null}`)) == "400 bad_request"
+    expect engineer().get("/campaigns/move").body == before
+  })
+}

@@ -216,6 +216,18 @@ test "every route that takes a body refuses a field that it doesn't know" {
   })
 }
 
+test "the reserved field stet_version is skipped if it's 1, and is a bad value otherwise" {
+  (path, fields) = each(
+    ("/campaigns/move/sites", `"name":"rome","cutover_date":"2027-06-01"`),
+    ("/routers/r2/replace", `"with":"r9"`),
+  )
+  unstarted_with_two_subnets(() => {
+    reply = engineer().post(path, "\{{fields},\"stet_version\":2}")
+    expect refusal(reply) == "400 bad_request" and reply.text_at("field") == "stet_version"
+    expect engineer().post(path, "\{{fields},\"stet_version\":1}").status() is 200 | 201
+  })
+}
+
 // The searches call this with two names. The whole team shares both of the campaigns that it makes.
 fn set_up_team(name: Str) -> Customer {
   (ann, path, net) = (engineer(), "/campaigns/{name}", "2001:db8:{name[0].hex(2)}")

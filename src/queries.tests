@@ -101,3 +101,21 @@ test "every list refuses just the names that it doesn't take" (query: Query) {
     }
   })
 }
+
+test "a list refuses an unknown name, then a bad value, then a missing campaign or site" {
+  list = each("subnets", "routers", "plan.csv")
+  unstarted_with_two_subnets(() => {
+    for (query, field) in [("site=Oslo&x=1", "x"), ("site=Oslo", "site")] {
+      reply = engineer().get("/campaigns/nope/{list}?{query}")
+      expect reply.status() == 400 and reply.text_at("field") == field
+    }
+
+    for (campaign, missing) in [("nope", "campaign"), ("move", "site")] {
+      reply = engineer().get("/campaigns/{campaign}/{list}?site=rome")
+      expect reply.status() == 404 and reply.text_at("message") == "There's no such {missing}."
+    }
+
+    unfiltered = get(list)
+    expect unfiltered.status() == 200 and get("{list}?site=").body == unfiltered.body
+  })
+}

@@ -233,3 +233,18 @@ test "when two replacements race the old router's fetch, one wins and nothing wa
     expect listed("routers", "name") == ["r1", winner]
   })
 }
+
+test "a replacement that's repeated with its idempotency key gets the same reply" {
+  unstarted_with_two_subnets(() => {
+    client = engineer().with_header("idempotency-key", "swap")
+    for _ in 0..2 {
+      reply = client.post("/routers/r2/replace", `{"with":"r9"}`)
+      expect reply.status() == 200 and reply.body == `{"name":"r9","subnets":2}`
+    }
+
+    expect refusal(replace_with("r2", "r9")) == "404 not_found"
+    for body in ["", "[]"] {
+      expect refusal(engineer().post("/routers/r9/replace", body)) == "400 bad_request"
+    }
+  })
+}

@@ -1,7 +1,8 @@
 import server/scenarios { anonymous, day, kill, move_clock, power_loss, start }
 import ./scenes {
-  add_campaign, add_site, add_subnet, engineer, fetch_as, fetch_days, fetch_for, refusal, script,
-  set_routers, unstarted_with_empty_site, unstarted_with_fetched_subnet,
+  add_campaign, add_site, add_subnet, column, date, engineer, fetch_as, fetch_days, fetch_for,
+  move_cutover, refusal, script, set_routers, unstarted_with_empty_site,
+  unstarted_with_fetched_subnet, unstarted_with_two_subnets,
 }
 
 with scenarios
@@ -120,5 +121,25 @@ test "neither an engineer's fetch nor a refused one is a last answer" {
     expect fetch_for("r4").status() == 404
     set_routers("2a", ["r3"])
     for router in ["r2", "r4"] { expect refusal(delete_router(router)) == "404 not_found" }
+  })
+}
+
+test "an answer is in order of campaign and ID, and a postponement doesn't revive a lifetime" {
+  unstarted_with_two_subnets(() => {
+    expect add_campaign("lab", "fd00:1:1::/48", "fd00:1:2::/48", date(-5)).status() == 201
+    expect add_site("bergen", date(2), "lab").status() == 201
+    for id in ["10", "2"] {
+      expect add_subnet(id, "bergen", ["r1"], "lab").status() == 201
+    }
+
+    first = fetch_for("r1")
+    expect column(first, "subnets", "campaign") == ["lab", "lab", "move"]
+    expect column(first, "subnets", "id") == ["2", "10", "2a"]
+    (withdrawn, full) = (`{"preferred":0,"valid":0}`, `{"preferred":604800,"valid":2592000}`)
+    expect column(first, "subnets", "advertise.old_prefix.lifetimes")
+      == [withdrawn, withdrawn, full]
+
+    expect move_cutover("bergen", date(90), "lab").status() == 200
+    expect fetch_for("r1").body == first.body
   })
 }

@@ -1,7 +1,7 @@
 import server/scenarios { day, move_clock }
 import ./scenes {
   add_site, add_subnet, engineer, fetch_all, set_routers, set_status, started_with_one_subnet,
-  unstarted_with_empty_site,
+  unstarted_with_empty_site, unstarted_with_two_subnets,
 }
 
 with scenarios
@@ -63,5 +63,12 @@ test "the last column has the routers that a subnet is waiting for" {
       set_routers("2a", ["r1", "r2", name])
       expect last_cell() == "{name}:missing"
     }
+  })
+}
+
+test "the sheet's file is named for the campaign and the day" {
+  unstarted_with_two_subnets(() => {
+    disposition = engineer().get("/campaigns/move/plan.csv").header("content-disposition")
+    expect disposition.contains(`filename="move-2027-03-01.csv"`)
   })
 }

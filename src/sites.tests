@@ -1,8 +1,9 @@
 import tasks
 import server/scenarios { day, kill, move_clock, start }
 import ./scenes {
-  add_campaign, add_site, add_subnet, engineer, fetch_all, fetch_days, listed, move_cutover,
-  refusal, set_status, started_with_one_subnet, unstarted_with_empty_site, with_server,
+  add_campaign, add_site, add_subnet, date, engineer, fetch_all, fetch_days, listed, move_cutover,
+  refusal, set_status, started_with_one_subnet, unstarted_with_empty_site,
+  unstarted_with_two_subnets, with_server,
 }
 
 with scenarios
@@ -113,5 +114,32 @@ test "ready is true or false" {
   bad = each("maybe", "1", "0", "yes", "on", "off", "TRUE", "null")
   started_with_one_subnet(() => {
     expect refusal(engineer().get("/campaigns/move/sites?ready={bad}")) == "400 bad_request"
+  })
+}
+
+test "a name has at most 64 characters, and begins with a letter or a digit" {
+  unstarted_with_two_subnets(() => {
+    for name in ["a".repeat(64), "0.b_c-d"] { expect add_site(name, date(90)).status() == 201 }
+    for name in ["a".repeat(65), "_a", "-a", ".a"] {
+      reply = add_site(name, date(90))
+      expect refusal(reply) == "400 bad_request" and reply.text_at("field") == "name"
+    }
+  })
+}
+
+test "a name that's taken is refused ahead of a cutover in the past" {
+  unstarted_with_two_subnets(() => {
+    expect refusal(add_site("oslo", date(-1))) == "409 name_taken"
+    expect refusal(add_site("rome", date(-1))) == "409 cutover_in_past"
+  })
+}
+
+test "of a bad value and an unknown field, the one that comes first is refused" {
+  (body, expected) = each(
+    (`{"name":"Rome","note":1,"cutover_date":"2027-05-30"}`, "400 bad_request"),
+    (`{"note":1,"name":"Rome","cutover_date":"2027-05-30"}`, "400 unknown_name"),
+  )
+  unstarted_with_two_subnets(() => {
+    expect refusal(engineer().post("/campaigns/move/sites", body)) == expected
   })
 }

@@ -293,3 +293,20 @@ test "a subnet can be deleted until it's fetched, and a site once it's empty" {
     expect engineer().get("/campaigns/move/sites").int_at("sites.size") == 1
   })
 }
+
+test "an ID that's too wide is refused ahead of a missing site, and that ahead of a taken ID" {
+  unstarted_with_two_subnets(() => {
+    expect refusal(add_subnet("10000", "rome")) == "422 id_too_wide"
+    expect refusal(add_subnet("2a", "rome")) == "404 not_found"
+  })
+}
+
+test "an empty correction of a subnet changes nothing, and a null one is refused" {
+  unstarted_with_two_subnets(() => {
+    before = engineer().get("/campaigns/move/subnets/2a").body
+    expect patch("2a", "\{}").status() == 200
+    expect refusal(patch("2a", `{"routers":null}`)) == "400 bad_request"
+    after = engineer().get("/campaigns/move/subnets/2a")
+    expect after.body == before and after.json_at("routers") == `["r1","r2"]`
+  })
+}
