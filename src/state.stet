@@ -1,4 +1,6 @@
 // The stored data, and the rules that every change to it follows.
+part state/campaigns, state/sites, state/subnets, state/fetches, state/deletions
+
 import error
 import json { Json }
 import time { Date }
@@ -21,170 +23,6 @@ fn is_name(text: Str) -> Bool {
     and text.bytes.all(byte => byte is 'a'..='z' | '0'..='9' | '.' | '-' | '_')
 }
 
-// What a prefix is advertised with when its cutover is far off, or it has none.
-pub type FullLifetimes = Lifetimes where it.preferred > 0, "the preferred lifetime can't be 0"
-
-// `id` tells a campaign from an earlier one of the same name. The oldest saved rows have none.
-pub data Campaign {
-  old_prefix: Prefix,
-  new_prefix: Prefix,
-  start_date: Date,
-  lifetimes: FullLifetimes,
-  id: Text = "",
-}
-
-pub fn Campaign.has_started(self, today: Date) -> Bool {
-  claim result == (today.day_number() >= @start_date.day_number())
-
-  time.days_between(@start_date, today) >= 0
-}
-
-// Whether the new prefix would start before the old one stopped being preferred.
-pub fn Campaign.allows_cutover(self, cutover: Date) -> Bool {
-  time.days_between(@start_date, cutover) >= lifetimes.min_overlap_days
-}
-
-pub fn Campaign.has_room_for(self, id: SubnetId) -> Bool {
-  @old_prefix.has_room_for(id) and @new_prefix.has_room_for(id)
-}
-
-// Whether either of this campaign's prefixes overlaps either of the other's.
-pub fn Campaign.overlaps(self, other: Campaign) -> Bool {
-  claim result == any mine in [@old_prefix, @new_prefix] {
-    any theirs in [other.old_prefix, other.new_prefix] { mine.overlaps(theirs) }
-  }
-
-  @old_prefix.overlaps(other.old_prefix)
-    or @old_prefix.overlaps(other.new_prefix)
-    or @new_prefix.overlaps(other.old_prefix)
-    or @new_prefix.overlaps(other.new_prefix)
-}
-
-// A stored subnet's old /64 and its new one.
-pub fn Campaign.prefixes_of(self, id: SubnetId) -> (Prefix, Prefix) {
-  (some(old_net), some(new_net)) = (@old_prefix.subnet(id), @new_prefix.subnet(id))
-    else panic("a stored subnet's ID fits both prefixes")
-  (old_net, new_net)
-}
-
-// A prefix that a deleted campaign advertised, and the latest that a host could hold it for.
-pub data Leftover { prefix: Prefix, held_until: Moment }
-
-// What a started campaign leaves behind if it's deleted today. Its routers may have just fetched.
-pub fn Campaign.leftover(self, today: Date) -> Leftover {
-  claim result.prefix == @new_prefix
-  claim result.held_until.micros()
-    == today.start_of_day().micros() + 48h.micros() + @lifetimes.valid * 1_000_000
-
-  held_until = @lifetimes.expiry(today) else panic("a campaign's lifetimes are above 0")
-  Leftover { prefix: @new_prefix, held_until }
-}
-
-// `promised_until` is the latest that a host could hold the old prefix for, by the answers so far.
-pub data Site { cutover_date: Date, promised_until: Moment? = none }
-
-// Whether `promised_until` already covers a host that holds the old prefix until `expiry`.
-pub fn Site.has_promised(self, expiry: Moment?) -> Bool {
-  claim if result and expiry is some(held) { @promised_until is some(latest) and held <= latest }
-
-  end = expiry else return true
-  @promised_until is some(promised) and end <= promised
-}
-
-pub fn Site.keeps_its_promise(self) -> Bool {
-  claim if result and @promised_until is some(latest) {
-    latest.micros() <= @cutover_date.day_number() * 24h.micros()
-  }
-
-  promised = @promised_until else return true
-  promised <= @cutover_date.start_of_day()
-}
-
-pub type Routers = List<Name>
-  where it.size <= 8 and Set.of(it).size == it.size, "must be at most 8 names, each listed once"
-
-pub type Status = staged | live | retired
-pub Status is Json
-
-// A subnet that went live can be taken back, but its retirement is final, since that takes the old
-// prefix's lifetimes to 0.
-pub table Status.may_become(self, next: Status) -> Bool {
-  :staged  | :retired => false
-  :retired | :retired => true
-  :retired | _        => false
-  _        | _        => true
-}
-
-// The route and the store's rule both use that table, so only this would notice a slip in it.
-claim every other: Status {
-  Status.retired.may_become(other) == (other is :retired)
-    and other.may_become(:retired) == (other is not :staged)
-}
-
-// `last_fetched` has the old prefix's lifetimes in the latest answer to any of its routers.
-pub data Subnet {
-  site: Name,
-  routers: Routers,
-  status: Status = :staged,
-  last_fetched: Lifetimes? = none,
-}
-
-// Whether the subnet is at that site and has that status. None stands for any.
-pub fn Subnet.matches(self, site: Name?, status: Status?) -> Bool {
-  (site is none or site == @site) and (status is none or status == @status)
-}
-
-// Whether hosts are told, from now on, not to prefer the old prefix.
-pub fn Subnet.is_deprecated(self) -> Bool { @status is :retired or @last_fetched?.preferred == 0 }
-
-pub spec fn Subnet.lists(self, router: Str) -> Bool {
-  any name in @routers { name == router }
-}
-
-pub data SubnetIndexes {
-  router: store.Index<Text>,
-  status: store.Index<(Text, Text, Text)>,  // by campaign, site and status
-}
-
-SubnetIndexes is store.Indexes<(Text, SubnetId), Subnet> {
-  fn add_keys(edit self, key: (Text, SubnetId), subnet: Subnet) {
-    claim every name: Text {
-      @router.has(name) == ((old @router).has(name) or subnet.lists(name))
-    }
-
-    claim every wanted: (Text, Text, Text) {
-      @status.has(wanted)
-        == ((old @status).has(wanted) or wanted == (key.0, subnet.site, subnet.status.name))
-    }
-
-    @status.add((key.0, subnet.site, subnet.status.name))
-    for name in subnet.routers { @router.add(name) }
-  }
-}
-
-// What an answer said of one subnet: its new /64 if it had that, and the old one's valid lifetime.
-pub data Told { campaign_id: Text, new_prefix: Prefix?, old_valid: lifetimes.Seconds }
-
-// The latest answer that a router's script got. Its subnets are by campaign and ID.
-pub data LastAnswer { date: Date, subnets: Map<(Text, SubnetId), Told> }
-
-pub spec fn LastAnswer.has_subnet(self, campaign: Str, campaign_id: Str, id: SubnetId) -> Bool {
-  @subnets.get((campaign, id)) is some(told) and told.campaign_id == campaign_id
-}
-
-// A subnet is found by its campaign's name and `id`, since the oldest campaigns share an `id`.
-pub data AnswerIndexes { subnet: store.Index<(Text, Text, SubnetId)> }
-
-AnswerIndexes is store.Indexes<Text, LastAnswer> {
-  fn add_keys(edit self, _router: Text, answer: LastAnswer) {
-    claim every key: (Text, Text, SubnetId) {
-      @subnet.has(key) == ((old @subnet).has(key) or answer.has_subnet(key.0, key.1, key.2))
-    }
-
-    for (campaign, id), told in answer.subnets { @subnet.add((campaign, told.campaign_id, id)) }
-  }
-}
-
 pub type State {
   pub campaigns: store.Table<Text, Campaign> = store.Table(),
   pub sites: store.Table<(Text, Text), Site> = store.Table(),  // by campaign and name
@@ -203,238 +41,6 @@ pub type State {
 pub State is store.Tables
 
 pub const database = saved_state.Database<State>.new()
-
-pub fn State.campaign(self, name: Str) -> Campaign {
-  @campaigns.get(name) else fail error.not_found("There's no such campaign.")
-}
-
-pub fn State.site(self, campaign: Str, name: Str) -> Site {
-  @sites.get((campaign, name)) else fail error.not_found("There's no such site.")
-}
-
-pub fn State.subnet(self, campaign: Str, id: SubnetId) -> Subnet {
-  @subnets.get((campaign, id)) else fail error.not_found("There's no such subnet.")
-}
-
-pub fn State.count_subnets(self, campaign: Str, site: Str, status: Status) -> Int {
-  @subnets.count_by(it => it.status, (campaign, site, status.name))
-}
-
-// The IDs of a site's subnets, in no particular order.
-pub fn State.subnets_at(self, campaign: Str, site: Str) -> List<SubnetId> {
-  claim every id: SubnetId {
-    if @subnets.row((campaign, id)) is some(subnet) and subnet.site == site { result.has(id) }
-  }
-
-  @subnet_ids(campaign, site, :staged)
-    + @subnet_ids(campaign, site, :live)
-    + @subnet_ids(campaign, site, :retired)
-}
-
-fn State.subnet_ids(self, campaign: Str, site: Str, status: Status) -> List<SubnetId> {
-  claim every id: SubnetId {
-    if @subnets.row((campaign, id)) is some(subnet)
-        and subnet.site == site
-        and subnet.status == status {
-      result.has(id)
-    }
-  }
-
-  @subnets.all_with_key(it => it.status, (campaign, site, status.name)).keys().map(key => key.1)
-}
-
-pub fn State.has_subnets(self, campaign: Str, site: Str) -> Bool {
-  claim every id: SubnetId {
-    if @subnets.row((campaign, id)) is some(subnet) and subnet.site == site { result }
-  }
-
-  Status.all.any(status => @count_subnets(campaign, site, status) > 0)
-}
-
-// Whether the plan overlaps a campaign other than the one with this name.
-fn State.overlaps_another(self, name: Str, plan: Campaign) -> Bool {
-  claim result == any other_name: Text {
-    other_name != name and @campaigns.row(other_name) is some(other) and plan.overlaps(other)
-  }
-
-  for row in @campaigns.all() {
-    if row.key() != name and plan.overlaps(row.value()) {
-      // This names the campaign that the claim asks for, which the prover is slow to find.
-      prove @campaigns.row(row.key()) is some(found) and plan.overlaps(found)
-      return true
-    }
-  }
-
-  false
-}
-
-// Whether a router or a host may still depend on the campaign's old prefix.
-pub fn State.is_in_use(self, campaign: Str, now: Moment) -> Bool {
-  claim every name: Text {
-    if @sites.row((campaign, name))?.promised_until is some(promised) and now < promised { result }
-  }
-
-  claim every id: SubnetId {
-    if @subnets.row((campaign, id)) is some(subnet) and subnet.last_fetched is not none {
-      result or subnet.status is :retired
-    }
-  }
-
-  for row in @sites.all().under(campaign) {
-    if row.value().promised_until is some(promised) and now < promised { return true }
-  }
-
-  for row in @subnets.all().under(campaign) {
-    if row.value().last_fetched is not none and row.value().status is not :retired { return true }
-  }
-
-  false
-}
-
-// Whether any of the campaign's subnets has been in an answer.
-pub fn State.was_fetched(self, campaign: Str) -> Bool {
-  claim result == any id: SubnetId {
-    @subnets.row((campaign, id)) is some(subnet) and subnet.last_fetched is not none
-  }
-
-  for row in @subnets.all().under(campaign) {
-    if row.value().last_fetched is not none { return true }
-  }
-
-  false
-}
-
-// Whether there's a campaign with this name, and the router has fetched one of its subnets.
-pub spec fn State.has_fetched(self, router: Str, campaign: Str) -> Bool {
-  @campaigns.row(campaign) is some(plan) and @fetched_from.row((router, campaign)) == plan.id
-}
-
-// Whether the router has fetched a subnet of a campaign that still exists.
-pub fn State.knows_router(self, router: Str) -> Bool {
-  claim result == any campaign: Text { @has_fetched(router, campaign) }
-
-  for row in @campaigns.all() {
-    if @fetched_from.get((router, row.key())) == row.value().id { return true }
-  }
-
-  false
-}
-
-// Records that the router has fetched a subnet of each of these campaigns.
-pub fn State.note_fetch(edit self, router: Str, campaigns: [Text]) {
-  claim identical(self, State { ..old self, fetched_from: @fetched_from })
-  claim every campaign in campaigns { @has_fetched(router, campaign) }
-
-  claim every key: (Text, Text) {
-    @fetched_from.row(key) == (old @fetched_from).row(key)
-      or (key.0 == router and campaigns.has(key.1))
-  }
-
-  for campaign in campaigns {
-    plan = @campaigns.get(campaign) else panic("a stored subnet has a campaign")
-    if @fetched_from.get((router, campaign)) != plan.id {
-      @fetched_from.put((router, campaign), plan.id)
-    }
-  }
-}
-
-// Whether the router's last answer is still in use, and has this subnet's new prefix.
-fn State.has_new_prefix(self, router: Str, key: (Text, SubnetId), today: Date) -> Bool {
-  claim result
-    == (@campaigns.row(key.0) is some(campaign)
-      and @last_answers.row(router) is some(last)
-      and today.start_of_day() < lifetimes.use_until(last.date)
-      and last.subnets.get(key) is some(given)
-      and given.campaign_id == campaign.id
-      and given.new_prefix is not none
-      and given.new_prefix == campaign.new_prefix.subnet(key.1))
-
-  plan = @campaigns.get(key.0) else return false
-  found = @last_answers.read(router, answer => {
-    time.days_between(answer.date, today) < 2
-      and answer.subnets.get(key) is some(told)
-      and told.campaign_id == plan.id
-      and told.new_prefix is some(net)
-      and plan.new_prefix.subnet(key.1) == net
-  })
-
-  found == true
-}
-
-// The routers whose last answers have this subnet.
-pub fn State.routers_told_of(self, campaign: Str, campaign_id: Str, id: SubnetId) -> List<Text> {
-  claim every router: Text {
-    result.has(router)
-      == (@last_answers.row(router) is some(answer)
-        and answer.has_subnet(campaign, campaign_id, id))
-  }
-
-  @last_answers.all_with_key(it => it.subnet, (campaign, campaign_id, id)).keys()
-}
-
-pub fn State.note_answer(edit self, router: Str, take answer: LastAnswer) {
-  @last_answers.put(router, answer)
-}
-
-pub fn State.forget_answer(edit self, router: Str) { @last_answers.remove(router) }
-
-// The latest that a host could hold the campaign's old prefix for, at any of its sites.
-pub fn State.latest_promise(self, campaign: Str) -> Moment? {
-  claim every name: Text {
-    if @sites.row((campaign, name))?.promised_until is some(promised) {
-      result is some(latest) and promised <= latest
-    }
-  }
-
-  claim if result is some(latest) {
-    any key: (Text, Text) {
-      key.0 == campaign and @sites.row(key)?.promised_until == latest
-    }
-  }
-
-  var latest: Moment? = none
-  keys = @sites.keys_in(:under(campaign))
-  for done, key in keys {
-    invariant every i in 0..done {
-      if @sites.row(keys[i])?.promised_until is some(promised) {
-        latest is some(end) and promised <= end
-      }
-    }
-
-    if @sites.get(key)?.promised_until is some(promised) {
-      latest = max(latest else promised, promised)
-    }
-  }
-
-  latest
-}
-
-// The latest that a host could hold any part of the prefix for, by deleted campaigns' answers.
-pub fn State.held_until(self, net: Prefix) -> Moment? {
-  claim every id: Text {
-    if @leftovers.row(id) is some(left) and left.prefix.overlaps(net) {
-      result is some(latest) and left.held_until <= latest
-    }
-  }
-
-  claim if result is some(latest) {
-    any id: Text {
-      @leftovers.row(id) is some(left) and left.prefix.overlaps(net) and left.held_until == latest
-    }
-  }
-
-  var latest: Moment? = none
-  all = @leftovers.all().values()
-  for done, left in all {
-    invariant every i in 0..done {
-      if all[i].prefix.overlaps(net) { latest is some(end) and all[i].held_until <= end }
-    }
-
-    if left.prefix.overlaps(net) { latest = max(latest else left.held_until, left.held_until) }
-  }
-
-  latest
-}
 
 // Whether the campaigns, the cutover dates and the statuses are the same as in `earlier`.
 pub spec fn State.has_plan_of(self, earlier: State) -> Bool {
