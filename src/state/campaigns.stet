@@ -67,3 +67,109 @@ fn State.overlaps_another(self, name: Str, plan: Campaign) -> Bool {
 
   false
 }
+
+inline fn campaign_prefix_rules(before: State, after: State, edit tx: Tx) {
+  same_old_prefix = after.campaigns.all_changes(before.campaigns, (_, was, now) => {
+    was is none or now is none or was?.old_prefix == now?.old_prefix
+  })
+
+  kept_same_old_prefix = tx.keeps_rule("a campaign's old prefix never changes", same_old_prefix)
+  proved require kept_same_old_prefix
+
+  // Campaigns from before this rule keep the prefixes that they have.
+  prefixes_routable = after.campaigns.all_changes(before.campaigns, (_, was, now) => {
+    plan = now else return true
+    (was?.old_prefix == plan.old_prefix or plan.old_prefix.is_routable())
+      and (was?.new_prefix == plan.new_prefix or plan.new_prefix.is_routable())
+  })
+
+  kept_prefixes_routable =
+    tx.keeps_rule("a prefix that's entered is global or unique local", prefixes_routable)
+  proved require kept_prefixes_routable
+
+  prefixes_apart = after.campaigns.all_changes(before.campaigns, (name, _, now) => {
+    plan = now else return true
+    not plan.old_prefix.overlaps(plan.new_prefix) and not after.overlaps_another(name, plan)
+  })
+
+  kept_prefixes_apart = tx.keeps_rule("no two prefixes overlap", prefixes_apart)
+  proved require kept_prefixes_apart
+}
+
+inline fn campaign_lifetime_rules(before: State, after: State, edit tx: Tx) {
+  today = time.date(tx.now)
+
+  // The new prefix is advertised with these, so this is what keeps its lifetimes from going up.
+  lifetimes_never_rise = after.campaigns.all_changes(before.campaigns, (_, was, now) => {
+    (some(earlier), some(later)) = (was, now) else return true
+    later.lifetimes.is_within(earlier.lifetimes)
+  })
+
+  kept_lifetimes_never_rise =
+    tx.keeps_rule("a campaign's lifetimes never increase", lifetimes_never_rise)
+  proved require kept_lifetimes_never_rise
+
+  // Campaigns from before this limit may be over it.
+  valid_within_a_year = after.campaigns.all_changes(before.campaigns, (_, was, now) => {
+    (none, some(plan)) = (was, now) else return true
+    plan.lifetimes.valid <= lifetimes.max_valid
+  })
+
+  kept_valid_within_a_year =
+    tx.keeps_rule("a new campaign's valid lifetime is at most a year", valid_within_a_year)
+  proved require kept_valid_within_a_year
+
+  // A deletion's record goes by these, so they have to be what hosts were told of the new prefix.
+  lifetimes_are_final = after.campaigns.all_changes(before.campaigns, (_, was, now) => {
+    (some(earlier), some(later)) = (was, now) else return true
+    not earlier.has_started(today) or later.lifetimes == earlier.lifetimes
+  })
+
+  kept_lifetimes_are_final =
+    tx.keeps_rule("a campaign that has started keeps its lifetimes", lifetimes_are_final)
+  proved require kept_lifetimes_are_final
+}
+
+inline fn campaign_edit_rules(before: State, after: State, edit tx: Tx) {
+  today = time.date(tx.now)
+
+  same_campaign_id = after.campaigns.all_changes(before.campaigns, (_, was, now) => {
+    was is none or now is none or was?.id == now?.id
+  })
+
+  kept_same_campaign_id =
+    tx.keeps_rule("a campaign doesn't forget which routers fetched it", same_campaign_id)
+  proved require kept_same_campaign_id
+
+  start_is_final = after.campaigns.all_changes(before.campaigns, (_, was, now) => {
+    (some(earlier), some(later)) = (was, now) else return true
+    not earlier.has_started(today)
+      or (later.new_prefix == earlier.new_prefix and later.start_date == earlier.start_date)
+  })
+
+  kept_start_is_final =
+    tx.keeps_rule("a campaign that has started keeps its new prefix and start date", start_is_final)
+  proved require kept_start_is_final
+
+  // A new campaign's may be in the past, for a move that's under way.
+  start_not_backdated = after.campaigns.all_changes(before.campaigns, (_, was, now) => {
+    (some(earlier), some(later)) = (was, now) else return true
+    later.start_date == earlier.start_date or later.start_date >= today
+  })
+
+  kept_start_not_backdated =
+    tx.keeps_rule("a start date never moves into the past", start_not_backdated)
+  proved require kept_start_not_backdated
+
+  suits_sites_and_subnets = after.campaigns.all_changes(before.campaigns, (name, _, now) => {
+    plan =
+      now else return after.sites.count_under(name) == 0 and after.subnets.count_under(name) == 0
+    after.sites.all().under(name).values().all(site => plan.allows_cutover(site.cutover_date))
+      and after.subnets.keys_in(:under(name)).all(((_, id)) => plan.has_room_for(id))
+  })
+
+  tx.guard_rule(
+    "a campaign that changes still suits its sites and subnets",
+    suits_sites_and_subnets,
+  )
+}

@@ -107,3 +107,50 @@ pub fn State.held_until(self, net: Prefix) -> Moment? {
 
   latest
 }
+
+inline fn deletion_rules(before: State, after: State, edit tx: Tx) {
+  today = time.date(tx.now)
+
+  unused_when_removed = after.campaigns.all_changes(before.campaigns, (name, was, now) => {
+    (some(plan), none) = (was, now) else return true
+    not plan.has_started(today) or not before.is_in_use(name, tx.now)
+  })
+
+  kept_unused_when_removed = tx.keeps_rule(
+    "a campaign that has started isn't removed while it's in use",
+    unused_when_removed,
+  )
+  proved require kept_unused_when_removed
+
+  leaves_new_prefix = after.campaigns.all_changes(before.campaigns, (name, was, now) => {
+    (some(plan), none) = (was, now) else return true
+    not plan.has_started(today)
+      or not before.was_fetched(name)
+      or after.leftovers.all().values().has(plan.leftover(today))
+  })
+
+  kept_leaves_new_prefix = tx.keeps_rule(
+    "a fetched campaign that's removed after its start leaves its new prefix on record",
+    leaves_new_prefix,
+  )
+  proved require kept_leaves_new_prefix
+
+  leaves_old_prefix = after.campaigns.all_changes(before.campaigns, (name, was, now) => {
+    (some(plan), none) = (was, now) else return true
+    held_until = before.latest_promise(name) else return true
+    plan.has_started(today)
+      or after.leftovers.all().values().has(Leftover { prefix: plan.old_prefix, held_until })
+  })
+
+  kept_leaves_old_prefix = tx.keeps_rule(
+    "a fetched campaign that's removed before its start leaves its old prefix on record",
+    leaves_old_prefix,
+  )
+  proved require kept_leaves_old_prefix
+
+  leftovers_stay = after.leftovers.all_old_rows(before.leftovers, _ => false)
+
+  kept_leftovers_stay =
+    tx.keeps_rule("what a removed campaign advertised stays on record", leftovers_stay)
+  proved require kept_leftovers_stay
+}

@@ -97,3 +97,16 @@ pub fn State.note_answer(edit self, router: Str, take answer: LastAnswer) {
 }
 
 pub fn State.forget_answer(edit self, router: Str) { @last_answers.remove(router) }
+
+inline fn last_answer_rules(before: State, after: State, edit tx: Tx) {
+  today = time.date(tx.now)
+
+  by_script_today = after.last_answers.all_changes(before.last_answers, (_, _, now) => {
+    answer = now else return true
+    tx.role < engineer_role and answer.date == today
+  })
+
+  kept_by_script_today =
+    tx.keeps_rule("a last answer is a script's, and has the day that it's saved", by_script_today)
+  proved require kept_by_script_today
+}
