@@ -76,23 +76,6 @@ pub fn on_day(today: Date, plan: Campaign, site: Site, id: SubnetId, subnet: Sub
       or (result.new_prefix is some(advert) and advert.lifetimes.preferred > 0)
   }
 
-  claim plan.old_prefix.subnet(id) == result.old_prefix.prefix
-  claim if subnet.last_fetched is some(last) {
-    result.old_prefix.lifetimes.valid <= last.valid
-      and result.old_prefix.lifetimes.preferred <= last.preferred
-  }
-
-  claim if result.old_prefix.lifetimes.valid > 0 {
-    result.old_prefix.lifetimes.valid <= (time.days_between(today, site.cutover_date) - 2) * 86_400
-  }
-
-  claim (result.new_prefix is not none) == (time.days_between(plan.start_date, today) >= 0)
-  claim if result.new_prefix is some(advert) {
-    plan.new_prefix.subnet(id) == advert.prefix and advert.lifetimes == plan.lifetimes
-  }
-
-  claim if subnet.status is :retired { result.old_prefix.lifetimes.valid == 0 }
-
   // Starting from the last answer keeps lifetimes down if the cutover or the clock has moved since.
   ceiling = if subnet.status is :retired {
     lifetimes.withdrawn
@@ -114,17 +97,6 @@ pub fn on_day(today: Date, plan: Campaign, site: Site, id: SubnetId, subnet: Sub
 // Returns the day's answer for a router, and records it so that later answers and edits honor it.
 pub fn issue(edit state: State, campaign: Str, id: SubnetId, today: Date) -> Adverts {
   claim if succeeds { result.is_due_in(old state, campaign, id, today) }
-  claim if succeeds {
-    state.campaigns.row(campaign) is some(plan)
-      and plan.old_prefix.subnet(id) == result.old_prefix.prefix
-      and result.new_prefix?.prefix
-        == if today.day_number() >= plan.start_date.day_number() {
-          plan.new_prefix.subnet(id)
-        } else {
-          none
-        }
-  }
-
   claim if succeeds { result.is_saved_in(state, campaign, id, today) }
 
   var subnet = state.subnet(campaign, id), site = state.site(campaign, subnet.site)

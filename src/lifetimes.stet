@@ -61,9 +61,8 @@ pub fn Lifetimes.expiry(self, today: Date) -> Moment? {
 // Returns these lifetimes, cut down to what may be advertised today.
 pub fn Lifetimes.decayed(self, today: Date, cutover: Date) -> Lifetimes {
   claim never panics  // So the preferred lifetime never comes out longer than the valid one.
-  claim result.preferred <= @preferred and result.valid <= @valid
 
-  // They're cut no further than they have to be.
+  // They never go up, and are cut no further than they have to be.
   claim result.valid == min(@valid, max(time.days_between(today, cutover) - 2, 0) * 86_400)
   claim result.preferred == min(@preferred, max(time.days_between(today, cutover) - 3, 0) * 86_400)
 
