@@ -286,7 +286,7 @@ surviving crashes and races, and opening an earlier release's data.
 
 src/model.tests compares generated edits, fetches and restarts with a plain model, to test that a
 fair edit is accepted and is saved as it was asked for. src/successive.tests does the same for
-cutovers in a series of campaigns, src/handovers.tests for which routers get an empty list, and
+cutovers in a series of campaigns, src/empty_answers.tests for which routers get an empty list, and
 src/mornings.tests for the morning check.
 
 test/largest.py runs a campaign of 65,536 subnets through the built server, and

@@ -9,6 +9,6 @@ limits src/main.stet
   // A change that skipped the proofs would be outside what README.md calls proved.
   nobody may use saved_state.Tx.skip_proof
   // Only a fetch can make a router's name one that gets an empty answer.
-  only src/routers may use src/state.State.note_fetch
+  only src/fetch may use src/state.State.note_fetch
   // Only a fetch can make a router current.
-  only src/routers may use src/state.State.note_answer
+  only src/fetch may use src/state.State.note_answer

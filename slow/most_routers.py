@@ -53,7 +53,7 @@ def fetch_all(generation):
     send_all(200, "POST", [(f"/routers/{name}/fetch", None) for name in names], SCRIPT_TOKEN)
 
 
-def hand_over(generation):
+def give_new_routers(generation):
     edits = [(f"{PATH}/subnets/{n:x}", {"routers": routers(n, generation)}) for n in SUBNETS]
     send_all(200, "PATCH", edits)
 
@@ -112,9 +112,9 @@ def check_replacement():
 with tempfile.TemporaryDirectory() as folder, running_server(f"{folder}/data"):
     fill()
     check_ready()
-    hand_over(1)
+    give_new_routers(1)
     fetch_all(1)
-    hand_over(2)
+    give_new_routers(2)
     check_two_sets_dropped()
     check_replacement()
     timed(204, "DELETE", f"/routers/{routers(0, 0)[0]}")

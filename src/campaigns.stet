@@ -155,7 +155,7 @@ fn check_still_fits(state: State, campaign: Str, plan: Campaign) {
   }
 
   for site in state.sites.all().under(campaign).values() {
-    sites.check_overlap(plan, site.cutover_date)
+    sites.check_cutover_after_start(plan, site.cutover_date)
   }
 
   for (_, id) in state.subnets.keys_in(:under(campaign)) { subnets.check_room(plan, id) }

@@ -16,7 +16,7 @@ const days_to_drain = 1
 
 // The old prefix isn't preferred on the last days before its cutover, so the new one has to start
 // at least this many days before.
-pub const min_overlap_days = days_in_use + days_to_drain
+pub const min_days_to_cutover = days_in_use + days_to_drain
 
 // A router advertisement has 32 bits for a lifetime, and all ones would mean forever.
 pub type Seconds = Int where 0 <= it < 0xffff_ffff
@@ -86,7 +86,7 @@ pub proof fn no_host_outlives_cutover(full: Lifetimes, today: Date, cutover: Dat
 // No host is left without a preferred prefix while it waits for the new one.
 pub proof fn preferred_until_the_start(full: Lifetimes, today: Date, start: Date, cutover: Date) {
   require full.preferred > 0
-  require time.days_between(start, cutover) >= min_overlap_days
+  require time.days_between(start, cutover) >= min_days_to_cutover
 
   claim if time.days_between(today, start) > 0 { full.decayed(today, cutover).preferred > 0 }
 }

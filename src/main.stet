@@ -7,8 +7,8 @@ import server/config
 import server/http
 import server/saved_state
 import ./campaigns
+import ./fetch
 import ./replacement
-import ./roster
 import ./routers
 import ./sheet
 import ./sites
@@ -26,9 +26,9 @@ fn add_routes(edit router: http.Router<Text>) {
   campaigns.add_routes(edit router)
   sites.add_routes(edit router)
   subnets.add_routes(edit router)
-  routers.add_routes(edit router)
+  fetch.add_routes(edit router)
   replacement.add_routes(edit router)
-  roster.add_routes(edit router)
+  routers.add_routes(edit router)
   sheet.add_routes(edit router)
   router.health("/healthz", () => true)
 }

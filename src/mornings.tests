@@ -73,7 +73,7 @@ fn Model.give(edit self, net: Net, routers: List<Router>) {
   @subnets[Int(net)].routers = routers
 }
 
-// src/handovers.tests says which fetches get 200.
+// src/empty_answers.tests says which fetches get 200.
 fn Model.fetch(edit self, router: Router, by_script: Bool) {
   reply = fetch_as(if by_script { script() } else { engineer() }, router.name)
   if reply.status() != 200 or not by_script { return }
@@ -152,7 +152,7 @@ fn Model.take_step(edit self, step: Step) {
 }
 
 // The list of routers that these subnets give, as JSON.
-fn Model.roster(self, nets: [Net], wanted: RouterState?) -> Text {
+fn Model.router_list(self, nets: [Net], wanted: RouterState?) -> Text {
   entries = Router.all.filter_map(router => {
     states = nets.filter_map(net => @state(net, router))
     if not states.any(state => wanted is none or wanted == state) { return none }
@@ -167,13 +167,13 @@ fn Model.roster(self, nets: [Net], wanted: RouterState?) -> Text {
 fn Model.compare(self, wanted: RouterState) {
   for campaign in ["soon", "late"] {
     expect engineer().get("/campaigns/{campaign}/routers").json_at("routers")
-      == @roster(Net.all.filter(net => net.campaign == campaign), none)
+      == @router_list(Net.all.filter(net => net.campaign == campaign), none)
   }
 
   for net in Net.all {
     path = "/campaigns/{net.campaign}"
     expect engineer().get("{path}/routers?site={net.site}&state={wanted}").json_at("routers")
-      == @roster([net], wanted)
+      == @router_list([net], wanted)
 
     is_ready = @subnets[Int(net)].status is not :staged
       and Router.all.all(router => @state(net, router) is none | some(:current))

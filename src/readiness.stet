@@ -11,22 +11,22 @@ pub RouterState is Json
 pub data Waiting is Json { router: Text, state: RouterState }
 
 // A stored subnet on one day, with all that its routers' states depend on but their answers.
-pub data Subject { key: (Text, SubnetId), plan: Campaign, subnet: Subnet, today: Date }
+pub data SubnetOnDay { key: (Text, SubnetId), plan: Campaign, subnet: Subnet, today: Date }
 
-pub fn Subject.of(state: State, campaign: Str, id: SubnetId, today: Date) -> Subject {
+pub fn SubnetOnDay.of(state: State, campaign: Str, id: SubnetId, today: Date) -> SubnetOnDay {
   (plan, subnet) = (state.campaign(campaign), state.subnet(campaign, id))
-  Subject { key: (campaign, id), plan, subnet, today }
+  SubnetOnDay { key: (campaign, id), plan, subnet, today }
 }
 
 // Whether the subnet lists the router, or is in its last answer.
-spec fn Subject.has_router(self, state: State, router: Str) -> Bool {
+spec fn SubnetOnDay.has_router(self, state: State, router: Str) -> Bool {
   @subnet.lists(router)
     or state.last_answers.row(router) is some(answer)
       and answer.has_subnet(@key.0, @plan.id, @key.1)
 }
 
 // The routers that have a state on the subnet, in name order.
-pub fn Subject.routers(self, state: State) -> List<Text> {
+pub fn SubnetOnDay.routers(self, state: State) -> List<Text> {
   claim every router: Text { result.has(router) == @has_router(state, router) }
 
   (campaign, id) = @key
@@ -37,7 +37,7 @@ pub fn Subject.routers(self, state: State) -> List<Text> {
 }
 
 // README.md's list of states, written apart from the code so that a slip in one isn't in the other.
-spec fn Subject.due_state(self, state: State, router: Str) -> RouterState {
+spec fn SubnetOnDay.due_state(self, state: State, router: Str) -> RouterState {
   if not @subnet.lists(router) {
     :dropped
   } else if state.last_answers.row(router) is some(answer)
@@ -59,7 +59,7 @@ spec fn Subject.due_state(self, state: State, router: Str) -> RouterState {
 }
 
 // The state of one of those routers.
-pub fn Subject.state_of(self, state: State, router: Str) -> RouterState {
+pub fn SubnetOnDay.state_of(self, state: State, router: Str) -> RouterState {
   claim result == @due_state(state, router)
 
   // A router is only ever current by an answer of its own that it may still use.
@@ -76,7 +76,7 @@ pub fn Subject.state_of(self, state: State, router: Str) -> RouterState {
 }
 
 // The state of a router that the subnet lists, by its last answer.
-fn Subject.judge(self, answer: LastAnswer) -> RouterState {
+fn SubnetOnDay.judge(self, answer: LastAnswer) -> RouterState {
   told = answer.subnets.get(@key) else return :missing
   if told.campaign_id != @plan.id { return :missing }
   if @today.start_of_day() >= lifetimes.use_until(answer.date) { return :overdue }
@@ -87,7 +87,7 @@ fn Subject.judge(self, answer: LastAnswer) -> RouterState {
 }
 
 // The routers that aren't current, in name order.
-pub fn Subject.waiting_for(self, state: State) -> List<Waiting> {
+pub fn SubnetOnDay.waiting_for(self, state: State) -> List<Waiting> {
   claim every router: Text {
     result.any(waiting => waiting.router == router)
       == (@has_router(state, router) and @due_state(state, router) is not :current)
@@ -102,7 +102,7 @@ pub fn Subject.waiting_for(self, state: State) -> List<Waiting> {
 
 // The routers that keep the subnet from becoming live or retired. Dropped ones don't, so that
 // taking a dead router off is a way past it.
-pub fn Subject.blockers(self, state: State) -> List<Name> {
+pub fn SubnetOnDay.blockers(self, state: State) -> List<Name> {
   claim every router in result { @subnet.lists(router) }
   claim every router in @subnet.routers {
     result.has(router) == (@due_state(state, router) is not :current)
@@ -125,7 +125,7 @@ pub fn subnets_of(state: State, campaign: Str, router: Str) -> Set<SubnetId> {
   ids
 }
 
-spec fn Subject.is_settled(self, state: State) -> Bool {
+spec fn SubnetOnDay.is_settled(self, state: State) -> Bool {
   every router: Text {
     if @has_router(state, router) { @due_state(state, router) is :current }
   }
@@ -140,13 +140,13 @@ pub fn is_ready(state: State, campaign: Str, site: Str, today: Date) -> Bool {
         and state.subnets.row((campaign, id)) is some(subnet)
         and subnet.site == site {
       subnet.status is not :staged
-        and Subject { key: (campaign, id), plan, subnet, today }.is_settled(state)
+        and SubnetOnDay { key: (campaign, id), plan, subnet, today }.is_settled(state)
     }
   }
 
   if state.count_subnets(campaign, site, :staged) > 0 { return false }
   for id in state.subnets_at(campaign, site) {
-    if not Subject.of(state, campaign, id, today).waiting_for(state).is_empty() { return false }
+    if not SubnetOnDay.of(state, campaign, id, today).waiting_for(state).is_empty() { return false }
   }
 
   true

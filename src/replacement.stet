@@ -33,7 +33,7 @@ fn replace_router(
 
   refuse_unknown_fields(raw)
   database.write(request, caller, (state, _) => {
-    count = hand_over(edit state, name, body.new_name)
+    count = replace_everywhere(edit state, name, body.new_name)
     subnets.check_router_quotas(state, [body.new_name])
     http.json_of(200, Replaced { name: body.new_name, subnets: count })
   })
@@ -47,7 +47,7 @@ fn refuse_unknown_fields(raw: http.Body) {
 }
 
 // Gives the old router's subnets to the new one, forgets the old one, and returns how many it had.
-fn hand_over(edit state: State, old_name: Str, new_name: Name) -> Int {
+fn replace_everywhere(edit state: State, old_name: Str, new_name: Name) -> Int {
   proved require new_name != old_name
 
   claim succeeds == any key: (Text, SubnetId) {
@@ -57,7 +57,7 @@ fn hand_over(edit state: State, old_name: Str, new_name: Name) -> Int {
   // Each subnet gets its new list of routers, and is otherwise as it was.
   claim every key: (Text, SubnetId) {
     if succeeds {
-      is_handed_over((old state).subnets.row(key), state.subnets.row(key), old_name, new_name)
+      is_replaced((old state).subnets.row(key), state.subnets.row(key), old_name, new_name)
     }
   }
 
@@ -88,12 +88,7 @@ fn hand_over(edit state: State, old_name: Str, new_name: Name) -> Int {
     }
 
     invariant every i in 0..done {
-      is_handed_over(
-        (old state).subnets.row(keys[i]),
-        state.subnets.row(keys[i]),
-        old_name,
-        new_name,
-      )
+      is_replaced((old state).subnets.row(keys[i]), state.subnets.row(keys[i]), old_name, new_name)
     }
 
     subnet = placed_subnet(state, key)
@@ -118,7 +113,7 @@ fn placed_subnet(state: State, key: (Text, SubnetId)) -> Subnet {
   subnet
 }
 
-spec fn is_handed_over(was: Subnet?, now: Subnet?, old_name: Str, new_name: Str) -> Bool {
+spec fn is_replaced(was: Subnet?, now: Subnet?, old_name: Str, new_name: Str) -> Bool {
   (some(earlier), some(later)) = (was, now) else return was is none and now is none
   if not earlier.lists(old_name) { return later == earlier }
   later == Subnet { ..earlier, routers: later.routers }

@@ -1,206 +1,100 @@
-// The route that routers' configuration scripts call each day, and the one that forgets a router.
+// The routes that list a campaign's routers with their states, and that forget a router.
 import error
 import json { Json }
+import sorted { SortedMap }
 import time { Date }
-import server/http { Request, Response, SignedIn, Staff }
+import server/http { Later, Request, Response, Staff }
 import server/verbs { Verbs }
-import ./adverts { Adverts }
-import ./lifetimes
 import ./prefix { SubnetId }
-import ./state { database, engineer_role, LastAnswer, State, Told }
+import ./queries
+import ./readiness { RouterState, SubnetOnDay }
+import ./state { database, Name, State }
+import ./subnets { PageSize }
 
 pub fn add_routes(edit router: http.Router<Text>) {
-  // It's a POST because the answer is saved before it's sent.
-  router.write("POST /routers/:name/fetch", fetch)
   router.write("DELETE /routers/:name", forget)
-}
 
-data SubnetAnswer is Json { campaign: Text, id: SubnetId, advertise: Adverts }
-data Answer is Json { date: Date, use_until: Moment, subnets: List<SubnetAnswer> }
-
-// This isn't a `database.write`, which would replay an earlier day's answer, with its longer
-// lifetimes, to a script that sent the same idempotency key again.
-fn fetch(caller: SignedIn<Text>, name: Str) -> Answer {
-  claim if succeeds {
-    any answer_router(name: asked) returned saved { asked == name and identical(saved, result) }
-  }
-
-  database.change(caller, (state, tx) => {
-    // The answer is for the day of this change, and is in the state that this change saves.
-    claim if succeeds {
-      result.date == time.date(tx.now) and every entry in result.subnets {
-        entry.advertise.is_saved_in(state, entry.campaign, entry.id, result.date)
-      }
-    }
-
-    // A script's answer becomes its router's last answer, and no other last answer changes.
-    claim if succeeds and tx.role < engineer_role {
-      state.last_answers.row(name) is some(last) and result.is_kept_as(last, state)
-    }
-
-    claim every router: Text {
-      if router != name or tx.role >= engineer_role {
-        identical(state.last_answers.row(router), (old state).last_answers.row(router))
-      }
-    }
-
-    tx.allow_when_full()  // A router that gets no answer goes on advertising a stale one.
-    answer = answer_router(edit state, name, time.date(tx.now))
-
-    // An engineer's answer may never reach the router.
-    if tx.role < engineer_role { state.note_answer(name, summarize(answer, state)) }
-    answer
+  // This visits every one of the campaign's subnets.
+  router.with(http.Options { cpu: 10s }, group => {
+    group.read("GET /campaigns/:campaign/routers", list)
   })
 }
 
-// Whether `last` has this answer's date and subnets, and says nothing that the answer doesn't.
-spec fn Answer.is_kept_as(self, last: LastAnswer, state: State) -> Bool {
-  last.date == @date
-    and (every entry in @subnets { last.subnets.has((entry.campaign, entry.id)) })
-    and every key, told in last.subnets {
-      any entry in @subnets {
-        (entry.campaign, entry.id) == key
-          and state.campaigns.row(entry.campaign)?.id == told.campaign_id
-          and entry.advertise.new_prefix?.prefix == told.new_prefix
-          and entry.advertise.old_prefix.lifetimes.valid == told.old_valid
-      }
-    }
+data Wanted is http.Query {
+  site: Name?,
+  state: RouterState?,
+  from: Text = "",
+  limit: PageSize = 100,
 }
 
-// What's kept of an answer, which is enough to tell whether its router is current.
-fn summarize(answer: Answer, state: State) -> LastAnswer {
-  claim answer.is_kept_as(result, state)
+data Tally is Json { current: Int, behind: Int, overdue: Int, missing: Int, dropped: Int }
 
-  subnets = Map.of(answer.subnets, entry => {
-    plan = state.campaigns.get(entry.campaign) else panic("a stored subnet has a campaign")
-    told = Told {
-      campaign_id: plan.id,
-      new_prefix: entry.advertise.new_prefix?.prefix,
-      old_valid: entry.advertise.old_prefix.lifetimes.valid,
+data RouterView { name: Text, last_fetch: Date?, subnets: Tally }
+RouterView is Json { writes_null = true }
+
+data RouterPage { routers: List<RouterView>, next: Text? }
+RouterPage is Json { writes_null = true }
+
+fn list(_: Staff<Text>, request: Request, campaign: Str, query: Later<Wanted>) -> RouterPage {
+  wanted = queries.read(request, query)
+  today = time.date(Clock.now())
+  database.read(request, state => {
+    _ = state.campaign(campaign)
+    if wanted.site is some(site) { _ = state.site(campaign, site) }
+
+    // A cursor is the campaign and the last name on a page. Anything else gets the first page.
+    after = wanted.from.strip_prefix("{campaign}~") else ""
+    names = first_names(state, campaign, wanted, after, today)
+    page = names.first_items(wanted.limit)
+    RouterPage {
+      routers: page.map(name => view(state, campaign, name, wanted.site, today)),
+      next: if names.size > page.size { "{campaign}~{page[page.size - 1]}" } else { none },
     }
-
-    ((entry.campaign, entry.id), told)
   })
-
-  LastAnswer { date: answer.date, subnets }
 }
 
-// Returns the day's answer for all of a router's subnets, and records it.
-fn answer_router(edit state: State, name: Str, today: Date) -> Answer {
-  claim if succeeds {
-    result.date == today and result.use_until == lifetimes.use_until(today)
+// Returns a page of the wanted routers' names, and one more if there is one.
+//
+// An index of subnets by campaign and router would save this scan, but would double what deleting a
+// campaign has to do while every fetch waits.
+fn first_names(state: State, campaign: Str, wanted: Wanted, after: Str, today: Date) -> List<Text> {
+  ids = if wanted.site is some(site) {
+    state.subnets_at(campaign, site)
+  } else {
+    state.subnets.keys_in(:under(campaign)).map(key => key.1)
   }
 
-  // A router that has a subnet is never refused.
-  claim every key: (Text, SubnetId) {
-    if (old state).is_valid()
-        and (old state).subnets.row(key) is some(subnet)
-        and subnet.lists(name) {
-      succeeds
+  var names = SortedMap<Text, ()>()
+  for id in ids {
+    on_day = SubnetOnDay.of(state, campaign, id, today)
+    for name in on_day.routers(state) {
+      if name <= after or names.has(name) { continue }
+      if names.size > wanted.limit and names.last() is some(last) and name > last.key { break }
+      if wanted.state is not none and wanted.state != on_day.state_of(state, name) { continue }
+      _ = names.put(name, ())
+      if names.size > wanted.limit + 1 { _ = names.pop_last() }
     }
   }
 
-  // Nor is one that has fetched from a campaign that still exists.
-  claim every campaign: Text {
-    if (old state).is_valid() and (old state).has_fetched(name, campaign) { succeeds }
+  names.keys()
+}
+
+fn view(state: State, campaign: Str, name: Str, site: Name?, today: Date) -> RouterView {
+  var states = List<RouterState>()
+  for id in readiness.subnets_of(state, campaign, name) {
+    on_day = SubnetOnDay.of(state, campaign, id, today)
+    if on_day.subnet.matches(site, none) { states.push(on_day.state_of(state, name)) }
   }
 
-  // No other name gets an empty answer.
-  claim if succeeds and result.subnets.is_empty() {
-    any campaign: Text { (old state).has_fetched(name, campaign) }
+  subnets = Tally {
+    current: states.count(it => it is :current),
+    behind: states.count(it => it is :behind),
+    overdue: states.count(it => it is :overdue),
+    missing: states.count(it => it is :missing),
+    dropped: states.count(it => it is :dropped),
   }
 
-  // It records that this router has fetched from each campaign in the answer, and no other fetch.
-  claim if succeeds {
-    every entry in result.subnets { state.has_fetched(name, entry.campaign) }
-  }
-
-  claim if succeeds {
-    every key: (Text, Text) {
-      state.fetched_from.row(key) == (old state).fetched_from.row(key)
-        or result.subnets.any(entry => (name, entry.campaign) == key)
-    }
-  }
-
-  // Each subnet's answer is the right one, and is the one that's saved.
-  claim if succeeds {
-    every entry in result.subnets {
-      entry.advertise.is_due_in(old state, entry.campaign, entry.id, today)
-        and entry.advertise.is_saved_in(state, entry.campaign, entry.id, today)
-    }
-  }
-
-  // It has the subnets that list this router, and no others.
-  claim if succeeds {
-    every key: (Text, SubnetId) {
-      result.subnets.any(entry => (entry.campaign, entry.id) == key)
-        == ((old state).subnets.row(key) is some(subnet) and subnet.lists(name))
-    }
-  }
-
-  // It has none of them twice.
-  claim if succeeds {
-    every j in 0..result.subnets.size {
-      every i in 0..j {
-        result.subnets[i].campaign != result.subnets[j].campaign
-          or result.subnets[i].id != result.subnets[j].id
-      }
-    }
-  }
-
-  // It saves nothing of a subnet that isn't in the answer.
-  claim if succeeds {
-    every key: (Text, SubnetId) {
-      state.subnets.row(key) == (old state).subnets.row(key)
-        or result.subnets.any(entry => (entry.campaign, entry.id) == key)
-    }
-  }
-
-  // It leaves the old prefix preferred until the new one starts.
-  claim if succeeds and (old state).is_valid() {
-    every key: (Text, SubnetId) {
-      if state.subnets.row(key) is some(subnet) and subnet.is_deprecated() {
-        ((old state).subnets.row(key) is some(earlier) and earlier.is_deprecated())
-          or (state.campaigns.row(key.0) is some(plan) and plan.has_started(today))
-      }
-    }
-  }
-
-  // It changes neither the plan nor a status.
-  claim state.has_plan_of(old state)
-
-  var subnets = List<SubnetAnswer>()
-  keys = state.subnets.all_with_key(it => it.router, name).keys()
-  for done, (campaign, id) in keys {
-    invariant subnets.size == done
-    invariant every i in 0..done {
-      subnets[i].campaign == keys[i].0 and subnets[i].id == keys[i].1
-    }
-
-    invariant state.has_plan_of(old state)
-    invariant every key: (Text, SubnetId) {
-      state.subnets.row(key) == (old state).subnets.row(key) or keys[..done].has(key)
-    }
-
-    invariant every entry in subnets {
-      entry.advertise.is_due_in(old state, entry.campaign, entry.id, today)
-    }
-
-    invariant every entry in subnets {
-      entry.advertise.is_saved_in(state, entry.campaign, entry.id, today)
-    }
-
-    advertise = adverts.issue(edit state, campaign, id, today)
-    subnets.push(SubnetAnswer { campaign, id, advertise })
-  }
-
-  // An empty answer would have a script with a mistyped name wipe its router's prefixes.
-  if subnets.is_empty() and not state.knows_router(name) {
-    fail error.not_found("No subnet lists that router.")
-  }
-
-  state.note_fetch(name, subnets.map(entry => entry.campaign))
-  Answer { date: today, use_until: lifetimes.use_until(today), subnets }
+  RouterView { name, last_fetch: state.last_answers.read(name, answer => answer.date), subnets }
 }
 
 // Forgets the last answer of a router that's gone for good, so that no subnet waits for it.

@@ -1,99 +1,112 @@
-import server/scenarios { anonymous, day, kill, move_clock, power_loss, start }
+import server/scenarios { day, move_clock, power_loss, start }
 import ./scenes {
-  add_campaign, add_site, add_subnet, column, date, engineer, fetch_as, fetch_days, fetch_for,
-  move_cutover, refusal, script, set_routers, unstarted_with_empty_site,
-  unstarted_with_fetched_subnet, unstarted_with_two_subnets,
+  add_one_subnet_plan, add_site, add_subnet, engineer, fetch_all, fetch_as, fetch_days, fetch_for,
+  listed, move_clock_to, refusal, script, set_routers, set_status, started_with_one_subnet,
+  unstarted_with_fetched_subnet, unstarted_with_one_subnet,
 }
 
 with scenarios
 
-test "a router gets the old prefix, and the new one from its start date" {
-  unstarted_with_empty_site(() => {
-    expect add_subnet("2a").status() == 201
-    move_clock(day + 14h + 59m)
-    eve = fetch_for("r1")
-    expect eve.text_at("date") == "2027-03-02"
-    expect eve.text_at("use_until") == "2027-03-04T00:00:00.000Z"
-    expect eve.json_at("subnets.0.advertise.new_prefix") == "null"
-    expect eve.json_at("subnets.0.advertise.old_prefix")
-      == `{"prefix":"2001:db8:a:2a::/64","lifetimes":{"preferred":604800,"valid":2419200}}`
+fn get_routers(query: Str = "") -> scenarios.Reply {
+  engineer().get("/campaigns/move/routers?{query}")
+}
 
-    move_clock(1m)
-    expect fetch_for("r1").json_at("subnets.0.advertise.new_prefix")
-      == `{"prefix":"2001:db8:b:12a::/64","lifetimes":{"preferred":604800,"valid":2592000}}`
+// Each router's date and the counts that aren't 0, as in "r2 null 1 missing".
+fn summary(query: Str = "") -> List<Text> {
+  page = get_routers(query)
+  List.filled_by(page.int_at("routers.size"), i => {
+    date = page.json_at("routers.{i}.last_fetch")
+    var line = "{page.text_at("routers.{i}.name")} {date.trim_chars("\"")}"
+    for state in RouterState.all {
+      count = page.int_at("routers.{i}.subnets.{state}")
+      if count != 0 { line.add(" {count} {state}") }
+    }
+
+    line
   })
 }
 
-test "a router gets only its own subnets, each by its own site's cutover" {
-  unstarted_with_empty_site(() => {
-    expect add_site("bergen", "2027-03-10").status() == 201
-    expect add_subnet("1", "oslo", ["r1", "r2"]).status() == 201
-    expect add_subnet("2", "bergen", ["r2"]).status() == 201
-    expect fetch_days("r1") == [(7, 29)]
-    expect fetch_days("r2") == [(7, 29), (6, 7)]
-    expect refusal(fetch_for("r3")) == "404 not_found"
-  })
-}
-
-test "lifetimes don't go up when the power fails and the clock is set back" {
-  unstarted_with_empty_site(() => {
-    expect add_subnet("1", "oslo", ["r1", "r2"]).status() == 201
-    move_clock(day * 24)
-    expect fetch_days("r1") == [(4, 5)]
-    power_loss()
-    move_clock(day * -10)
-    start([])
-    expect fetch_days("r1") == [(4, 5)] and fetch_days("r2") == [(4, 5)]
-  })
-}
-
-test "whatever fails, an answer that was sent is remembered" {
-  unstarted_with_empty_site(() => {
-    expect add_subnet("1").status() == 201
-    move_clock(day * 24)
-    reply = simulate(() => fetch_for("r1"))
-    kill()
-    move_clock(day * -10)
-    start([])
-    if reply.end is :status(200) { expect fetch_days("r1") == [(4, 5)] }
-  })
-}
-
-test "a script that repeats an idempotency key still gets today's answer" {
-  unstarted_with_empty_site(() => {
-    expect add_subnet("1").status() == 201
-    client = script().with_header("idempotency-key", "daily")
-    expect fetch_as(client, "r1").text_at("date") == "2027-03-01"
-    move_clock(16h)
-    expect fetch_as(client, "r1").text_at("date") == "2027-03-02"
-  })
-}
-
-test "a script can fetch but can't see the plan, and a stranger can do neither" {
-  unstarted_with_empty_site(() => {
-    expect add_subnet("1").status() == 201
-    expect script().get("/campaigns").status() == 403
-    expect fetch_as(anonymous(), "r1").status() == 401
-    expect fetch_as(engineer(), "r1").status() == 200
-  })
-}
-
-test "a router that has fetched gets an empty list once it has no subnet, until the campaign goes" {
-  unstarted_with_fetched_subnet(() => {
-    set_routers("2a", ["r3"])
+test "the morning check finds the router that stopped fetching" {
+  started_with_one_subnet(() => {
+    fetch_all(["r1", "r2"])
+    expect set_status("2a", "live").status() == 200
     power_loss()
     start([])
-    reply = fetch_for("r1")
-    expect reply.status() == 200
-    expect reply.body == `{"date":"2027-03-01","use_until":"2027-03-03T00:00:00.000Z","subnets":[]}`
-    expect refusal(fetch_for("r2")) == "404 not_found"
+    move_clock(day)
+    fetch_all(["r1"])
+    move_clock_to("2027-03-03T00:00:00Z")
+    expect get_routers("state=overdue").body
+      == `{"routers":[{"name":"r2","last_fetch":"2027-03-01","subnets":`
+        + `{"current":0,"behind":0,"overdue":1,"missing":0,"dropped":0}}],"next":null}`
+  })
+}
 
+test "routers are counted by site, and then kept by state" {
+  started_with_one_subnet(() => {
+    fetch_all(["r1"])
+    expect add_site("bergen", "2027-04-20").status() == 201
+    expect add_subnet("2b", "bergen", ["r1"]).status() == 201
+
+    expect summary() == ["r1 2027-03-01 1 current 1 missing", "r2 null 1 missing"]
+    expect summary("state=current") == ["r1 2027-03-01 1 current 1 missing"]
+    expect summary("site=bergen") == ["r1 2027-03-01 1 missing"]
+    expect summary("site=oslo&state=missing") == ["r2 null 1 missing"]
+
+    expect listed("routers", "name", "limit=1") == ["r1"]
+    expect listed("routers", "name", "from={get_routers("limit=1").text_at("next")}") == ["r2"]
+    expect refusal(get_routers("state=late")) == "400 bad_request"
+    expect refusal(get_routers("site=nowhere")) == "404 not_found"
+    expect refusal(engineer().get("/campaigns/other/routers")) == "404 not_found"
+    expect script().get("/campaigns/move/routers").status() == 403
+  })
+}
+
+test "a dropped router is listed until it fetches again" {
+  started_with_one_subnet(() => {
+    fetch_all(["r1", "r2"])
+    set_routers("2a", ["r3", "r1"])
+    expect summary() == ["r1 2027-03-01 1 current", "r2 2027-03-01 1 dropped", "r3 null 1 missing"]
+    fetch_all(["r3", "r2"])
+    expect listed("routers", "name") == ["r1", "r3"]
+  })
+}
+
+test "a router keeps its last fetch when its campaign is deleted and entered again" {
+  unstarted_with_one_subnet(start_date: "2027-03-26", () => {
+    fetch_all(["r1", "r2"])
     expect engineer().delete("/campaigns/move").status() == 204
-    expect refusal(fetch_for("r1")) == "404 not_found"
+    add_one_subnet_plan("2027-03-26")
+    expect summary() == ["r1 2027-03-01 1 missing", "r2 2027-03-01 1 missing"]
+  })
+}
 
-    // Another campaign of the same name isn't the one that it fetched.
-    expect add_campaign().status() == 201
-    expect refusal(fetch_for("r1")) == "404 not_found"
+test "the pages have each router once, in name order, whatever order the subnets have them in" {
+  limit = each(1, 2, 3, 6, 7)
+  started_with_one_subnet(() => {
+    expect add_subnet("1", routers: ["z", "r2", "r10"]).status() == 201
+    expect add_subnet("ff", routers: ["z", "9", "a"]).status() == 201
+    var seen = List<Text>(), query = "limit={limit}"
+    loop {
+      names = listed("routers", "name", query)
+      expect not names.is_empty() and names.size == min(limit, 6 - seen.size)
+      seen += names
+      if get_routers(query).json_at("next") == "null" { break }
+      query = "limit={limit}&from={get_routers(query).text_at("next")}"
+    }
+
+    expect seen == ["9", "a", "r1", "r10", "r2", "z"]
+  })
+}
+
+test "limits and strange cursors are treated as they are for subnets" {
+  started_with_one_subnet(() => {
+    for limit in [0, 1_001] {
+      expect refusal(get_routers("limit={limit}")) == "400 bad_request"
+    }
+
+    for cursor in ["", "zzz", "other~r1"] {
+      expect listed("routers", "name", "from={cursor}") == ["r1", "r2"]
+    }
   })
 }
 
@@ -121,25 +134,5 @@ test "neither an engineer's fetch nor a refused one is a last answer" {
     expect fetch_for("r4").status() == 404
     set_routers("2a", ["r3"])
     for router in ["r2", "r4"] { expect refusal(delete_router(router)) == "404 not_found" }
-  })
-}
-
-test "an answer is in order of campaign and ID, and a postponement doesn't revive a lifetime" {
-  unstarted_with_two_subnets(() => {
-    expect add_campaign("lab", "fd00:1:1::/48", "fd00:1:2::/48", date(-5)).status() == 201
-    expect add_site("bergen", date(2), "lab").status() == 201
-    for id in ["10", "2"] {
-      expect add_subnet(id, "bergen", ["r1"], "lab").status() == 201
-    }
-
-    first = fetch_for("r1")
-    expect column(first, "subnets", "campaign") == ["lab", "lab", "move"]
-    expect column(first, "subnets", "id") == ["2", "10", "2a"]
-    (withdrawn, full) = (`{"preferred":0,"valid":0}`, `{"preferred":604800,"valid":2592000}`)
-    expect column(first, "subnets", "advertise.old_prefix.lifetimes")
-      == [withdrawn, withdrawn, full]
-
-    expect move_cutover("bergen", date(90), "lab").status() == 200
-    expect fetch_for("r1").body == first.body
   })
 }

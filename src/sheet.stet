@@ -8,7 +8,7 @@ import ./adverts
 import ./lifetimes { Lifetimes }
 import ./prefix { SubnetId }
 import ./queries
-import ./readiness { Subject }
+import ./readiness { SubnetOnDay }
 import ./state { database, Name, State, Status }
 
 pub fn add_routes(edit router: http.Router<Text>) {
@@ -57,8 +57,8 @@ fn download(_: Staff<Text>, request: Request, campaign: Str, query: Later<Wanted
 }
 
 fn write_subnet(edit sheet: csv.Writer, state: State, campaign: Str, id: SubnetId, today: Date) {
-  subject = Subject.of(state, campaign, id, today)
-  Subject { plan, subnet, .. } = subject
+  on_day = SubnetOnDay.of(state, campaign, id, today)
+  SubnetOnDay { plan, subnet, .. } = on_day
   site = state.site(campaign, subnet.site)
   (old_prefix, new_prefix) = plan.prefixes_of(id)
   answer = adverts.on_day(today, plan, site, id, subnet)
@@ -77,7 +77,7 @@ fn write_subnet(edit sheet: csv.Writer, state: State, campaign: Str, id: SubnetI
       :start_date => "{plan.start_date}"
       :new_preferred_lifetime => answer.new_prefix.map(it => "{it.lifetimes.preferred}") else ""
       :new_valid_lifetime => answer.new_prefix.map(it => "{it.lifetimes.valid}") else ""
-      :waiting_for => subject.waiting_for(state).map(it => "{it.router}:{it.state}").join(" ")
+      :waiting_for => on_day.waiting_for(state).map(it => "{it.router}:{it.state}").join(" ")
     })
   }
 

@@ -4,7 +4,7 @@ import json { Json }
 import time { Date }
 import server/http { Created, Later, Reply, Request, Response, Staff }
 import server/verbs { Verbs }
-import ./lifetimes { min_overlap_days }
+import ./lifetimes { min_days_to_cutover }
 import ./queries
 import ./readiness
 import ./state { database, Campaign, Name, Site, State }
@@ -149,7 +149,7 @@ fn check_cutover(state: State, plan: Campaign, cutover: Date, today: Date) {
     fail error.conflict("That date has passed.", code: "cutover_in_past")
   }
 
-  check_overlap(plan, cutover)
+  check_cutover_after_start(plan, cutover)
   if state.held_until(plan.old_prefix) is some(held) and cutover.start_of_day() < held {
     fail error.conflict(
       "A deleted campaign advertised the old prefix, and hosts may hold it until {held}.",
@@ -158,10 +158,10 @@ fn check_cutover(state: State, plan: Campaign, cutover: Date, today: Date) {
   }
 }
 
-pub fn check_overlap(plan: Campaign, cutover: Date) {
+pub fn check_cutover_after_start(plan: Campaign, cutover: Date) {
   if not plan.allows_cutover(cutover) {
     fail error.conflict(
-      "A cutover has to be at least {min_overlap_days} days after the new prefix starts.",
+      "A cutover has to be at least {min_days_to_cutover} days after the new prefix starts.",
       code: "cutover_too_near_start",
     )
   }

@@ -1,6 +1,6 @@
 // These tests break each rule in `State.rules` on purpose. The routes never do, so nothing else
 // would notice if a rule were weakened or removed.
-import ./readiness { Subject }
+import ./readiness { SubnetOnDay }
 
 fn date(text: Str) -> Date { Date.parse(text) else panic("that's a date") }
 fn net(text: Str) -> Prefix { Prefix.read(text) else panic("that's a prefix") }
@@ -442,6 +442,6 @@ test "two of the oldest campaigns, which have no id, don't share their routers" 
   var state = example()
   add_campaign(edit state, "next", "2001:db8:c::/48", "2001:db8:d::/48")
   state.subnets.insert(("next", key.1), Subnet { site: "oslo", routers: [] })
-  expect Subject.of(state, "next", key.1, date("2027-03-03")).routers(state) == []
+  expect SubnetOnDay.of(state, "next", key.1, date("2027-03-03")).routers(state) == []
   expect readiness.subnets_of(state, "next", "r1").is_empty()
 }

@@ -7,7 +7,7 @@ import server/verbs { Verbs }
 import ./adverts { Adverts }
 import ./prefix { Prefix, SubnetId }
 import ./queries
-import ./readiness { Subject, Waiting }
+import ./readiness { SubnetOnDay, Waiting }
 import ./sites
 import ./state { database, Campaign, Name, Routers, State, Status, Subnet }
 
@@ -39,12 +39,12 @@ data SubnetView is Json {
 }
 
 fn view(state: State, campaign: Str, id: SubnetId, today: Date) -> SubnetView {
-  subject = Subject.of(state, campaign, id, today)
-  Subject { plan, subnet, .. } = subject
+  on_day = SubnetOnDay.of(state, campaign, id, today)
+  SubnetOnDay { plan, subnet, .. } = on_day
   Subnet { site, routers, status, .. } = subnet
   (old_prefix, new_prefix) = plan.prefixes_of(id)
   advertise = adverts.on_day(today, plan, state.site(campaign, site), id, subnet)
-  waiting_for = subject.waiting_for(state)
+  waiting_for = on_day.waiting_for(state)
   SubnetView { id, site, routers, status, old_prefix, new_prefix, advertise, waiting_for }
 }
 
@@ -123,7 +123,7 @@ fn change_status(
     }
 
     if new.status is not :staged and new.status != subnet.status {
-      late_routers = Subject.of(state, campaign, id, today).blockers(state)
+      late_routers = SubnetOnDay.of(state, campaign, id, today).blockers(state)
       if not late_routers.is_empty() { return refuse_for(late_routers) }
     }
 

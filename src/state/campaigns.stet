@@ -21,7 +21,7 @@ pub fn Campaign.has_started(self, today: Date) -> Bool {
 
 // Whether the new prefix would start before the old one stopped being preferred.
 pub fn Campaign.allows_cutover(self, cutover: Date) -> Bool {
-  time.days_between(@start_date, cutover) >= lifetimes.min_overlap_days
+  time.days_between(@start_date, cutover) >= lifetimes.min_days_to_cutover
 }
 
 pub fn Campaign.has_room_for(self, id: SubnetId) -> Bool {

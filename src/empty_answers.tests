@@ -1,4 +1,4 @@
-// Hands subnets from router to router, in campaigns that come and go. A router with no subnet has
+// Moves subnets from router to router, in campaigns that come and go. A router with no subnet has
 // to be told so if it may be advertising one, and an empty answer mustn't wipe any other.
 import server/scenarios { power_loss, start }
 import ./scenes {
