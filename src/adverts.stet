@@ -99,6 +99,14 @@ pub fn issue(edit state: State, campaign: Str, id: SubnetId, today: Date) -> Adv
   claim if succeeds { result.is_due_in(old state, campaign, id, today) }
   claim if succeeds { result.is_saved_in(state, campaign, id, today) }
 
+  // What was saved for any other subnet stays saved.
+  claim every other: Adverts, other_campaign: Text, other_id: SubnetId {
+    if (other_campaign != campaign or other_id != id)
+        and other.is_saved_in(old state, other_campaign, other_id, today) {
+      other.is_saved_in(state, other_campaign, other_id, today)
+    }
+  }
+
   var subnet = state.subnet(campaign, id), site = state.site(campaign, subnet.site)
   answer = on_day(today, state.campaign(campaign), site, id, subnet)
   given = answer.old_prefix.lifetimes

@@ -36,7 +36,7 @@ data CampaignView is Json {
 data CampaignList is Json { campaigns: List<CampaignView> }
 
 fn view(name: Str, plan: Campaign) -> CampaignView {
-  Campaign { old_prefix, new_prefix, start_date, lifetimes: full, id: _ } = plan
+  Campaign { old_prefix, new_prefix, start_date, lifetimes: full, instance: _ } = plan
   CampaignView { name, old_prefix, new_prefix, start_date, lifetimes: full }
 }
 
@@ -80,7 +80,7 @@ fn create(caller: Staff<Text>, request: Request, body: NewCampaign) -> Response 
       new_prefix: body.new_prefix,
       start_date: body.start_date,
       lifetimes: body.lifetimes,
-      id: tx.new_id(),
+      instance: tx.new_id(),
     }
 
     check_prefixes(state, body.name, plan)

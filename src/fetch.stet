@@ -59,7 +59,7 @@ spec fn Answer.is_kept_as(self, last: LastAnswer, state: State) -> Bool {
     and every key, told in last.subnets {
       any entry in @subnets {
         (entry.campaign, entry.id) == key
-          and state.campaigns.row(entry.campaign)?.id == told.campaign_id
+          and state.campaigns.row(entry.campaign)?.instance == told.instance
           and entry.advertise.new_prefix?.prefix == told.new_prefix
           and entry.advertise.old_prefix.lifetimes.valid == told.old_valid
       }
@@ -73,7 +73,7 @@ fn summarize(answer: Answer, state: State) -> LastAnswer {
   subnets = Map.of(answer.subnets, entry => {
     plan = state.campaigns.get(entry.campaign) else panic("a stored subnet has a campaign")
     told = Told {
-      campaign_id: plan.id,
+      instance: plan.instance,
       new_prefix: entry.advertise.new_prefix?.prefix,
       old_valid: entry.advertise.old_prefix.lifetimes.valid,
     }
@@ -157,10 +157,10 @@ fn answer_router(edit state: State, name: Str, today: Date) -> Answer {
 
   // It leaves the old prefix preferred until the new one starts.
   claim if succeeds and (old state).is_valid() {
-    every key: (Text, SubnetId) {
-      if state.subnets.row(key) is some(subnet) and subnet.is_deprecated() {
-        ((old state).subnets.row(key) is some(earlier) and earlier.is_deprecated())
-          or (state.campaigns.row(key.0) is some(plan) and plan.has_started(today))
+    every campaign: Text, id: SubnetId {
+      if state.subnets.row((campaign, id)) is some(subnet) and subnet.is_deprecated() {
+        ((old state).subnets.row((campaign, id)) is some(earlier) and earlier.is_deprecated())
+          or (state.campaigns.row(campaign) is some(plan) and plan.has_started(today))
       }
     }
   }
@@ -172,9 +172,7 @@ fn answer_router(edit state: State, name: Str, today: Date) -> Answer {
   keys = state.subnets.all_with_key(it => it.router, name).keys()
   for done, (campaign, id) in keys {
     invariant subnets.size == done
-    invariant every i in 0..done {
-      subnets[i].campaign == keys[i].0 and subnets[i].id == keys[i].1
-    }
+    invariant every i in 0..done { (subnets[i].campaign, subnets[i].id) == keys[i] }
 
     invariant state.has_plan_of(old state)
     invariant every key: (Text, SubnetId) {
@@ -188,6 +186,9 @@ fn answer_router(edit state: State, name: Str, today: Date) -> Answer {
     invariant every entry in subnets {
       entry.advertise.is_saved_in(state, entry.campaign, entry.id, today)
     }
+
+    // No subnet comes twice, so issuing this one leaves the earlier ones saved.
+    prove every entry in subnets { entry.campaign != campaign or entry.id != id }
 
     advertise = adverts.issue(edit state, campaign, id, today)
     subnets.push(SubnetAnswer { campaign, id, advertise })

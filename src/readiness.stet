@@ -11,26 +11,25 @@ pub RouterState is Json
 pub data Waiting is Json { router: Text, state: RouterState }
 
 // A stored subnet on one day, with all that its routers' states depend on but their answers.
-pub data SubnetOnDay { key: (Text, SubnetId), plan: Campaign, subnet: Subnet, today: Date }
+pub data SubnetOnDay { campaign: Text, id: SubnetId, plan: Campaign, subnet: Subnet, today: Date }
 
 pub fn SubnetOnDay.of(state: State, campaign: Str, id: SubnetId, today: Date) -> SubnetOnDay {
   (plan, subnet) = (state.campaign(campaign), state.subnet(campaign, id))
-  SubnetOnDay { key: (campaign, id), plan, subnet, today }
+  SubnetOnDay { campaign, id, plan, subnet, today }
 }
 
 // Whether the subnet lists the router, or is in its last answer.
 spec fn SubnetOnDay.has_router(self, state: State, router: Str) -> Bool {
   @subnet.lists(router)
     or state.last_answers.row(router) is some(answer)
-      and answer.has_subnet(@key.0, @plan.id, @key.1)
+      and answer.has_subnet(@campaign, @plan.instance, @id)
 }
 
 // The routers that have a state on the subnet, in name order.
 pub fn SubnetOnDay.routers(self, state: State) -> List<Text> {
   claim every router: Text { result.has(router) == @has_router(state, router) }
 
-  (campaign, id) = @key
-  var names = state.routers_told_of(campaign, @plan.id, id)
+  var names = state.routers_told_of(@campaign, @plan.instance, @id)
   for name in @subnet.routers { names.push_unique(name) }
   names.sort()
   names
@@ -41,10 +40,10 @@ spec fn SubnetOnDay.due_state(self, state: State, router: Str) -> RouterState {
   if not @subnet.lists(router) {
     :dropped
   } else if state.last_answers.row(router) is some(answer)
-      and answer.subnets.get(@key) is some(told)
-      and told.campaign_id == @plan.id {
+      and answer.subnets.get((@campaign, @id)) is some(told)
+      and told.instance == @plan.instance {
     has_started = time.days_between(@plan.start_date, @today) >= 0
-    has_new_prefix = told.new_prefix is some(net) and @plan.new_prefix.subnet(@key.1) == net
+    has_new_prefix = told.new_prefix is some(net) and @plan.new_prefix.subnet(@id) == net
     if time.days_between(answer.date, @today) >= 2 {
       :overdue
     } else if (has_started and not has_new_prefix)
@@ -65,7 +64,7 @@ pub fn SubnetOnDay.state_of(self, state: State, router: Str) -> RouterState {
   // A router is only ever current by an answer of its own that it may still use.
   claim if result is :current {
     state.last_answers.row(router) is some(answer)
-      and answer.subnets.has(@key)
+      and answer.subnets.has((@campaign, @id))
       and @today.start_of_day() < lifetimes.use_until(answer.date)
   }
 
@@ -77,11 +76,11 @@ pub fn SubnetOnDay.state_of(self, state: State, router: Str) -> RouterState {
 
 // The state of a router that the subnet lists, by its last answer.
 fn SubnetOnDay.judge(self, answer: LastAnswer) -> RouterState {
-  told = answer.subnets.get(@key) else return :missing
-  if told.campaign_id != @plan.id { return :missing }
+  told = answer.subnets.get((@campaign, @id)) else return :missing
+  if told.instance != @plan.instance { return :missing }
   if @today.start_of_day() >= lifetimes.use_until(answer.date) { return :overdue }
 
-  (_, new_prefix) = @plan.prefixes_of(@key.1)
+  (_, new_prefix) = @plan.prefixes_of(@id)
   if @plan.has_started(@today) and told.new_prefix != new_prefix { return :behind }
   if @subnet.status is :retired and told.old_valid > 0 { :behind } else { :current }
 }
@@ -115,10 +114,10 @@ pub fn SubnetOnDay.blockers(self, state: State) -> List<Name> {
 pub fn subnets_of(state: State, campaign: Str, router: Str) -> Set<SubnetId> {
   plan = state.campaign(campaign)
   listed = state.subnets.all_with_key(it => it.router, router).under(campaign).keys()
-  var ids = Set.of(listed.map(key => key.1))
+  var ids = Set.of(listed.map(((_, id)) => id))
   _ = state.last_answers.read(router, answer => {
     for (name, id), told in answer.subnets {
-      if name == campaign and told.campaign_id == plan.id { ids.add(id) }
+      if name == campaign and told.instance == plan.instance { ids.add(id) }
     }
   })
 
@@ -140,7 +139,7 @@ pub fn is_ready(state: State, campaign: Str, site: Str, today: Date) -> Bool {
         and state.subnets.row((campaign, id)) is some(subnet)
         and subnet.site == site {
       subnet.status is not :staged
-        and SubnetOnDay { key: (campaign, id), plan, subnet, today }.is_settled(state)
+        and SubnetOnDay { campaign, id, plan, subnet, today }.is_settled(state)
     }
   }
 

@@ -82,7 +82,7 @@ fn replace_everywhere(edit state: State, old_name: Str, new_name: Name) -> Int {
   keys = state.subnets.all_with_key(it => it.router, old_name).keys()
   if keys.is_empty() { fail error.not_found("No subnet lists that router.") }
 
-  for done, key in keys {
+  for done, (campaign, id) in keys {
     invariant every other: (Text, SubnetId) {
       keys[..done].has(other) or state.subnets.row(other) == (old state).subnets.row(other)
     }
@@ -91,9 +91,9 @@ fn replace_everywhere(edit state: State, old_name: Str, new_name: Name) -> Int {
       is_replaced((old state).subnets.row(keys[i]), state.subnets.row(keys[i]), old_name, new_name)
     }
 
-    subnet = placed_subnet(state, key)
+    subnet = placed_subnet(state, campaign, id)
     routers = substitute(subnet.routers, old_name, new_name)
-    state.subnets.put(key, Subnet { ..subnet, routers })
+    state.subnets.put((campaign, id), Subnet { ..subnet, routers })
   }
 
   // The new router doesn't inherit this, since it's only current by a fetch of its own.
@@ -102,9 +102,8 @@ fn replace_everywhere(edit state: State, old_name: Str, new_name: Name) -> Int {
 }
 
 // The store only saves a subnet that has a place, and a proof doesn't assume that a stored one has.
-fn placed_subnet(state: State, key: (Text, SubnetId)) -> Subnet {
-  (campaign, id) = key
-  (some(plan), some(subnet)) = (state.campaigns.get(campaign), state.subnets.get(key))
+fn placed_subnet(state: State, campaign: Str, id: SubnetId) -> Subnet {
+  (some(plan), some(subnet)) = (state.campaigns.get(campaign), state.subnets.get((campaign, id)))
     else panic("an indexed subnet is stored, and has a campaign")
   if not plan.has_room_for(id) or not state.sites.has((campaign, subnet.site)) {
     panic("a stored subnet has a site, and its ID fits both prefixes")

@@ -61,7 +61,7 @@ fn first_names(state: State, campaign: Str, wanted: Wanted, after: Str, today: D
   ids = if wanted.site is some(site) {
     state.subnets_at(campaign, site)
   } else {
-    state.subnets.keys_in(:under(campaign)).map(key => key.1)
+    state.subnets.keys_in(:under(campaign)).map(((_, id)) => id)
   }
 
   var names = SortedMap<Text, ()>()

@@ -47,8 +47,9 @@ fn download(_: Staff<Text>, request: Request, campaign: Str, query: Later<Wanted
     var sheet = csv.Writer.for_people(',', Column.all.map(column => column.format))
     sheet.write_row(Column.all.map(column => copy column.name))
     for row in state.subnets.all().under(campaign) {
+      (_, id) = row.key()
       if row.value().matches(wanted.site, wanted.status) {
-        write_subnet(edit sheet, state, campaign, row.key().1, today)
+        write_subnet(edit sheet, state, campaign, id, today)
       }
     }
 

@@ -61,7 +61,8 @@ fn list(_: Staff<Text>, request: Request, campaign: Str, query: Later<Wanted>) -
     _ = state.campaign(campaign)
     var sites = List<SiteView>()
     for row in state.sites.all().under(campaign) {
-      site = view(state, campaign, row.key().1, row.value(), today)
+      (_, name) = row.key()
+      site = view(state, campaign, name, row.value(), today)
       if wanted.ready is none or (wanted.ready == "true") == site.ready { sites.push(site) }
     }
 

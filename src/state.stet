@@ -27,11 +27,14 @@ fn is_name(text: Str) -> Bool {
 pub type State {
   pub campaigns: store.Table<Text, Campaign> = store.Table(),
   pub sites: store.Table<(Text, Text), Site> = store.Table(),  // by campaign and name
+
+  // By campaign and ID.
   pub subnets: store.Table<(Text, SubnetId), Subnet, store.InMemory, SubnetIndexes> = store.Table(),
+
   pub leftovers: store.Table<Text, Leftover> = store.Table(),
 
-  // The `id` of each campaign that a router has fetched from, by router and campaign. These outlast
-  // their campaign, which can have more routers than one change could remove.
+  // The `instance` of each campaign that a router has fetched from, by router and campaign. These
+  // outlast their campaign, which can have more routers than one change could remove.
   pub readonly fetched_from: store.Table<(Text, Text), Text> = store.Table(),
 
   // By router. Deleting a campaign leaves these alone too.
@@ -56,17 +59,17 @@ pub spec fn State.has_plan_of(self, earlier: State) -> Bool {
 
 // What's true of all the saved rows, and not only of those that a change edits.
 pub spec fn State.is_valid(self) -> Bool {
-  (every key: (Text, Text) {
-    if @sites.row(key) is some(site) {
-      @campaigns.row(key.0) is some(plan)
+  (every campaign: Text, name: Text {
+    if @sites.row((campaign, name)) is some(site) {
+      @campaigns.row(campaign) is some(plan)
         and time.days_between(plan.start_date, site.cutover_date) >= 3
     }
   })
-    and every key: (Text, SubnetId) {
-      if @subnets.row(key) is some(subnet) {
-        @campaigns.row(key.0) is some(plan)
-          and plan.has_room_for(key.1)
-          and @sites.row((key.0, subnet.site)) is not none
+    and every campaign: Text, id: SubnetId {
+      if @subnets.row((campaign, id)) is some(subnet) {
+        @campaigns.row(campaign) is some(plan)
+          and plan.has_room_for(id)
+          and @sites.row((campaign, subnet.site)) is not none
       }
     }
 }

@@ -5,17 +5,17 @@ import ./readiness { SubnetOnDay }
 fn date(text: Str) -> Date { Date.parse(text) else panic("that's a date") }
 fn net(text: Str) -> Prefix { Prefix.read(text) else panic("that's a prefix") }
 
-const key: (Text, SubnetId) = ("move", SubnetId { bits: 0x2a })
+const id_2a = SubnetId { bits: 0x2a }
 const fetched = Lifetimes { preferred: 100, valid: 200 }
 
 fn told_new_prefix() -> Told {
-  Told { campaign_id: "", new_prefix: net("2001:db8:b:2a::/64"), old_valid: fetched.valid }
+  Told { instance: "", new_prefix: net("2001:db8:b:2a::/64"), old_valid: fetched.valid }
 }
 
 fn State.tell(edit self, router: Str, told: Told) {
   @note_answer(router, LastAnswer {
     date: date("2027-03-03"),
-    subnets: Map.of_pairs([(key, told)]),
+    subnets: Map.of_pairs([(("move", id_2a), told)]),
   })
 }
 
@@ -36,7 +36,12 @@ fn example() -> State {
     promised_until: cutover_date.start_of_day(),
   })
 
-  state.subnets.insert(key, Subnet { site: "oslo", routers: ["r1"], last_fetched: fetched })
+  state.subnets.insert(("move", id_2a), Subnet {
+    site: "oslo",
+    routers: ["r1"],
+    last_fetched: fetched,
+  })
+
   state.tell("r1", told_new_prefix())
   state
 }
@@ -69,7 +74,7 @@ fn change_site(name: Str, make_edit: fn(edit Site)) -> Text? {
 }
 
 fn State.edit_subnet(edit self, make_edit: fn(edit Subnet)) {
-  _ = @subnets.update(key, subnet => make_edit(edit subnet))
+  _ = @subnets.update(("move", id_2a), subnet => make_edit(edit subnet))
 }
 
 fn change_subnet_on(today: Str, make_edit: fn(edit Subnet)) -> Text? {
@@ -83,8 +88,8 @@ test "a campaign keeps its old prefix" {
     == "a campaign's old prefix never changes"
 }
 
-test "a campaign keeps its id" {
-  expect change_campaign(plan => { plan.id = "other" })
+test "a campaign keeps its instance" {
+  expect change_campaign(plan => { plan.instance = "other" })
     == "a campaign doesn't forget which routers fetched it"
 }
 
@@ -205,7 +210,7 @@ test "a campaign goes on suiting its sites and subnets" {
 }
 
 fn remove_without_trace(edit state: State) {
-  state.subnets.remove(key)
+  state.subnets.remove(("move", id_2a))
   _ = state.sites.remove_range(:all)
   state.campaigns.remove("move")
 }
@@ -324,7 +329,7 @@ test "a subnet's lifetimes never increase" {
   }
 
   expect change_subnet(subnet => { subnet.last_fetched = none }) == rule
-  expect change(state => state.subnets.remove(key)) == rule
+  expect change(state => state.subnets.remove(("move", id_2a))) == rule
 }
 
 test "a subnet is live before it's retired, and then stays retired" {
@@ -429,7 +434,7 @@ test "a subnet becomes live or retired only while its routers have the new prefi
   wrong = each(
     Told { ..right, new_prefix: none },
     Told { ..right, new_prefix: net("2001:db8:c:2a::/64") },
-    Told { ..right, campaign_id: "deleted" },
+    Told { ..right, instance: "deleted" },
   )
   expect advance(from, "2027-03-04", wrong) == rule
 
@@ -438,10 +443,10 @@ test "a subnet becomes live or retired only while its routers have the new prefi
 }
 
 // No route can make such campaigns any more, so a scene can't test this.
-test "two of the oldest campaigns, which have no id, don't share their routers" {
+test "two of the oldest campaigns, which have no instance, don't share their routers" {
   var state = example()
   add_campaign(edit state, "next", "2001:db8:c::/48", "2001:db8:d::/48")
-  state.subnets.insert(("next", key.1), Subnet { site: "oslo", routers: [] })
-  expect SubnetOnDay.of(state, "next", key.1, date("2027-03-03")).routers(state) == []
+  state.subnets.insert(("next", id_2a), Subnet { site: "oslo", routers: [] })
+  expect SubnetOnDay.of(state, "next", id_2a, date("2027-03-03")).routers(state) == []
   expect readiness.subnets_of(state, "next", "r1").is_empty()
 }

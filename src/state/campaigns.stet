@@ -4,14 +4,16 @@ part of state
 // What a prefix is advertised with when its cutover is far off, or it has none.
 pub type FullLifetimes = Lifetimes where it.preferred > 0, "the preferred lifetime can't be 0"
 
-// `id` tells a campaign from an earlier one of the same name. The oldest saved rows have none.
+// `instance` tells a campaign from an earlier one of the same name. The oldest rows have none.
 pub data Campaign {
   old_prefix: Prefix,
   new_prefix: Prefix,
   start_date: Date,
   lifetimes: FullLifetimes,
-  id: Text = "",
+  instance: Text = "",
 }
+
+pub Campaign is store.Row { instance as "id" }
 
 pub fn Campaign.has_started(self, today: Date) -> Bool {
   claim result == (today.day_number() >= @start_date.day_number())
@@ -133,13 +135,13 @@ inline fn campaign_lifetime_rules(before: State, after: State, edit tx: Tx) {
 inline fn campaign_edit_rules(before: State, after: State, edit tx: Tx) {
   today = time.date(tx.now)
 
-  same_campaign_id = after.campaigns.all_changes(before.campaigns, (_, was, now) => {
-    was is none or now is none or was?.id == now?.id
+  same_instance = after.campaigns.all_changes(before.campaigns, (_, was, now) => {
+    was is none or now is none or was?.instance == now?.instance
   })
 
-  kept_same_campaign_id =
-    tx.keeps_rule("a campaign doesn't forget which routers fetched it", same_campaign_id)
-  proved require kept_same_campaign_id
+  kept_same_instance =
+    tx.keeps_rule("a campaign doesn't forget which routers fetched it", same_instance)
+  proved require kept_same_instance
 
   start_is_final = after.campaigns.all_changes(before.campaigns, (_, was, now) => {
     (some(earlier), some(later)) = (was, now) else return true

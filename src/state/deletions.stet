@@ -59,9 +59,7 @@ pub fn State.latest_promise(self, campaign: Str) -> Moment? {
   }
 
   claim if result is some(latest) {
-    any key: (Text, Text) {
-      key.0 == campaign and @sites.row(key)?.promised_until == latest
-    }
+    any name: Text { @sites.row((campaign, name))?.promised_until == latest }
   }
 
   var latest: Moment? = none

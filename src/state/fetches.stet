@@ -2,31 +2,35 @@
 part of state
 
 // What an answer said of one subnet: its new /64 if it had that, and the old one's valid lifetime.
-pub data Told { campaign_id: Text, new_prefix: Prefix?, old_valid: lifetimes.Seconds }
+// `instance` is its campaign's.
+pub data Told { instance: Text, new_prefix: Prefix?, old_valid: lifetimes.Seconds }
+pub Told is store.Row { instance as "campaign_id" }
 
 // The latest answer that a router's script got. Its subnets are by campaign and ID.
 pub data LastAnswer { date: Date, subnets: Map<(Text, SubnetId), Told> }
 
-pub spec fn LastAnswer.has_subnet(self, campaign: Str, campaign_id: Str, id: SubnetId) -> Bool {
-  @subnets.get((campaign, id)) is some(told) and told.campaign_id == campaign_id
+pub spec fn LastAnswer.has_subnet(self, campaign: Str, instance: Str, id: SubnetId) -> Bool {
+  @subnets.get((campaign, id)) is some(told) and told.instance == instance
 }
 
-// A subnet is found by its campaign's name and `id`, since the oldest campaigns share an `id`.
+// A subnet is found by its campaign's name and `instance`, since the oldest campaigns share one.
 pub data AnswerIndexes { subnet: store.Index<(Text, Text, SubnetId)> }
 
 AnswerIndexes is store.Indexes<Text, LastAnswer> {
   fn add_keys(edit self, _router: Text, answer: LastAnswer) {
-    claim every key: (Text, Text, SubnetId) {
-      @subnet.has(key) == ((old @subnet).has(key) or answer.has_subnet(key.0, key.1, key.2))
+    claim every campaign: Text, instance: Text, id: SubnetId {
+      @subnet.has((campaign, instance, id))
+        == ((old @subnet).has((campaign, instance, id))
+          or answer.has_subnet(campaign, instance, id))
     }
 
-    for (campaign, id), told in answer.subnets { @subnet.add((campaign, told.campaign_id, id)) }
+    for (campaign, id), told in answer.subnets { @subnet.add((campaign, told.instance, id)) }
   }
 }
 
 // Whether there's a campaign with this name, and the router has fetched one of its subnets.
 pub spec fn State.has_fetched(self, router: Str, campaign: Str) -> Bool {
-  @campaigns.row(campaign) is some(plan) and @fetched_from.row((router, campaign)) == plan.id
+  @campaigns.row(campaign) is some(plan) and @fetched_from.row((router, campaign)) == plan.instance
 }
 
 // Whether the router has fetched a subnet of a campaign that still exists.
@@ -34,7 +38,7 @@ pub fn State.knows_router(self, router: Str) -> Bool {
   claim result == any campaign: Text { @has_fetched(router, campaign) }
 
   for row in @campaigns.all() {
-    if @fetched_from.get((router, row.key())) == row.value().id { return true }
+    if @fetched_from.get((router, row.key())) == row.value().instance { return true }
   }
 
   false
@@ -45,51 +49,50 @@ pub fn State.note_fetch(edit self, router: Str, campaigns: [Text]) {
   claim identical(self, State { ..old self, fetched_from: @fetched_from })
   claim every campaign in campaigns { @has_fetched(router, campaign) }
 
-  claim every key: (Text, Text) {
-    @fetched_from.row(key) == (old @fetched_from).row(key)
-      or (key.0 == router and campaigns.has(key.1))
+  claim every name: Text, campaign: Text {
+    @fetched_from.row((name, campaign)) == (old @fetched_from).row((name, campaign))
+      or (name == router and campaigns.has(campaign))
   }
 
   for campaign in campaigns {
     plan = @campaigns.get(campaign) else panic("a stored subnet has a campaign")
-    if @fetched_from.get((router, campaign)) != plan.id {
-      @fetched_from.put((router, campaign), plan.id)
+    if @fetched_from.get((router, campaign)) != plan.instance {
+      @fetched_from.put((router, campaign), plan.instance)
     }
   }
 }
 
 // Whether the router's last answer is still in use, and has this subnet's new prefix.
-fn State.has_new_prefix(self, router: Str, key: (Text, SubnetId), today: Date) -> Bool {
+fn State.has_new_prefix(self, router: Str, campaign: Str, id: SubnetId, today: Date) -> Bool {
   claim result
-    == (@campaigns.row(key.0) is some(campaign)
+    == (@campaigns.row(campaign) is some(stored)
       and @last_answers.row(router) is some(last)
       and today.start_of_day() < lifetimes.use_until(last.date)
-      and last.subnets.get(key) is some(given)
-      and given.campaign_id == campaign.id
+      and last.subnets.get((campaign, id)) is some(given)
+      and given.instance == stored.instance
       and given.new_prefix is not none
-      and given.new_prefix == campaign.new_prefix.subnet(key.1))
+      and given.new_prefix == stored.new_prefix.subnet(id))
 
-  plan = @campaigns.get(key.0) else return false
+  plan = @campaigns.get(campaign) else return false
   found = @last_answers.read(router, answer => {
     time.days_between(answer.date, today) < 2
-      and answer.subnets.get(key) is some(told)
-      and told.campaign_id == plan.id
+      and answer.subnets.get((campaign, id)) is some(told)
+      and told.instance == plan.instance
       and told.new_prefix is some(net)
-      and plan.new_prefix.subnet(key.1) == net
+      and plan.new_prefix.subnet(id) == net
   })
 
   found == true
 }
 
 // The routers whose last answers have this subnet.
-pub fn State.routers_told_of(self, campaign: Str, campaign_id: Str, id: SubnetId) -> List<Text> {
+pub fn State.routers_told_of(self, campaign: Str, instance: Str, id: SubnetId) -> List<Text> {
   claim every router: Text {
     result.has(router)
-      == (@last_answers.row(router) is some(answer)
-        and answer.has_subnet(campaign, campaign_id, id))
+      == (@last_answers.row(router) is some(answer) and answer.has_subnet(campaign, instance, id))
   }
 
-  @last_answers.all_with_key(it => it.subnet, (campaign, campaign_id, id)).keys()
+  @last_answers.all_with_key(it => it.subnet, (campaign, instance, id)).keys()
 }
 
 pub fn State.note_answer(edit self, router: Str, take answer: LastAnswer) {

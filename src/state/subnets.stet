@@ -54,11 +54,13 @@ SubnetIndexes is store.Indexes<(Text, SubnetId), Subnet> {
     }
 
     claim every wanted: (Text, Text, Text) {
+      (campaign, _) = key
       @status.has(wanted)
-        == ((old @status).has(wanted) or wanted == (key.0, subnet.site, subnet.status.name))
+        == ((old @status).has(wanted) or wanted == (campaign, subnet.site, subnet.status.name))
     }
 
-    @status.add((key.0, subnet.site, subnet.status.name))
+    (campaign, _) = key
+    @status.add((campaign, subnet.site, subnet.status.name))
     for name in subnet.routers { @router.add(name) }
   }
 }
@@ -91,7 +93,7 @@ fn State.subnet_ids(self, campaign: Str, site: Str, status: Status) -> List<Subn
     }
   }
 
-  @subnets.all_with_key(it => it.status, (campaign, site, status.name)).keys().map(key => key.1)
+  @subnets.all_with_key(it => it.status, (campaign, site, status.name)).keys().map(((_, id)) => id)
 }
 
 pub fn State.has_subnets(self, campaign: Str, site: Str) -> Bool {
@@ -139,12 +141,15 @@ inline fn subnet_status_rules(before: State, after: State, edit tx: Tx) {
     tx.keeps_rule("a subnet is live before it's retired, and then stays retired", status_in_order)
   proved require kept_status_in_order
 
-  routers_have_new_prefix = after.subnets.all_changes(before.subnets, (key, was, now) => {
-    subnet = now else return true
-    subnet.status is :staged
-      or was?.status == subnet.status
-      or subnet.routers.all(router => after.has_new_prefix(router, key, today))
-  })
+  routers_have_new_prefix = after.subnets.all_changes(
+    before.subnets,
+    ((campaign, id), was, now) => {
+      subnet = now else return true
+      subnet.status is :staged
+        or was?.status == subnet.status
+        or subnet.routers.all(router => after.has_new_prefix(router, campaign, id, today))
+    },
+  )
 
   kept_routers_have_new_prefix = tx.keeps_rule(
     "a subnet becomes live or retired only while its routers have the new prefix",
