@@ -5,6 +5,9 @@ import format
 import url
 import server/http { Later, Request }
 
+// How many items a page of a list can have.
+pub type PageSize = Int where 1 <= it <= 1_000
+
 const names_in<Q: http.Query>: List<Text> =
   format.names_of<Q, http.InQuery>().map(name => copy name)
 

@@ -6,10 +6,9 @@ import time { Date }
 import server/http { Later, Request, Response, Staff }
 import server/verbs { Verbs }
 import ./prefix { SubnetId }
-import ./queries
+import ./queries { PageSize }
 import ./readiness { RouterState, SubnetOnDay }
 import ./state { database, Name, State }
-import ./subnets { PageSize }
 
 pub fn add_routes(edit router: http.Router<Text>) {
   router.write("DELETE /routers/:name", forget)
@@ -39,8 +38,7 @@ fn list(_: Staff<Text>, request: Request, campaign: Str, query: Later<Wanted>) -
   wanted = queries.read(request, query)
   today = time.date(Clock.now())
   database.read(request, state => {
-    _ = state.campaign(campaign)
-    if wanted.site is some(site) { _ = state.site(campaign, site) }
+    state.check_exists(campaign, wanted.site)
 
     // A cursor is the campaign and the last name on a page. Anything else gets the first page.
     after = wanted.from.strip_prefix("{campaign}~") else ""
@@ -64,19 +62,35 @@ fn first_names(state: State, campaign: Str, wanted: Wanted, after: Str, today: D
     state.subnets.keys_in(:under(campaign)).map(((_, id)) => id)
   }
 
-  var names = SortedMap<Text, ()>()
+  var first = Shortlist { room: wanted.limit + 1 }
   for id in ids {
     on_day = SubnetOnDay.of(state, campaign, id, today)
     for name in on_day.routers(state) {
-      if name <= after or names.has(name) { continue }
-      if names.size > wanted.limit and names.last() is some(last) and name > last.key { break }
-      if wanted.state is not none and wanted.state != on_day.state_of(state, name) { continue }
-      _ = names.put(name, ())
-      if names.size > wanted.limit + 1 { _ = names.pop_last() }
+      if name <= after { continue }          // It was on an earlier page.
+      if first.is_closed_to(name) { break }  // So are the rest, since they come in name order.
+
+      // Working out a state costs the most, so that comes last.
+      if not first.names.has(name)
+          and (wanted.state is none or wanted.state == on_day.state_of(state, name)) {
+        first.add(name)
+      }
     }
   }
 
-  names.keys()
+  first.names.keys()
+}
+
+// Keeps the first `room` names in name order, so that a page needn't hold every router's.
+type Shortlist { room: Int, names: SortedMap<Text, ()> = SortedMap() }
+
+// Whether it's full of names that come before this one.
+fn Shortlist.is_closed_to(self, name: Str) -> Bool {
+  @names.size >= @room and @names.last() is some(last) and name > last.key
+}
+
+fn Shortlist.add(edit self, name: Str) {
+  _ = @names.put(name, ())
+  if @names.size > @room { _ = @names.pop_last() }
 }
 
 fn view(state: State, campaign: Str, name: Str, site: Name?, today: Date) -> RouterView {

@@ -4,12 +4,10 @@ import time { Date }
 import server/http { Later, Request, Response, Staff }
 import server/sheets
 import server/verbs { Verbs }
-import ./adverts
-import ./lifetimes { Lifetimes }
 import ./prefix { SubnetId }
 import ./queries
-import ./readiness { SubnetOnDay }
 import ./state { database, Name, State, Status }
+import ./subnet_facts { SubnetFacts }
 
 pub fn add_routes(edit router: http.Router<Text>) {
   // The largest campaign's sheet grows by 38 MB each time that all of its routers are dropped.
@@ -41,8 +39,7 @@ fn download(_: Staff<Text>, request: Request, campaign: Str, query: Later<Wanted
   wanted = queries.read(request, query)
   today = time.date(Clock.now())
   database.read(request, state => {
-    _ = state.campaign(campaign)
-    if wanted.site is some(site) { _ = state.site(campaign, site) }
+    state.check_exists(campaign, wanted.site)
 
     var sheet = csv.Writer.for_people(',', Column.all.map(column => column.format))
     sheet.write_row(Column.all.map(column => copy column.name))
@@ -58,11 +55,8 @@ fn download(_: Staff<Text>, request: Request, campaign: Str, query: Later<Wanted
 }
 
 fn write_subnet(edit sheet: csv.Writer, state: State, campaign: Str, id: SubnetId, today: Date) {
-  on_day = SubnetOnDay.of(state, campaign, id, today)
-  SubnetOnDay { plan, subnet, .. } = on_day
-  site = state.site(campaign, subnet.site)
-  (old_prefix, new_prefix) = plan.prefixes_of(id)
-  answer = adverts.on_day(today, plan, site, id, subnet)
+  facts = SubnetFacts.of(state, campaign, id, today)
+  SubnetFacts { subnet, advertise, .. } = facts
   for column in Column.all {
     sheet.write_cell(match column {
       :date => "{today}"
@@ -70,15 +64,15 @@ fn write_subnet(edit sheet: csv.Writer, state: State, campaign: Str, id: SubnetI
       :subnet_id => "0x{id}"  // Without the 0x, a spreadsheet would read 1e5 as 100000.
       :status => subnet.status.name
       :routers => subnet.routers.join(" ")
-      :old_prefix => "{old_prefix}"
-      :cutover_date => "{site.cutover_date}"
-      :old_preferred_lifetime => "{answer.old_prefix.lifetimes.preferred}"
-      :old_valid_lifetime => "{answer.old_prefix.lifetimes.valid}"
-      :new_prefix => "{new_prefix}"
-      :start_date => "{plan.start_date}"
-      :new_preferred_lifetime => answer.new_prefix.map(it => "{it.lifetimes.preferred}") else ""
-      :new_valid_lifetime => answer.new_prefix.map(it => "{it.lifetimes.valid}") else ""
-      :waiting_for => on_day.waiting_for(state).map(it => "{it.router}:{it.state}").join(" ")
+      :old_prefix => "{facts.old_prefix}"
+      :cutover_date => "{facts.cutover_date}"
+      :old_preferred_lifetime => "{advertise.old_prefix.lifetimes.preferred}"
+      :old_valid_lifetime => "{advertise.old_prefix.lifetimes.valid}"
+      :new_prefix => "{facts.new_prefix}"
+      :start_date => "{facts.start_date}"
+      :new_preferred_lifetime => advertise.new_prefix.map(it => "{it.lifetimes.preferred}") else ""
+      :new_valid_lifetime => advertise.new_prefix.map(it => "{it.lifetimes.valid}") else ""
+      :waiting_for => facts.waiting_for.map(it => "{it.router}:{it.state}").join(" ")
     })
   }
 

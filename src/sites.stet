@@ -58,7 +58,7 @@ fn list(_: Staff<Text>, request: Request, campaign: Str, query: Later<Wanted>) -
   wanted = queries.read(request, query)
   today = time.date(Clock.now())
   database.read(request, state => {
-    _ = state.campaign(campaign)
+    state.check_exists(campaign)
     var sites = List<SiteView>()
     for row in state.sites.all().under(campaign) {
       (_, name) = row.key()

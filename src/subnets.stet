@@ -6,10 +6,11 @@ import server/http { Created, Later, Reply, Request, Response, Staff }
 import server/verbs { Verbs }
 import ./adverts { Adverts }
 import ./prefix { Prefix, SubnetId }
-import ./queries
+import ./queries { PageSize }
 import ./readiness { SubnetOnDay, Waiting }
 import ./sites
 import ./state { database, Campaign, Name, Routers, State, Status, Subnet }
+import ./subnet_facts { SubnetFacts }
 
 const max_subnets = 65_536            // All of a /48.
 const max_subnets_per_router = 4_096  // One for each VLAN.
@@ -26,7 +27,6 @@ pub fn add_routes(edit router: http.Router<Text>) {
   router.write("DELETE /campaigns/:campaign/subnets/:id", delete)
 }
 
-// `advertise` is what a router would get if it fetched now.
 data SubnetView is Json {
   id: SubnetId,
   site: Text,
@@ -39,16 +39,12 @@ data SubnetView is Json {
 }
 
 fn view(state: State, campaign: Str, id: SubnetId, today: Date) -> SubnetView {
-  on_day = SubnetOnDay.of(state, campaign, id, today)
-  SubnetOnDay { plan, subnet, .. } = on_day
-  Subnet { site, routers, status, .. } = subnet
-  (old_prefix, new_prefix) = plan.prefixes_of(id)
-  advertise = adverts.on_day(today, plan, state.site(campaign, site), id, subnet)
-  waiting_for = on_day.waiting_for(state)
+  SubnetFacts { subnet, old_prefix, new_prefix, advertise, waiting_for, .. } =
+    SubnetFacts.of(state, campaign, id, today)
+  Subnet { site, routers, status, .. } = take subnet
   SubnetView { id, site, routers, status, old_prefix, new_prefix, advertise, waiting_for }
 }
 
-pub type PageSize = Int where 1 <= it <= 1_000
 data Wanted is http.Query { site: Name?, status: Status?, from: Text = "", limit: PageSize = 100 }
 
 data SubnetPage { subnets: List<SubnetView>, next: Text? }
@@ -58,8 +54,7 @@ fn list(_: Staff<Text>, request: Request, campaign: Str, query: Later<Wanted>) -
   wanted = queries.read(request, query)
   today = time.date(Clock.now())
   database.read(request, state => {
-    _ = state.campaign(campaign)
-    if wanted.site is some(site) { _ = state.site(campaign, site) }
+    state.check_exists(campaign, wanted.site)
     rows = state.subnets.all().under(campaign)
     page = rows.page(wanted.from, wanted.limit, max_bytes: max_page_bytes, ((_, id), subnet) => {
       if subnet.matches(wanted.site, wanted.status) {

@@ -25,6 +25,12 @@ pub fn State.site(self, campaign: Str, name: Str) -> Site {
   @sites.get((campaign, name)) else fail error.not_found("There's no such site.")
 }
 
+// Refuses with 404 unless the campaign exists, and the site too if one is given.
+pub fn State.check_exists(self, campaign: Str, site: Name? = none) {
+  _ = @campaign(campaign)
+  if site is some(name) { _ = @site(campaign, name) }
+}
+
 inline fn site_rules(before: State, after: State, edit tx: Tx) {
   cutover_after_leftovers = after.sites.all_changes(before.sites, ((campaign, _), was, now) => {
     site = now else return true
