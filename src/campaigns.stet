@@ -18,7 +18,7 @@ pub fn add_routes(edit router: http.Router<Text>) {
   router.read("GET /campaigns", list)
   router.read("GET /campaigns/:campaign", show)
 
-  // These visit every one of the campaign's subnets. Deleting the largest can take 9 s.
+  // These visit every one of the campaign's subnets. Deleting the largest can take 11 s.
   router.with(http.Options { cpu: 30s, memory: 1 << 30 }, group => {
     group.write("PATCH /campaigns/:campaign", correct)
     group.write("DELETE /campaigns/:campaign", delete)

@@ -9,13 +9,31 @@ import ./subnets
 
 pub fn add_routes(edit router: http.Router<Text>) {
   // A router with 4,096 subnets can take 0.35 s, which is over the default.
-  router.with(http.Options { cpu: 10s, ignores_unknown_names: true }, group => {
+  router.with(http.Options { ..body_options, cpu: 10s }, group => {
     group.write("POST /routers/:name/replace", replace_router)
   })
 }
 
 data Replacement { new_name: Name }
 Replacement is Json { new_name as "with" }
+
+// A fault in `with` has to be reported ahead of an unknown field, but the library would report
+// whichever comes first in the body. So this has it skip unknown fields as it reads a Replacement,
+// and `check_body` refuses them once `with` has passed.
+const body_options = http.Options { ignores_unknown_names: true }
+
+fn check_body(old_name: Str, body: Replacement, raw: http.Body) {
+  claim if succeeds { body.new_name != old_name }
+
+  if body.new_name == old_name {
+    fail error.with_field(error.bad_request("a router can't replace itself"), "with")
+  }
+
+  // The library doesn't say which fields it skipped, so only a strict reading can name one.
+  _ = json.decode_strict<Replacement>(raw.bytes) catch e {
+    fail error.with_field(error.bad_request("isn't a known field", code: "unknown_name"), e.path)
+  }
+}
 
 // `name` is the new router, and `subnets` is how many listed the old one.
 data Replaced is Json { name: Text, subnets: Int }
@@ -27,23 +45,12 @@ fn replace_router(
   body: Replacement,
   raw: http.Body,
 ) -> Response {
-  if body.new_name == name {
-    fail error.with_field(error.bad_request("a router can't replace itself"), "with")
-  }
-
-  refuse_unknown_fields(raw)
+  check_body(name, body, raw)
   database.write(request, caller, (state, _) => {
     count = replace_everywhere(edit state, name, body.new_name)
     subnets.check_router_quotas(state, [body.new_name])
     http.json_of(200, Replaced { name: body.new_name, subnets: count })
   })
-}
-
-// The route lets these through at first, since a fault in `with` has to be reported ahead of them.
-fn refuse_unknown_fields(raw: http.Body) {
-  _ = json.decode_strict<Replacement>(raw.bytes) catch e {
-    fail error.with_field(error.bad_request("isn't a known field", code: "unknown_name"), e.path)
-  }
 }
 
 // Gives the old router's subnets to the new one, forgets the old one, and returns how many it had.
@@ -91,7 +98,7 @@ fn replace_everywhere(edit state: State, old_name: Str, new_name: Name) -> Int {
       is_replaced((old state).subnets.row(keys[i]), state.subnets.row(keys[i]), old_name, new_name)
     }
 
-    subnet = placed_subnet(state, campaign, id)
+    subnet = checked_subnet(state, campaign, id)
     routers = substitute(subnet.routers, old_name, new_name)
     state.subnets.put((campaign, id), Subnet { ..subnet, routers })
   }
@@ -101,8 +108,11 @@ fn replace_everywhere(edit state: State, old_name: Str, new_name: Name) -> Int {
   keys.size
 }
 
-// The store only saves a subnet that has a place, and a proof doesn't assume that a stored one has.
-fn placed_subnet(state: State, campaign: Str, id: SubnetId) -> Subnet {
+// Returns a stored subnet, once it has checked that the subnet's site exists and that its ID fits
+// both prefixes. That's always so, and the checks are here for the proof. The store's rules ask it
+// of every subnet that a change saves, and the prover doesn't assume it of one that's already
+// stored, even if only its routers change.
+fn checked_subnet(state: State, campaign: Str, id: SubnetId) -> Subnet {
   (some(plan), some(subnet)) = (state.campaigns.get(campaign), state.subnets.get((campaign, id)))
     else panic("an indexed subnet is stored, and has a campaign")
   if not plan.has_room_for(id) or not state.sites.has((campaign, subnet.site)) {
