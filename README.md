@@ -1,10 +1,31 @@
 # Renumbering Campaign Tracker
 
-An HTTP service that stages a network's move from one IPv6 provider prefix to another. Every subnet
-is a /64 that keeps its ID. Routers' scripts fetch what to advertise each day: the new prefix from
-its start date, and the old one with lifetimes that shrink as its site's cutover nears.
+This is an HTTP service for a network team that's moving from one provider's IPv6 prefix to
+another's. Engineers enter the plan, and each day every router's script asks the service what to
+advertise. The answers bring in the new prefix and wind down the old one, so that hosts have stopped
+using it by the day that it goes away. Engineers can see how far each site has got, and export the
+plan as a sheet.
+
+## The words that it uses
+
+- A **campaign** is one move from an old prefix to a new one. The new prefix is advertised from the
+  campaign's **start date**.
+- A **site** is a group of subnets that move together. Its **cutover** is the date by which its
+  hosts must have stopped using the old prefix.
+- Every subnet is a /64. Its **subnet ID** is the bits between the provider's prefix and the 64th,
+  and it doesn't change in the move. Subnet `2a` is 2001:db8:a:2a::/64 under 2001:db8:a::/48, and
+  2001:db8:b:12a::/64 under 2001:db8:b:100::/56.
+- A router advertises each prefix with two lifetimes. The **preferred lifetime** is how long a host
+  may use it for new connections, and the **valid lifetime** is how long the host may use it at all.
+  The old prefix's lifetimes shrink to 0 as the cutover nears.
+- A **fetch** is a router's script asking what to advertise today.
+- Engineers give each subnet one of three statuses. It begins as **staged**, which means planned. It
+  is **live** when it's working on the new prefix. It is **retired** when it's done with the old
+  one, which is then advertised with lifetimes of 0.
 
 ## Running it
+
+Build the service, and start it with one token for an engineer and one for the routers' scripts:
 
     stet build
     ENGINEER_TOKENS=ann:[REDACTED] SCRIPT_TOKENS=cron:[REDACTED] tmp/main
@@ -13,16 +34,28 @@ Both settings are comma-separated `name:token` pairs. A name can be in both, but
 service exits with an error before it opens its data. It listens on `HOST` and `PORT`
 (127.0.0.1:8080), and keeps its data in `DATA` (data/).
 
+## From a new campaign to a ready site
+
+Run these commands in order, in a second terminal, while the service has no data yet. The replies
+shown are from 2027-01-07. Their `date`, `use_until` and `promised_until` depend on the day that
+you run them, as does the sheet's first column. The rest doesn't, because this campaign has already
+started and its cutover is far off.
+
+First enter a campaign, a site, and a subnet that has two routers:
+
     api() { curl -s -H 'Authorization: Bearer [REDACTED]' "127.0.0.1:8080$@"; echo; }
     api /campaigns --json '{"name": "move", "start_date": "2027-01-01",
       "old_prefix": "2001:db8:a::/48", "new_prefix": "2001:db8:b:100::/56"}'
-    api /campaigns/move/sites --json '{"name": "oslo", "cutover_date": "2030-04-01"}'
+    api /campaigns/move/sites --json '{"name": "oslo", "cutover_date": "2099-04-01"}'
     api /campaigns/move/subnets --json '{"id": "2a", "site": "oslo", "routers": ["r1", "r2"]}'
-    api '/campaigns/move/plan.csv?site=oslo'
 
-A router's script then runs this once a day:
+Each router's script fetches once a day, with the scripts' token. Fetch for r1:
 
-    curl -s -X POST -H 'Authorization: Bearer [REDACTED]' 127.0.0.1:8080/routers/r1/fetch
+    fetch() {
+      curl -s -X POST -H 'Authorization: Bearer [REDACTED]' \
+        "127.0.0.1:8080/routers/$1/fetch"; echo
+    }
+    fetch r1
 
 ```json
 {"date": "2027-01-07", "use_until": "2027-01-09T00:00:00.000Z", "subnets": [
@@ -31,10 +64,32 @@ A router's script then runs this once a day:
     "new_prefix": {"prefix": "2001:db8:b:12a::/64", "lifetimes": {"preferred": 604800, "valid": 2592000}}}}]}
 ```
 
-`new_prefix` is null before its start date. Subnet IDs are in hex, lifetimes in seconds and dates in
-UTC. The sheet shows an ID as `0x2a`, and one leading `0x` or `0X` is accepted wherever an ID is
-given. A provider's prefix has to lie wholly within 2000::/3 or fc00::/7. A refusal has an `error`
-code and a `message`.
+The router may advertise that until `use_until`. Lifetimes are in seconds, and `new_prefix` would be
+null before the start date. The subnet can't go live until all of its routers have fetched, so ask
+which haven't:
+
+    api '/campaigns/move/routers?state=missing'
+
+```json
+{"routers": [{"name": "r2", "last_fetch": null,
+  "subnets": {"current": 0, "behind": 0, "overdue": 0, "missing": 1, "dropped": 0}}], "next": null}
+```
+
+Fetch for r2, mark the subnet as live, and look at the site:
+
+    fetch r2
+    api /campaigns/move/subnets/2a/status -X PUT --json '{"status": "live"}'
+    api /campaigns/move/sites/oslo
+
+```json
+{"name": "oslo", "cutover_date": "2099-04-01", "promised_until": "2027-02-08T00:00:00.000Z",
+  "subnets": {"staged": 0, "live": 1, "retired": 0}, "ready": true}
+```
+
+The site is ready. `promised_until` is when the old prefix's lifetimes that were already fetched
+will have run out. Last, export the site's plan as a CSV sheet:
+
+    api '/campaigns/move/plan.csv?site=oslo'
 
 ## What a script should do
 
@@ -53,17 +108,14 @@ the deletion, no answer has either of them.
 
 ## An engineer's morning check
 
-Ask which sites aren't ready, which routers have stopped fetching, and what a site is waiting for:
+Ask which sites aren't ready, which routers have stopped fetching, and what a site is waiting for.
+Right after the example above, the first two lists are empty, and after two days with no fetch they
+have oslo and both of its routers.
 
     api '/campaigns/move/sites?ready=false'
     api '/campaigns/move/routers?state=overdue'
     api '/campaigns/move/routers?site=oslo'
     api '/campaigns/move/plan.csv?site=oslo'
-
-```json
-{"routers": [{"name": "r2", "last_fetch": "2027-01-05",
-  "subnets": {"current": 0, "behind": 0, "overdue": 1, "missing": 0, "dropped": 0}}], "next": null}
-```
 
 A router's *last answer* is the latest 200 that its fetch got with a script's token. It has a state
 on each subnet that lists it or is in that answer, which is the first of these that applies:
@@ -79,9 +131,7 @@ on each subnet that lists it or is in that answer, which is the first of these t
 A subnet's `waiting_for`, which is also the sheet's last column, has the routers that aren't current.
 A site is `ready` unless one of its subnets is staged or is waiting for a router. A subnet can become
 live or retired only while every router that it lists is current, and otherwise gets 409
-`routers_not_current`:
-
-    api /campaigns/move/subnets/2a/status -X PUT --json '{"status": "live"}'
+`routers_not_current`.
 
 **A fetch doesn't prove that the router applied its answer.** It doesn't even prove that the answer
 arrived, and any script's token can fetch under any router's name. Check what the router advertises
@@ -89,7 +139,7 @@ before you rely on `current`.
 
 ## Replacing a router
 
-When r2 dies or is swapped for r9, hand over all of its subnets, in every campaign, at once:
+When r2 dies or is swapped for r9, give r9 all of its subnets, in every campaign, at once:
 
     api /routers/r2/replace --json '{"with": "r9"}'
 
@@ -132,11 +182,18 @@ A refusal changes nothing, and is the first of these that applies:
 | `DELETE /routers/:name` | Forgets the last answer of a router that no subnet lists |
 | `GET /healthz` | Needs no token |
 
-The four lists and the sheet answer 400 `bad_request` to a query name that they don't take, even if
-its value is empty, and the message names it. Other routes ignore their queries.
+Dates are in UTC, and subnet IDs are in hex. The sheet shows an ID as `0x2a`, and one leading `0x`
+or `0X` is accepted wherever an ID is given. A provider's prefix has to lie wholly within 2000::/3
+or fc00::/7. A refusal has an `error` code and a `message`.
+
+The four lists and the sheet answer 400 `bad_request` to the first query name that they don't take,
+even if its value is empty, and the message names it. After that they refuse a bad value with 400,
+then a missing campaign with 404, and then a missing site. Other routes ignore their queries.
 
 On every route that takes a body, a field that it doesn't know gets 400 `unknown_name`. A field with
 a bad value gets 400 `bad_request` instead if it comes earlier, and so does a bad `with` anywhere.
+The field `stet_version` is reserved, and doesn't get `unknown_name`. It's skipped if its value is
+1, and otherwise gets 400 `bad_request`.
 
 ## How lifetimes shrink
 
@@ -150,8 +207,8 @@ preferred lifetime reaches 0 a day sooner.
 | Valid, in days | 30 | 8 | 7 | 2 | 1 | 0 |
 
 Each answer is saved before it's sent. If a cutover is postponed, lifetimes stay where they were
-until it's near again. A cutover can't be brought forward to before the site's `promised_until`,
-which is when the lifetimes that were already fetched run out.
+until it's near again. So once they've reached 0, postponing doesn't bring the old prefix back. A
+cutover can't be brought forward to before the site's `promised_until`.
 
 To renumber again, delete the finished campaign and enter its new prefix as the next one's old
 prefix. Hosts still hold it, so no cutover is accepted until its valid lifetime has run out, which
@@ -179,9 +236,7 @@ campaign's sites.
   two days before the cutover date, and a router that repeats an answer for longer can overrun it.
 - **Nothing is known from before a router's first fetch,** or of its own configuration. Enter a
   cutover that's far enough off for those lifetimes to run out.
-- **Engineers set the statuses.** Staged is planned, live is working on the new prefix, and retired
-  is done with the old one, which is then advertised with lifetimes of 0. A status stays as it was
-  set, whatever routers do later.
+- **Only engineers set the statuses.** A status stays as it was set, whatever routers do later.
 - **A subnet with no routers can go live and be retired,** as one with static addresses must. Its
   site can then be ready, though nothing was told to advertise either prefix there.
 - **`/healthz` can say `ok` while a full disk or full memory stops fetches,** so watch those too.
@@ -189,6 +244,10 @@ campaign's sites.
   too. It takes up to about 600 MB once all of its routers have fetched, and 900 MB while it's being
   deleted, but the service starts refusing work well below its limit, so 1 GB is too little. Dropped
   routers and other campaigns take more.
+- **The largest campaign takes seconds for some requests.** With 65,536 subnets, the sheet, the list
+  of sites and a page of routers each take up to 3 s. Deleting the campaign holds up other writes
+  for 3 to 11 s, moving the cutover of a site that has all of its subnets for up to 2 s, and
+  replacing a router that has 4,096 subnets for up to 0.4 s.
 - **A spreadsheet may read a name such as `mar1` as a date.** If you have such names, import the
   sheet's `site` and `routers` columns as text.
 - **A `from` that isn't a page's `next` can give the first page,** and no error.
@@ -197,100 +256,68 @@ campaign's sites.
 
 NOTES.md has the other rules.
 
-## What's proved, and what isn't
+## Running the checks
 
-The proofs take the store's word for what it saves and finds, and take the clock as right.
+    stet prove --thorough
+    stet test --thorough --scripts
 
-Proved of each fetch:
-- The answer has every subnet that lists the router, each once, and no other. Working it out never
-  fails for a router that has a subnet, or is on record as having fetched from a campaign that
-  exists. That the route refuses for no other reason is only tested.
-- The answer is empty only for a router with such a record. A fetch makes that record for its own
-  router and each campaign in its answer, and for no other. It's only tested that no other route
-  makes or removes one, and that a campaign doesn't inherit those of a deleted one with its name.
-- A subnet's /64 is the provider's prefix followed by its unchanged ID, and different IDs never
-  share addresses. The answer has the old /64, and the new one from the start date and not before.
-- The old prefix's lifetimes are exactly those of the schedule above, except that they're never
-  longer than the last ones fetched for the subnet, and are 0 if it's retired. The new prefix has
-  the campaign's full ones. Preferred is never longer than valid.
-- The old prefix's valid lifetime ends by the cutover, even for a host that hears it at the end of
-  the next day.
-- The old lifetimes in the answer are the ones that are saved, and the site's `promised_until`
-  covers them.
-- A script's fetch replaces its own router's last answer with the date, the subnets, the new
-  prefixes and the old valid lifetimes that it's sent. It changes no other router's, and an
-  engineer's fetch changes none. Telling a script's fetch from an engineer's is only tested.
+The first proves the claims, and the second runs the tests. One more test takes a few minutes, and
+is run by hand after `stet build`:
 
-Proved of the functions that work out routers' states:
-- A router's state on a subnet is the one in the table above, by its own last answer. So it's never
-  current by an expired one.
-- A subnet is waiting for just the routers that have a state on it and aren't current.
-- A site that's ready has no subnet that's staged or waiting. That every other site is ready is only
-  tested.
+    PROGRAM=tmp/main PORT=8090 slow/most_routers.py
 
-Proved of the function that makes a replacement:
-- Each subnet that listed the old router gets the new one in its place, or just loses the old one if
-  it listed both. Nothing else of any subnet changes, and nor does any site or campaign.
-- No subnet then lists the old router, and it has no last answer. No other router's last answer
-  changes, and nor does any record of a fetch.
-- It's never given the same name twice. It refuses if no subnet lists the old router, and for no
-  other reason.
-- The route around it is only tested. That's reading the names, the quota, the reply, the order of
-  refusals, and that a refusal or a crash never leaves a replacement half done.
+## What's proved
 
-Proved of every route, including any that's added later:
-- Every subnet has a site, and an ID that fits both prefixes. The check that today's routes make
-  refuses an ID as too wide exactly when it doesn't fit.
-- A subnet's saved lifetimes can't change without its site's `promised_until` covering them. No
+For each fetch, it's proved that:
+- The answer has just the subnets that list the router, once each. It's empty only if the router is
+  on record as having fetched from a campaign that still exists.
+- Each /64 is the provider's prefix followed by the unchanged ID. The new one is given from the
+  start date and not before, with the campaign's full lifetimes.
+- The old prefix's lifetimes follow the schedule above, but never exceed the last ones fetched, and
+  are 0 for a retired subnet. Preferred never exceeds valid, and valid ends by the cutover.
+- Those lifetimes are saved, and `promised_until` covers them. A script's fetch replaces just its
+  own router's last answer, and an engineer's replaces none.
+
+For the functions behind the morning check and a replacement, it's proved that:
+- A router's state is the one in the table above, and a subnet waits for just the routers that
+  aren't current. A ready site has no subnet that's staged or waiting.
+- A replacement swaps the routers on every subnet that listed the old one, and forgets its last
+  answer. Nothing else changes in any subnet, site, campaign or last answer.
+
+For every route, including any that's added later, it's proved that:
+- It needs an engineer, unless it's the fetch, which needs a token, or the health check.
+- Every subnet has a site, and an ID that fits both prefixes. No two prefixes overlap, and one
+  that's entered lies within 2000::/3 or fc00::/7.
+- While a campaign exists, neither its own lifetimes nor a subnet's last fetched ones go up. No
   cutover or subnet can move so that a fetched lifetime outlasts the cutover.
-- While a campaign exists, neither its own lifetimes nor a subnet's last fetched ones go up.
-- No campaign is added with a valid lifetime over the limit. That the limit is 365 days is only
-  tested.
-- A prefix that's entered or corrected lies wholly within 2000::/3 or fc00::/7.
-- A campaign's old prefix never changes. Once it has started, nor do its new prefix, its start date
-  or its own lifetimes. An edit never makes it count as a new campaign that no router has fetched.
-- A start date is never changed to one before today. That today is accepted, and that a refused
-  correction changes nothing, are only tested.
-- Every cutover is at least 3 days after its start date. Before that start, no subnet is retired or
-  has its old prefix's preferred lifetime taken to 0.
-- No campaign is saved with prefixes that overlap each other or another campaign's, and prefixes
-  that don't overlap never give the same /64.
-- A subnet's status changes to retired only from live, and then never changes again. That a new
-  subnet begins as staged is only tested.
-- No subnet becomes live or retired unless each router that it lists has an unexpired last answer
-  with its new prefix.
-- A last answer has the date on which it's saved.
-- A campaign that has started isn't deleted while a fetched subnet isn't retired, or a site's
-  `promised_until` is still to come.
-- Deleting a fetched campaign holds back later cutovers, for any part of a prefix. If it had
-  started, its new prefix can't be cut over before an answer from the day of the deletion would run
-  out. If it hadn't, its old prefix can't be cut over before its sites' latest `promised_until`.
-- A route needs an engineer, unless it's the fetch, which needs a token, or the health check.
+- The old prefix never changes, and a start date never moves into the past. From that date, the new
+  prefix, the date and the campaign's lifetimes are final.
+- Every cutover is at least 3 days after the start. Before the start, no subnet is retired or has
+  its preferred lifetime taken to 0.
+- A status changes to retired only from live, and then stays. A subnet becomes live or retired only
+  if each router that it lists has an unexpired last answer with its new prefix.
+- A started campaign isn't deleted while a fetched subnet isn't retired, or a `promised_until` is
+  still to come. Deleting a fetched campaign holds back later cutovers, as described above.
 
-Where the proofs stop:
-- None of them rules out that a request fails by a panic, a limit or a failing disk.
-- A fetch's proof ends at the answer that its handler returns, before that's written as JSON.
-- What an engineer is shown is only tested. That's every list, view and sheet, with its filters,
-  counts, order and pages, and includes whether it reports `ready` and `waiting_for` as worked out.
-- The rules on routes are about what's saved, and not what's sent. They'd also hold of a server that
-  refused every edit.
-- What's said of every subnet and cutover is proved of an empty store, and kept by each change.
-  Nothing checks it of data that came from elsewhere.
+The proofs trust the store and the clock, and don't rule out a failure by a panic, a limit or a bad
+disk. Those for every route are about what's saved, so they'd also hold of a server that refused
+every edit. They begin from an empty store, and say nothing of data that came from elsewhere.
 
-Checked at run time: a new campaign's lifetimes have preferred above 0 and no longer than valid.
-The rules on what's saved are also checked at every change.
+## What's only tested
 
-Also only tested: reading and printing prefixes and IDs, JSON, queries, which token is an
-engineer's, that no engineer's token is a script's too, when a router can be forgotten, the quotas,
-surviving crashes and races, and opening an earlier release's data.
+These are tested, but not proved:
+- That a fair request is accepted and saved as it was asked for, that a refused one changes nothing,
+  and which refusal comes first.
+- All that an engineer is shown, with its filters, counts, order and pages, and that a site with
+  nothing staged or waiting is ready.
+- Reading and writing prefixes, IDs, queries and JSON, even a fetch's.
+- Which token is an engineer's, and that no token is a script's too.
+- That only a fetch puts a router on record, that a campaign doesn't inherit a deleted one's
+  records, and when a router can be forgotten.
+- That a new subnet begins as staged, the quotas, and the limit of 365 days.
+- Surviving crashes and races, so that a replacement is never half done, and opening an earlier
+  release's data.
 
-src/model.tests compares generated edits, fetches and restarts with a plain model, to test that a
-fair edit is accepted and is saved as it was asked for. src/successive.tests does the same for
-cutovers in a series of campaigns, src/empty_answers.tests for which routers get an empty list, and
-src/mornings.tests for the morning check.
-
-test/largest.py runs a campaign of 65,536 subnets through the built server, and
-slow/most_routers.py one whose subnets have 8 routers of their own, both in 2 GB. At that size, the
-sheet, the list of sites and a page of routers each take up to 3 s. Deleting the campaign holds up
-other writes for 3 to 11 s, moving the cutover of a site that has all of its subnets for up to 2 s,
-and replacing a router that has 4,096 subnets for up to 0.4 s.
+The tests compare generated edits, fetches and restarts with plain models, and run the largest
+campaign through the built server in 2 GB. While the server runs, it also checks the store's rules
+at every change, and that a new campaign's preferred lifetime is above 0 and within its valid one.
