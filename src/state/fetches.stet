@@ -24,7 +24,16 @@ AnswerIndexes is store.Indexes<Text, LastAnswer> {
           or answer.has_subnet(campaign, instance, id))
     }
 
-    for (campaign, id), told in answer.subnets { @subnet.add((campaign, told.instance, id)) }
+    for (campaign, id), told in answer.subnets {
+      // The index has gained just the subnets that the loop has passed.
+      invariant every name: Text, instance: Text, other: SubnetId {
+        @subnet.has((name, instance, other))
+          == ((old @subnet).has((name, instance, other))
+            or (answer.has_subnet(name, instance, other) and not _rest.has((name, other))))
+      }
+
+      @subnet.add((campaign, told.instance, id))
+    }
   }
 }
 
